@@ -1,0 +1,28 @@
+// The server and its callers, for scenes.
+import server/scenarios { TestClient, as_user }
+import ./main
+
+pub fn with_server(scene: fn()) {
+  tokens = [
+    "DEVELOPER_TOKENS=dev:dev-token-0123456789",
+    "BUILDER_TOKENS=ci:ci-token-0123456789",
+    "MANAGER_TOKENS=rita:rita-token-0123456789",
+  ]
+
+  scenarios.run(main.main, settings: tokens, scene)
+}
+
+fn client(name: Str) -> TestClient {
+  as_user(name).with_header("authorization", "Bearer {name}-token-0123456789")
+}
+
+pub fn developer() -> TestClient { client("dev") }
+pub fn builder() -> TestClient { client("ci") }
+pub fn manager() -> TestClient { client("rita") }
+
+// A plan in which the job "build" has to make "app" on two platforms.
+pub const two_platforms = `
+  {"commit":"abc","jobs":[
+    {"name":"build","platform":"linux","outputs":["app"]},
+    {"name":"build","platform":"mac","outputs":["app"]}]}
+  `

@@ -1,0 +1,51 @@
+// What a run has to do before it counts as passing.
+import json { Json }
+import ./labels { Name }
+
+pub const max_jobs = 1_000
+pub const max_required_files = 5_000
+
+// `outputs` are the files that the job has to upload. A job with none, such as a lint, still has to
+// pass.
+pub data Job is Json { name: Name, platform: Name, outputs: List<Name> = [] }
+
+// A place in a run's set, and the job that has to fill it.
+pub data Slot { name: Name, platform: Name, job: Name }
+
+pub type Commit = Text where 1 <= it.size <= 255
+
+pub data Plan { commit: Commit, jobs: List<Job> }
+
+pub fn Plan.slots(self) -> List<Slot> {
+  @jobs.flat_map(job => job.outputs.map(name => Slot {
+    name,
+    platform: job.platform,
+    job: job.name,
+  }))
+}
+
+pub table Flaw    | message: Literal {
+  no_outputs      | "A run has to require at least one file."
+  too_large       | "A run may have up to 1,000 jobs, and require up to 5,000 files."
+  repeated_job    | "Two jobs have the same name and platform."
+  repeated_output | "A name is required twice for the same platform."
+}
+
+pub fn Plan.flaw(self) -> Flaw? {
+  slots = @slots()
+  if slots.is_empty() { return :no_outputs }
+  if @jobs.size > max_jobs or slots.size > max_required_files { return :too_large }
+  if has_repeats(@jobs.map(job => (job.name, job.platform))) { return :repeated_job }
+  if has_repeats(slots.map(slot => (slot.name, slot.platform))) { return :repeated_output }
+  none
+}
+
+fn has_repeats(pairs: [(Name, Name)]) -> Bool {
+  var seen = Set<(Name, Name)>()
+  for pair in pairs {
+    if seen.has(pair) { return true }
+    seen.add(pair)
+  }
+
+  false
+}
