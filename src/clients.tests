@@ -1,5 +1,5 @@
 // The server and its callers, for scenes.
-import server/scenarios { TestClient, as_user }
+import server/scenarios { Reply, TestClient, as_user }
 import ./main
 
 pub fn with_server(scene: fn()) {
@@ -26,3 +26,16 @@ pub const two_platforms = `
     {"name":"build","platform":"linux","outputs":["app"]},
     {"name":"build","platform":"mac","outputs":["app"]}]}
   `
+
+// The path of one of the attempts in `two_platforms`, on the branch main.
+pub fn attempt_path(run: Int, platform: Str, attempt: Int) -> Text {
+  "/branches/main/runs/{run}/jobs/build/{platform}/attempts/{attempt}"
+}
+
+pub fn declare_run(run: Int) {
+  expect builder().put("/branches/main/runs/{run}", two_platforms).status() == 201
+}
+
+pub fn put_file(path: Str, contents: Str, kind: Str = "package") -> Reply {
+  builder().call_with_bytes("PUT", "{path}?kind={kind}", contents)
+}

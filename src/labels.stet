@@ -22,6 +22,12 @@ pub type RunNumber = Int where it >= 0
 pub data RunId is Json { branch: Branch, number: RunNumber }
 pub RunId is Ordered
 
+pub type AttemptNumber = Int where 1 <= it <= 1_000
+
+// Says exactly which artifact is meant.
+pub data Label is Json { run: RunId, job: Name, platform: Name, attempt: AttemptNumber, name: Name }
+pub Label is Ordered
+
 expect Name.of("My App 1.0.dmg") is not none
 expect Name.of(each("", ".", "..", "a/b", "a\\b", "a\nb")) is none
 expect Branch.of("release/1.0") is not none

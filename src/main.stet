@@ -5,16 +5,27 @@
 import cores
 import settings
 import system
+import server/attachments
 import server/config
 import server/http
 import server/saved_state
 import ./access { Keyring }
+import ./api/artifacts
 import ./api/runs
 import ./state { database }
 
 fn add_routes(edit router: http.Router<Text>) {
   runs.add_routes(edit router)
+  artifacts.add_routes(edit router)
   router.health("/healthz", () => true)
+}
+
+// Each branch owns its files. Only the disk limits their total size.
+const store_options = saved_state.Options {
+  files: attachments.Options {
+    max_bytes_per_owner: system.no_limit,
+    max_files_per_owner: 1_000_000,
+  },
 }
 
 pub fn main() {
@@ -26,7 +37,7 @@ pub fn main() {
 
   // Check the settings first, since opening the data may upgrade it, and that can't be undone.
   http_config.validate(host)
-  with saved_state.Store = database.open() {
+  with saved_state.Store = database.open(store_options) {
     cores.each(config.core_count(port), _ => {
       http.serve(
         host,

@@ -1,0 +1,85 @@
+// The routes for uploading and downloading artifacts.
+import error
+import server/attachments
+import server/http { Request, SignedIn, WithSlashes }
+import server/rules
+import server/verbs { Verbs }
+import ../access { Builder }
+import ../builds
+import ../labels { AttemptNumber, Label, Name, RunNumber }
+import ../state { database, Kind }
+import ./paths
+import ./views
+
+const max_artifact_bytes = 4 << 30
+
+pub fn add_routes(edit router: http.Router<Text>) {
+  router.with(http.Options { max_body: max_artifact_bytes, stream_body: true }, group => {
+    group.write_stream(
+      "PUT /branches/:branch*/runs/:run/jobs/:job/:platform/attempts/:attempt/files/:name",
+      upload,
+    )
+  })
+
+  router.stream(
+    "GET /branches/:branch*/runs/:run/jobs/:job/:platform/attempts/:attempt/files/:name",
+    download,
+  )
+}
+
+data UploadQuery is http.Query { kind: Kind }
+
+fn upload(
+  by: Builder,
+  edit out: http.Stream,
+  request: Request,
+  branch: WithSlashes,
+  run: RunNumber,
+  job: Name,
+  platform: Name,
+  attempt: AttemptNumber,
+  name: Name,
+  query: UploadQuery,
+) {
+  label = Label { run: paths.run(branch, run), job, platform, attempt, name }
+  attachments.receive(
+    request,
+    rules.caller(by.caller),
+    database.upload_folder(),
+    max_artifact_bytes,
+    edit out,
+    database,
+    // This runs before the body is read, so a wrong label doesn't cost a whole upload.
+    (state, _) => {
+      builds.check_job(state, label.run, job, platform)
+      label.run.branch
+    },
+    (state, tx, file) => {
+      news = builds.add_artifact(edit state, label, query.kind, file, tx.now)
+      http.json_of(news.status, views.artifact(state, label))
+    },
+  )
+}
+
+fn download(
+  _: SignedIn<Text>,
+  edit out: http.Stream,
+  request: Request,
+  branch: WithSlashes,
+  run: RunNumber,
+  job: Name,
+  platform: Name,
+  attempt: AttemptNumber,
+  name: Name,
+) {
+  label = Label { run: paths.run(branch, run), job, platform, attempt, name }
+  file = database.read(request, state => error.found(state.artifacts.get(label)).file)
+  attachments.send(
+    request,
+    database.upload_folder(),
+    file,
+    "application/octet-stream",
+    name,
+    edit out,
+  )
+}

@@ -1,0 +1,69 @@
+import codec
+import sha256
+import tasks
+import server/scenarios { anonymous, power_loss, start }
+import ../clients {
+  attempt_path, builder, declare_run, developer, manager, two_platforms, put_file, with_server,
+}
+
+with scenarios
+
+const app = attempt_path(1, "linux", 1) + "/files/app"
+
+test "what's uploaded can be downloaded, even after a power failure" {
+  with_server(() => {
+    declare_run(1)
+    bytes = List<u8>.filled_by(256, i => u8(i))
+    saved = builder().call_with_bytes("PUT", "{app}?kind=package", bytes)
+    expect saved.status() == 201 and saved.int_at("size") == 256
+    expect saved.text_at("sha256") == codec.hex(sha256.sha256(bytes))
+
+    power_loss()
+    start([])
+    expect developer().get(saved.text_at("url")).bytes() == bytes
+  })
+}
+
+test "an odd name and an empty file come back from their URL" {
+  with_server(() => {
+    run = "/branches/fix%2F%231/runs/1"
+    expect builder().put(run, two_platforms).status() == 201
+    saved = put_file("{run}/jobs/build/mac/attempts/1/files/50%25%20caf%C3%A9%3F.log", "", "log")
+    expect saved.text_at("label.name") == "50% café?.log"
+    fetched = developer().get(saved.text_at("url"))
+    expect fetched.status() == 200 and fetched.body == ""
+  })
+}
+
+test "an upload can be repeated, but not replaced" {
+  with_server(() => {
+    declare_run(1)
+    expect put_file(app, "one").status() == 201
+    expect put_file(app, "one").status() == 200
+    expect put_file(app, "two").text_at("error") == "artifact_differs"
+    expect put_file(app, "one", "log").text_at("error") == "artifact_differs"
+    expect developer().get(app).body == "one"
+  })
+}
+
+test "when two machines upload under one label, the one that's told 201 is kept" {
+  with_server(() => {
+    declare_run(1)
+    statuses = simulate(only: [], () => tasks.map_index(2, i => put_file(app, "from {i}").status()))
+    expect statuses.sorted() == [201, 409]
+    expect some(developer().get(app).body) == statuses.find(201).map(i => "from {i}")
+  })
+}
+
+test "an upload needs a declared job, a kind and a build machine's token" {
+  with_server(() => {
+    expect put_file(app, "one").status() == 404
+    declare_run(1)
+    expect put_file(app.replace("linux", "bsd"), "one").status() == 404
+    expect put_file(app.replace("attempts/1", "attempts/0"), "one").status() == 404
+    expect put_file(app, "one", "picture").status() == 400
+    expect manager().call_with_bytes("PUT", "{app}?kind=log", "one").status() == 403
+    expect developer().get(app).status() == 404
+    expect anonymous().get(app).status() == 401
+  })
+}
