@@ -1,9 +1,9 @@
 // Records what build machines report. Each report can safely be sent again.
 import error
 import server/attachments { File }
-import ./labels { Label, Name, RunId }
+import ./labels { AttemptNumber, JobId, Label, RunId }
 import ./plans { Plan }
-import ./state { Artifact, Kind, State }
+import ./state { Artifact, Kind, Outcome, State }
 
 // Whether a report told us anything.
 pub table News | status: u16 {
@@ -23,15 +23,15 @@ pub fn declare(edit state: State, run: RunId, plan: Plan) -> News {
 }
 
 // Fails unless the run was declared with this job.
-pub fn check_job(state: State, run: RunId, job: Name, platform: Name) {
-  plan = state.runs.get(run) else fail error.not_found("This run hasn't been declared.")
-  if not plan.jobs.any(planned => planned.name == job and planned.platform == platform) {
+pub fn check_job(state: State, id: JobId) {
+  if not state.plan_of(id.run).jobs
+      .any(job => job.name == id.name and job.platform == id.platform) {
     fail error.not_found("This run has no such job on this platform.")
   }
 }
 
 pub fn add_artifact(edit state: State, label: Label, kind: Kind, file: File, now: Moment) -> News {
-  check_job(state, label.run, label.job, label.platform)
+  check_job(state, label.job_id())
   if state.artifacts.get(label) is some(earlier) {
     if earlier.sha256 == file.sha256 and earlier.kind == kind { return :repeat }
     fail error.conflict("This attempt has another file by that name.", code: "artifact_differs")
@@ -39,5 +39,20 @@ pub fn add_artifact(edit state: State, label: Label, kind: Kind, file: File, now
 
   artifact = Artifact { kind, size: file.blob.size, sha256: file.sha256, uploaded_at: now, file }
   state.artifacts.insert(label, artifact)
+  attempt = (label.job_id(), label.attempt)
+  if not state.attempts.has(attempt) { state.attempts.insert(attempt, :running) }
+  :first
+}
+
+// A result may arrive before the attempt's files do.
+pub fn report(edit state: State, job: JobId, attempt: AttemptNumber, outcome: Outcome) -> News {
+  check_job(state, job)
+  earlier = state.attempts.get((job, attempt))
+  if earlier == outcome { return :repeat }
+  if earlier is some(:passed | :failed) {
+    fail error.conflict("This attempt has already ended.", code: "attempt_ended")
+  }
+
+  state.attempts.put((job, attempt), outcome)
   :first
 }

@@ -1,4 +1,5 @@
 // The server and its callers, for scenes.
+import json
 import server/scenarios { Reply, TestClient, as_user }
 import ./main
 
@@ -38,4 +39,8 @@ pub fn declare_run(run: Int) {
 
 pub fn put_file(path: Str, contents: Str, kind: Str = "package") -> Reply {
   builder().call_with_bytes("PUT", "{path}?kind={kind}", contents)
+}
+
+pub fn finish(attempt: Str, outcome: Str) -> Reply {
+  builder().put(attempt, json.object().put("outcome", outcome).finish())
 }

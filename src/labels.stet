@@ -24,9 +24,18 @@ pub RunId is Ordered
 
 pub type AttemptNumber = Int where 1 <= it <= 1_000
 
+pub data JobId { run: RunId, name: Name, platform: Name }
+pub JobId is Ordered
+
 // Says exactly which artifact is meant.
 pub data Label is Json { run: RunId, job: Name, platform: Name, attempt: AttemptNumber, name: Name }
 pub Label is Ordered
+
+pub fn JobId.label(self, attempt: AttemptNumber, name: Name) -> Label {
+  Label { run: @run, job: @name, platform: @platform, attempt, name }
+}
+
+pub fn Label.job_id(self) -> JobId { JobId { run: @run, name: @job, platform: @platform } }
 
 expect Name.of("My App 1.0.dmg") is not none
 expect Name.of(each("", ".", "..", "a/b", "a\\b", "a\nb")) is none

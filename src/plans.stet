@@ -1,6 +1,6 @@
 // What a run has to do before it counts as passing.
 import json { Json }
-import ./labels { Name }
+import ./labels { JobId, Name, RunId }
 
 pub const max_jobs = 1_000
 pub const max_required_files = 5_000
@@ -8,6 +8,8 @@ pub const max_required_files = 5_000
 // `outputs` are the files that the job has to upload. A job with none, such as a lint, still has to
 // pass.
 pub data Job is Json { name: Name, platform: Name, outputs: List<Name> = [] }
+
+pub fn Job.id_in(self, run: RunId) -> JobId { JobId { run, name: @name, platform: @platform } }
 
 // A place in a run's set, and the job that has to fill it.
 pub data Slot { name: Name, platform: Name, job: Name }

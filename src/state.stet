@@ -1,11 +1,15 @@
 // The stored data, and the rules that every change to it has to follow.
+import error
 import json { Json }
 import server/attachments { File }
 import server/saved_state { Tx }
 import server/store
 import ./access { builder_role }
-import ./labels { Label, RunId }
+import ./labels { AttemptNumber, JobId, Label, RunId }
 import ./plans { Plan }
+
+pub type Outcome = running | passed | failed
+pub Outcome is Json
 
 pub type Kind = package | report | log
 pub Kind is Json
@@ -14,6 +18,7 @@ pub data Artifact { kind: Kind, size: Size, sha256: Text, uploaded_at: Moment, f
 
 pub type State {
   pub runs: store.Table<RunId, Plan> = store.Table(),
+  pub attempts: store.Table<(JobId, AttemptNumber), Outcome> = store.Table(),
   pub artifacts: store.Table<Label, Artifact> = store.Table(),
 }
 
@@ -21,21 +26,33 @@ pub State is store.Tables
 
 pub const database = saved_state.Database<State>.new()
 
+pub fn State.plan_of(self, run: RunId) -> Plan {
+  @runs.get(run) else fail error.not_found("This run hasn't been declared.")
+}
+
 pub State is saved_state.Stored {
   keeps_files = true
 
   fn rules(before: State, after: State, edit tx: Tx) {
-    State { runs, artifacts } = after
+    State { runs, attempts, artifacts } = after
 
     plans_are_final = runs.all_old_rows(before.runs, _ => false)
     kept_plans = tx.keeps_rule("a run's plan never changes", plans_are_final)
     proved require kept_plans
+
+    results_are_final = attempts.all_changes(before.attempts, (_, earlier, later) => {
+      later is not none and earlier is none | some(:running)
+    })
+
+    kept_results = tx.keeps_rule("an attempt's result never changes", results_are_final)
+    proved require kept_results
 
     artifacts_are_final = artifacts.all_old_rows(before.artifacts, _ => false)
     kept_artifacts = tx.keeps_rule("an artifact never changes", artifacts_are_final)
     proved require kept_artifacts
 
     is_build_unchanged = runs.all_changes(before.runs, (_, _, _) => false)
+      and attempts.all_changes(before.attempts, (_, _, _) => false)
       and artifacts.all_changes(before.artifacts, (_, _, _) => false)
     tx.guard_rule(
       "only a build machine records a build",

@@ -51,7 +51,7 @@ fn upload(
     database,
     // This runs before the body is read, so a wrong label doesn't cost a whole upload.
     (state, _) => {
-      builds.check_job(state, label.run, job, platform)
+      builds.check_job(state, label.job_id())
       label.run.branch
     },
     (state, tx, file) => {

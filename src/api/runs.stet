@@ -1,16 +1,19 @@
 // The routes for declaring runs and following their progress.
 import json { Json }
-import server/http { Request, Response, WithSlashes }
+import server/http { Request, Response, SignedIn, WithSlashes }
 import server/verbs { Verbs }
 import ../access { Builder }
 import ../builds
-import ../labels { RunNumber }
+import ../labels { AttemptNumber, JobId, Name, RunId, RunNumber }
 import ../plans { Commit, Job, Plan }
-import ../state { database }
+import ../progress { JobStatus }
+import ../state { database, Outcome, State }
 import ./paths
 
 pub fn add_routes(edit router: http.Router<Text>) {
   router.write("PUT /branches/:branch*/runs/:run", declare)
+  router.read("GET /branches/:branch*/runs/:run", show)
+  router.write("PUT /branches/:branch*/runs/:run/jobs/:job/:platform/attempts/:attempt", report)
 }
 
 data SentPlan is Json { commit: Commit, jobs: List<Job> }
@@ -25,6 +28,53 @@ fn declare(
   id = paths.run(branch, run)
   plan = Plan { commit: sent.commit, jobs: sent.jobs }
   database.write(request, by.caller, (state, _) => {
-    http.json_of(builds.declare(edit state, id, plan).status, id)
+    news = builds.declare(edit state, id, plan)
+    http.json_of(news.status, run_view(state, id))
   })
+}
+
+fn show(_: SignedIn<Text>, request: Request, branch: WithSlashes, run: RunNumber) -> RunView {
+  id = paths.run(branch, run)
+  database.read(request, state => run_view(state, id))
+}
+
+data Report is Json { outcome: Outcome }
+
+fn report(
+  by: Builder,
+  request: Request,
+  branch: WithSlashes,
+  run: RunNumber,
+  job: Name,
+  platform: Name,
+  attempt: AttemptNumber,
+  sent: Report,
+) -> Response {
+  id = JobId { run: paths.run(branch, run), name: job, platform }
+  database.write(request, by.caller, (state, _) => {
+    http.json_of(builds.report(edit state, id, attempt, sent.outcome).status, sent)
+  })
+}
+
+data JobView {
+  name: Name,
+  platform: Name,
+  outputs: List<Name>,
+  attempt: AttemptNumber?,
+  status: JobStatus,
+}
+
+data RunView is Json { run: RunId, commit: Commit, jobs: List<JobView> }
+
+fn run_view(state: State, run: RunId) -> RunView {
+  plan = state.plan_of(run)
+  jobs = plan.jobs.map(job => JobView {
+    name: job.name,
+    platform: job.platform,
+    outputs: job.outputs,
+    attempt: progress.last_attempt(state, job.id_in(run)),
+    status: progress.status(state, run, job),
+  })
+
+  RunView { run, commit: plan.commit, jobs }
 }

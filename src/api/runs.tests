@@ -1,5 +1,8 @@
 import server/scenarios { anonymous, kill, start }
-import ../clients { builder, developer, manager, two_platforms, with_server }
+import ../clients {
+  attempt_path, builder, declare_run, developer, finish, manager, put_file, two_platforms,
+  with_server,
+}
 
 with scenarios
 
@@ -19,7 +22,7 @@ test "a run is declared once, and its plan survives a crash" {
 test "a branch's name may have slashes" {
   with_server(() => {
     declared = builder().put("/branches/release%2F1.0/runs/1", two_platforms)
-    expect declared.text_at("branch") == "release/1.0"
+    expect declared.text_at("run.branch") == "release/1.0"
     expect builder().put("/branches/a%20b/runs/1", two_platforms).status() == 404
   })
 }
@@ -36,5 +39,40 @@ test "only a build machine declares a run" {
     expect anonymous().put(run, two_platforms).status() == 401
     expect developer().put(run, two_platforms).status() == 403
     expect manager().put(run, two_platforms).status() == 403
+  })
+}
+
+fn linux_status() -> Text { developer().get(run).text_at("jobs.0.status") }
+
+test "a job's highest attempt decides its status, whichever ends last" {
+  with_server(() => {
+    declare_run(1)
+    expect linux_status() == "waiting"
+    expect put_file(attempt_path(1, "linux", 1) + "/files/app", "one").status() == 201
+    expect linux_status() == "running"
+    expect finish(attempt_path(1, "linux", 2), "failed").status() == 201
+    expect finish(attempt_path(1, "linux", 1), "passed").status() == 201
+    expect linux_status() == "failed"
+
+    // Attempt 1's file doesn't stand in for the one that attempt 10 has yet to send.
+    expect finish(attempt_path(1, "linux", 10), "passed").status() == 201
+    expect linux_status() == "missing_output"
+    expect put_file(attempt_path(1, "linux", 10) + "/files/app", "ten").status() == 201
+    expect linux_status() == "passed" and developer().get(run).int_at("jobs.0.attempt") == 10
+    expect developer().get(run).text_at("jobs.1.status") == "waiting"
+  })
+}
+
+test "a result can be repeated, but not changed" {
+  with_server(() => {
+    attempt = attempt_path(1, "linux", 1)
+    expect finish(attempt, "failed").status() == 404
+    declare_run(1)
+    expect finish(attempt, "running").status() == 201
+    expect finish(attempt, "failed").status() == 201
+    expect finish(attempt, "failed").status() == 200
+    expect finish(attempt, "passed").text_at("error") == "attempt_ended"
+    expect finish(attempt, "running").text_at("error") == "attempt_ended"
+    expect developer().put(attempt, `{"outcome":"failed"}`).status() == 403
   })
 }

@@ -1,0 +1,32 @@
+// How far each of a run's jobs has got. A job's highest attempt decides that, so a job that isn't
+// rerun keeps its earlier success.
+import json { Json }
+import ./labels { AttemptNumber, JobId, RunId }
+import ./plans { Job }
+import ./state { State }
+
+pub type JobStatus = waiting | running | failed | missing_output | passed
+pub JobStatus is Json
+
+pub fn last_attempt(state: State, job: JobId) -> AttemptNumber? {
+  claim if result is some(last) { state.attempts.has((job, last)) }
+  claim every other: AttemptNumber {
+    if state.attempts.has((job, other)) { result is some(last) and other <= last }
+  }
+
+  keys = state.attempts.all().under(job).keys()
+  prove every key in keys { state.attempts.has(key) }
+  prove every key in keys { key.0 == job }
+  keys.map(key => key.1).max()
+}
+
+pub fn status(state: State, run: RunId, job: Job) -> JobStatus {
+  id = job.id_in(run)
+  attempt = last_attempt(state, id) else return :waiting
+  match state.attempts.get((id, attempt)) else panic("the last attempt is in the table") {
+    :running => :running
+    :failed => :failed
+    :passed if job.outputs.all(name => state.artifacts.has(id.label(attempt, name))) => :passed
+    :passed => :missing_output
+  }
+}
