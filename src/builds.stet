@@ -3,6 +3,7 @@ import error
 import server/attachments { File }
 import ./labels { AttemptNumber, JobId, Label, RunId }
 import ./plans { Plan }
+import ./sets
 import ./state { Artifact, Kind, Outcome, State }
 
 // Whether a report told us anything.
@@ -41,11 +42,18 @@ pub fn add_artifact(edit state: State, label: Label, kind: Kind, file: File, now
   state.artifacts.insert(label, artifact)
   attempt = (label.job_id(), label.attempt)
   if not state.attempts.has(attempt) { state.attempts.insert(attempt, :running) }
+  sets.complete_if_passing(edit state, label.run, now)
   :first
 }
 
 // A result may arrive before the attempt's files do.
-pub fn report(edit state: State, job: JobId, attempt: AttemptNumber, outcome: Outcome) -> News {
+pub fn report(
+  edit state: State,
+  job: JobId,
+  attempt: AttemptNumber,
+  outcome: Outcome,
+  now: Moment,
+) -> News {
   check_job(state, job)
   earlier = state.attempts.get((job, attempt))
   if earlier == outcome { return :repeat }
@@ -54,5 +62,6 @@ pub fn report(edit state: State, job: JobId, attempt: AttemptNumber, outcome: Ou
   }
 
   state.attempts.put((job, attempt), outcome)
+  sets.complete_if_passing(edit state, job.run, now)
   :first
 }

@@ -44,3 +44,15 @@ pub fn put_file(path: Str, contents: Str, kind: Str = "package") -> Reply {
 pub fn finish(attempt: Str, outcome: Str) -> Reply {
   builder().put(attempt, json.object().put("outcome", outcome).finish())
 }
+
+// Uploads an attempt's "app", whose contents say where it came from, and reports the result.
+pub fn build(run: Int, platform: Str, attempt: Int, outcome: Str) {
+  path = attempt_path(run, platform, attempt)
+  expect put_file("{path}/files/app", "run {run} {platform} {attempt}").status() == 201
+  expect finish(path, outcome).status() == 201
+}
+
+pub fn pass_run(run: Int) {
+  declare_run(run)
+  for platform in ["linux", "mac"] { build(run, platform, 1, "passed") }
+}

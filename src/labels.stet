@@ -22,6 +22,9 @@ pub type RunNumber = Int where it >= 0
 pub data RunId is Json { branch: Branch, number: RunNumber }
 pub RunId is Ordered
 
+// For a table whose rows are read a branch at a time.
+pub fn RunId.key(self) -> (Branch, RunNumber) { (@branch, @number) }
+
 pub type AttemptNumber = Int where 1 <= it <= 1_000
 
 pub data JobId { run: RunId, name: Name, platform: Name }

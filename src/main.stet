@@ -12,11 +12,13 @@ import server/saved_state
 import ./access { Keyring }
 import ./api/artifacts
 import ./api/runs
+import ./api/sets
 import ./state { database }
 
 fn add_routes(edit router: http.Router<Text>) {
   runs.add_routes(edit router)
   artifacts.add_routes(edit router)
+  sets.add_routes(edit router)
   router.health("/healthz", () => true)
 }
 

@@ -5,7 +5,7 @@ import server/attachments { File }
 import server/saved_state { Tx }
 import server/store
 import ./access { builder_role }
-import ./labels { AttemptNumber, JobId, Label, RunId }
+import ./labels { AttemptNumber, Branch, JobId, Label, RunId, RunNumber }
 import ./plans { Plan }
 
 pub type Outcome = running | passed | failed
@@ -16,10 +16,13 @@ pub Kind is Json
 
 pub data Artifact { kind: Kind, size: Size, sha256: Text, uploaded_at: Moment, file: File }
 
+pub data PassingSet { members: List<Label>, completed_at: Moment }
+
 pub type State {
   pub runs: store.Table<RunId, Plan> = store.Table(),
   pub attempts: store.Table<(JobId, AttemptNumber), Outcome> = store.Table(),
   pub artifacts: store.Table<Label, Artifact> = store.Table(),
+  pub sets: store.Table<(Branch, RunNumber), PassingSet> = store.Table(),
 }
 
 pub State is store.Tables
@@ -34,7 +37,7 @@ pub State is saved_state.Stored {
   keeps_files = true
 
   fn rules(before: State, after: State, edit tx: Tx) {
-    State { runs, attempts, artifacts } = after
+    State { runs, attempts, artifacts, sets } = after
 
     plans_are_final = runs.all_old_rows(before.runs, _ => false)
     kept_plans = tx.keeps_rule("a run's plan never changes", plans_are_final)
@@ -51,9 +54,14 @@ pub State is saved_state.Stored {
     kept_artifacts = tx.keeps_rule("an artifact never changes", artifacts_are_final)
     proved require kept_artifacts
 
+    sets_are_final = sets.all_old_rows(before.sets, _ => false)
+    kept_sets = tx.keeps_rule("a set is never changed or withdrawn", sets_are_final)
+    proved require kept_sets
+
     is_build_unchanged = runs.all_changes(before.runs, (_, _, _) => false)
       and attempts.all_changes(before.attempts, (_, _, _) => false)
       and artifacts.all_changes(before.artifacts, (_, _, _) => false)
+      and sets.all_changes(before.sets, (_, _, _) => false)
     tx.guard_rule(
       "only a build machine records a build",
       tx.role == builder_role or is_build_unchanged,

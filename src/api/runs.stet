@@ -51,8 +51,8 @@ fn report(
   sent: Report,
 ) -> Response {
   id = JobId { run: paths.run(branch, run), name: job, platform }
-  database.write(request, by.caller, (state, _) => {
-    http.json_of(builds.report(edit state, id, attempt, sent.outcome).status, sent)
+  database.write(request, by.caller, (state, tx) => {
+    http.json_of(builds.report(edit state, id, attempt, sent.outcome, tx.now).status, sent)
   })
 }
 
@@ -64,7 +64,7 @@ data JobView {
   status: JobStatus,
 }
 
-data RunView is Json { run: RunId, commit: Commit, jobs: List<JobView> }
+data RunView is Json { run: RunId, commit: Commit, has_set: Bool, jobs: List<JobView> }
 
 fn run_view(state: State, run: RunId) -> RunView {
   plan = state.plan_of(run)
@@ -76,5 +76,5 @@ fn run_view(state: State, run: RunId) -> RunView {
     status: progress.status(state, run, job),
   })
 
-  RunView { run, commit: plan.commit, jobs }
+  RunView { run, commit: plan.commit, has_set: state.sets.has(run.key()), jobs }
 }
