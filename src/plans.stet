@@ -14,11 +14,25 @@ pub fn Job.id_in(self, run: RunId) -> JobId { JobId { run, name: @name, platform
 // A place in a run's set, and the job that has to fill it.
 pub data Slot { name: Name, platform: Name, job: Name }
 
+pub fn Slot.place(self) -> (Name, Name) { (@name, @platform) }
+
 pub type Commit = Text where 1 <= it.size <= 255
 
 pub data Plan { commit: Commit, jobs: List<Job> }
 
 pub fn Plan.slots(self) -> List<Slot> {
+  claim every job in @jobs {
+    every name in job.outputs {
+      result.has(Slot { name, platform: job.platform, job: job.name })
+    }
+  }
+
+  claim every slot in result {
+    any job in @jobs {
+      job.name == slot.job and job.platform == slot.platform and job.outputs.has(slot.name)
+    }
+  }
+
   @jobs.flat_map(job => job.outputs.map(name => Slot {
     name,
     platform: job.platform,
@@ -34,15 +48,23 @@ pub table Flaw    | message: Literal {
 }
 
 pub fn Plan.flaw(self) -> Flaw? {
+  claim if result is none {
+    every slot in @slots() { @slots().count(other => other.place() == slot.place()) == 1 }
+  }
+
   slots = @slots()
   if slots.is_empty() { return :no_outputs }
   if @jobs.size > max_jobs or slots.size > max_required_files { return :too_large }
   if has_repeats(@jobs.map(job => (job.name, job.platform))) { return :repeated_job }
-  if has_repeats(slots.map(slot => (slot.name, slot.platform))) { return :repeated_output }
+  if has_repeats(slots.map(slot => slot.place())) { return :repeated_output }
   none
 }
 
 fn has_repeats(pairs: [(Name, Name)]) -> Bool {
+  claim if not result {
+    every pair in pairs { pairs.count(other => other == pair) == 1 }
+  }
+
   var seen = Set<(Name, Name)>()
   for pair in pairs {
     if seen.has(pair) { return true }

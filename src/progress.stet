@@ -20,7 +20,16 @@ pub fn last_attempt(state: State, job: JobId) -> AttemptNumber? {
   keys.map(key => key.1).max()
 }
 
+pub spec fn has_passed(state: State, run: RunId, job: Job) -> Bool {
+  id = job.id_in(run)
+  last_attempt(state, id) is some(attempt)
+    and state.attempts.row((id, attempt)) == :passed
+    and every name in job.outputs { state.artifacts.has(id.label(attempt, name)) }
+}
+
 pub fn status(state: State, run: RunId, job: Job) -> JobStatus {
+  claim (result is :passed) == has_passed(state, run, job)
+
   id = job.id_in(run)
   attempt = last_attempt(state, id) else return :waiting
   match state.attempts.get((id, attempt)) else panic("the last attempt is in the table") {

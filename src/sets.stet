@@ -6,8 +6,60 @@ import ./state { PassingSet, State }
 
 // Returns the artifacts that make up the run's set, or none unless every job has passed.
 pub fn assemble(state: State, run: RunId, plan: Plan) -> List<Label>? {
+  claim (result is not none) == every job in plan.jobs { progress.has_passed(state, run, job) }
+
+  // It has exactly one file for each required name and platform, and no others.
+  claim if result is some(members) and plan.flaw() is none {
+    every job in plan.jobs {
+      every name in job.outputs {
+        members.count(member => member.name == name and member.platform == job.platform) == 1
+      }
+    }
+  }
+
+  claim if result is some(members) {
+    every member in members {
+      any job in plan.jobs {
+        job.id_in(run) == member.job_id() and job.outputs.has(member.name)
+      }
+    }
+  }
+
+  // No file is from another run, or from an attempt that failed or has been run again.
+  claim if result is some(members) {
+    every member in members {
+      member.run == run
+        and state.artifacts.has(member)
+        and state.attempts.row((member.job_id(), member.attempt)) == :passed
+        and progress.last_attempt(state, member.job_id()) == member.attempt
+    }
+  }
+
   if not plan.jobs.all(job => progress.status(state, run, job) is :passed) { return none }
-  plan.slots().map(slot => filling(state, run, slot))
+  slots = plan.slots()
+  members = slots.map(slot => filling(state, run, slot))
+  prove every slot in slots {
+    members.count(member => member.name == slot.name and member.platform == slot.platform)
+      == slots.count(other => other.place() == slot.place())
+  } by {
+    same_counts(members, slots, slot)
+  }
+
+  members
+}
+
+proof fn same_counts(members: [Label], slots: [Slot], slot: Slot) {
+  require members.size == slots.size
+  require every i in 0..slots.size {
+    members[i].name == slots[i].name and members[i].platform == slots[i].platform
+  }
+
+  claim members.count(member => member.name == slot.name and member.platform == slot.platform)
+    == slots.count(other => other.place() == slot.place())
+
+  if slots.size > 0 {
+    same_counts(members[..members.size - 1], slots[..slots.size - 1], slot)
+  }
 }
 
 fn filling(state: State, run: RunId, slot: Slot) -> Label {
@@ -26,6 +78,11 @@ pub fn complete_if_passing(edit state: State, run: RunId, now: Moment) {
 
 // The branch's highest-numbered run that has a set. When each run finished plays no part.
 pub fn latest(state: State, branch: Branch) -> RunNumber? {
+  claim if result is some(number) { state.sets.has((branch, number)) }
+  claim every other: RunNumber {
+    if state.sets.has((branch, other)) { result is some(number) and other <= number }
+  }
+
   newest = state.sets.all().under(branch).reversed().limit(1).keys()
   (try newest.first()).1
 }

@@ -7,6 +7,7 @@ import server/store
 import ./access { builder_role }
 import ./labels { AttemptNumber, Branch, JobId, Label, RunId, RunNumber }
 import ./plans { Plan }
+import ./sets { assemble }
 
 pub type Outcome = running | passed | failed
 pub Outcome is Json
@@ -43,6 +44,11 @@ pub State is saved_state.Stored {
     kept_plans = tx.keeps_rule("a run's plan never changes", plans_are_final)
     proved require kept_plans
 
+    plans_are_sound =
+      runs.all_changes(before.runs, (_, _, plan) => plan is some(saved) and saved.flaw() is none)
+    kept_sound = tx.keeps_rule("a run's plan has no flaw", plans_are_sound)
+    proved require kept_sound
+
     results_are_final = attempts.all_changes(before.attempts, (_, earlier, later) => {
       later is not none and earlier is none | some(:running)
     })
@@ -57,6 +63,17 @@ pub State is saved_state.Stored {
     sets_are_final = sets.all_old_rows(before.sets, _ => false)
     kept_sets = tx.keeps_rule("a set is never changed or withdrawn", sets_are_final)
     proved require kept_sets
+
+    sets_are_assembled = sets.all_changes(before.sets, ((branch, number), _, set) => {
+      run = RunId { branch, number }
+      runs.get(run) is some(plan)
+        and set is some(saved)
+        and assemble(after, run, plan) == saved.members
+    })
+
+    kept_assembled =
+      tx.keeps_rule("a set is saved only as its run's jobs made it", sets_are_assembled)
+    proved require kept_assembled
 
     is_build_unchanged = runs.all_changes(before.runs, (_, _, _) => false)
       and attempts.all_changes(before.attempts, (_, _, _) => false)
