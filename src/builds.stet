@@ -65,3 +65,11 @@ pub fn report(
   sets.complete_if_passing(edit state, job.run, now)
   :first
 }
+
+pub fn add_input(edit state: State, run: RunId, input: Label, now: Moment) -> News {
+  _ = state.plan_of(run)
+  _ = state.artifact_at(input)
+  if state.inputs.has((run, input)) { return :repeat }
+  state.inputs.insert((run, input), now)
+  :first
+}

@@ -1,6 +1,7 @@
 // The server and its callers, for scenes.
 import json
 import server/scenarios { Reply, TestClient, as_user }
+import ./labels { Label, Name, RunId }
 import ./main
 
 pub fn with_server(scene: fn()) {
@@ -55,4 +56,14 @@ pub fn build(run: Int, platform: Str, attempt: Int, outcome: Str) {
 pub fn pass_run(run: Int) {
   declare_run(run)
   for platform in ["linux", "mac"] { build(run, platform, 1, "passed") }
+}
+
+// The label of the "app" from a run's first attempt, as JSON.
+pub fn app_label(number: Size, platform: Name) -> Text {
+  run = RunId { branch: "main", number }
+  json.encode(Label { run, job: "build", platform, attempt: 1, name: "app" })
+}
+
+pub fn add_input(run: Int, label: Str) -> Reply {
+  builder().post("/branches/main/runs/{run}/inputs", label)
 }

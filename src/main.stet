@@ -11,6 +11,7 @@ import server/http
 import server/saved_state
 import ./access { Keyring }
 import ./api/artifacts
+import ./api/inputs
 import ./api/runs
 import ./api/sets
 import ./state { database }
@@ -19,6 +20,7 @@ fn add_routes(edit router: http.Router<Text>) {
   runs.add_routes(edit router)
   artifacts.add_routes(edit router)
   sets.add_routes(edit router)
+  inputs.add_routes(edit router)
   router.health("/healthz", () => true)
 }
 

@@ -24,6 +24,9 @@ pub type State {
   pub attempts: store.Table<(JobId, AttemptNumber), Outcome> = store.Table(),
   pub artifacts: store.Table<Label, Artifact> = store.Table(),
   pub sets: store.Table<(Branch, RunNumber), PassingSet> = store.Table(),
+
+  // What each run was directly built from, and when it said so.
+  pub inputs: store.Table<(RunId, Label), Moment> = store.Table(),
 }
 
 pub State is store.Tables
@@ -34,11 +37,15 @@ pub fn State.plan_of(self, run: RunId) -> Plan {
   @runs.get(run) else fail error.not_found("This run hasn't been declared.")
 }
 
+pub fn State.artifact_at(self, label: Label) -> Artifact {
+  @artifacts.get(label) else fail error.not_found("No artifact has this label.")
+}
+
 pub State is saved_state.Stored {
   keeps_files = true
 
   fn rules(before: State, after: State, edit tx: Tx) {
-    State { runs, attempts, artifacts, sets } = after
+    State { runs, attempts, artifacts, sets, inputs } = after
 
     plans_are_final = runs.all_old_rows(before.runs, _ => false)
     kept_plans = tx.keeps_rule("a run's plan never changes", plans_are_final)
@@ -75,10 +82,15 @@ pub State is saved_state.Stored {
       tx.keeps_rule("a set is saved only as its run's jobs made it", sets_are_assembled)
     proved require kept_assembled
 
+    inputs_are_final = inputs.all_old_rows(before.inputs, _ => false)
+    kept_inputs = tx.keeps_rule("what a run was built from is never forgotten", inputs_are_final)
+    proved require kept_inputs
+
     is_build_unchanged = runs.all_changes(before.runs, (_, _, _) => false)
       and attempts.all_changes(before.attempts, (_, _, _) => false)
       and artifacts.all_changes(before.artifacts, (_, _, _) => false)
       and sets.all_changes(before.sets, (_, _, _) => false)
+      and inputs.all_changes(before.inputs, (_, _, _) => false)
     tx.guard_rule(
       "only a build machine records a build",
       tx.role == builder_role or is_build_unchanged,

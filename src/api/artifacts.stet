@@ -1,5 +1,4 @@
 // The routes for uploading and downloading artifacts.
-import error
 import server/attachments
 import server/http { Request, SignedIn, WithSlashes }
 import server/rules
@@ -73,7 +72,7 @@ fn download(
   name: Name,
 ) {
   label = Label { run: paths.run(branch, run), job, platform, attempt, name }
-  file = database.read(request, state => error.found(state.artifacts.get(label)).file)
+  file = database.read(request, state => state.artifact_at(label).file)
   attachments.send(
     request,
     database.upload_folder(),

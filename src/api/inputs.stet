@@ -1,0 +1,47 @@
+// The routes for recording what a run was built from.
+import server/http { Request, Response, SignedIn, WithSlashes }
+import server/verbs { Verbs }
+import ../access { Builder }
+import ../builds
+import ../labels { Label, RunNumber }
+import ../state { database }
+import ./paging { Listing, Wanted }
+import ./paths
+import ./views { ArtifactView }
+
+pub fn add_routes(edit router: http.Router<Text>) {
+  // allow(mass-assignment): a Label only names an artifact, and the sender gives all of it.
+  router.write("POST /branches/:branch*/runs/:run/inputs", add)
+  router.read("GET /branches/:branch*/runs/:run/inputs", list)
+}
+
+fn add(
+  by: Builder,
+  request: Request,
+  branch: WithSlashes,
+  run: RunNumber,
+  input: Label,
+) -> Response {
+  id = paths.run(branch, run)
+  database.write(request, by.caller, (state, tx) => {
+    news = builds.add_input(edit state, id, input, tx.now)
+    http.json_of(news.status, views.artifact(state, input))
+  })
+}
+
+fn list(
+  _: SignedIn<Text>,
+  request: Request,
+  branch: WithSlashes,
+  run: RunNumber,
+  wanted: Wanted,
+) -> Listing<ArtifactView> {
+  id = paths.run(branch, run)
+  database.read(request, state => {
+    _ = state.plan_of(id)
+    page = state.inputs.all()
+      .under(id)
+      .page(wanted.from, wanted.limit, ((_, input), _) => views.artifact(state, input))
+    Listing { items: page.items, next: page.next }
+  })
+}
