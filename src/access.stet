@@ -51,3 +51,14 @@ pub Builder is verbs.Caller<Text> {
     Builder { caller: by }
   }
 }
+
+pub check Manager { pub readonly caller: SignedIn<Text> }
+
+pub Manager is verbs.Caller<Text> {
+  checks = ["manager"]
+
+  fn admit(take by: SignedIn<Text>, _given: (), edit _tx: NoDatabase) -> Manager {
+    if by.role != manager_role { fail error.forbidden("Only a release manager may do this.") }
+    Manager { caller: by }
+  }
+}

@@ -12,6 +12,7 @@ import server/saved_state
 import ./access { Keyring }
 import ./api/artifacts
 import ./api/inputs
+import ./api/pins
 import ./api/runs
 import ./api/sets
 import ./state { database }
@@ -21,6 +22,7 @@ fn add_routes(edit router: http.Router<Text>) {
   artifacts.add_routes(edit router)
   sets.add_routes(edit router)
   inputs.add_routes(edit router)
+  pins.add_routes(edit router)
   router.health("/healthz", () => true)
 }
 

@@ -4,7 +4,7 @@ import json { Json }
 import server/attachments { File }
 import server/saved_state { Tx }
 import server/store
-import ./access { builder_role }
+import ./access { builder_role, manager_role }
 import ./labels { AttemptNumber, Branch, JobId, Label, RunId, RunNumber }
 import ./plans { Plan }
 import ./sets { assemble }
@@ -19,6 +19,9 @@ pub data Artifact { kind: Kind, size: Size, sha256: Text, uploaded_at: Moment, f
 
 pub data PassingSet { members: List<Label>, completed_at: Moment }
 
+pub type Note = Text where it.size <= 1_000
+pub data Pin { by: Text, at: Moment, note: Note }
+
 pub type State {
   pub runs: store.Table<RunId, Plan> = store.Table(),
   pub attempts: store.Table<(JobId, AttemptNumber), Outcome> = store.Table(),
@@ -27,6 +30,7 @@ pub type State {
 
   // What each run was directly built from, and when it said so.
   pub inputs: store.Table<(RunId, Label), Moment> = store.Table(),
+  pub pins: store.Table<RunId, Pin> = store.Table(),
 }
 
 pub State is store.Tables
@@ -45,7 +49,7 @@ pub State is saved_state.Stored {
   keeps_files = true
 
   fn rules(before: State, after: State, edit tx: Tx) {
-    State { runs, attempts, artifacts, sets, inputs } = after
+    State { runs, attempts, artifacts, sets, inputs, pins } = after
 
     plans_are_final = runs.all_old_rows(before.runs, _ => false)
     kept_plans = tx.keeps_rule("a run's plan never changes", plans_are_final)
@@ -94,6 +98,12 @@ pub State is saved_state.Stored {
     tx.guard_rule(
       "only a build machine records a build",
       tx.role == builder_role or is_build_unchanged,
+    )
+
+    is_policy_unchanged = pins.all_changes(before.pins, (_, _, _) => false)
+    tx.guard_rule(
+      "only a release manager decides what's kept",
+      tx.role == manager_role or is_policy_unchanged,
     )
   }
 }

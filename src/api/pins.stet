@@ -1,0 +1,58 @@
+// The routes for pinning runs.
+import error
+import json { Json }
+import server/http { Request, Response, SignedIn, WithSlashes }
+import server/verbs { Verbs }
+import ../access { Manager }
+import ../labels { RunId, RunNumber }
+import ../state { database, Note, Pin }
+import ./paging { Listing, Wanted }
+import ./paths
+
+pub fn add_routes(edit router: http.Router<Text>) {
+  router.write("PUT /branches/:branch*/runs/:run/pin", pin)
+  router.write("DELETE /branches/:branch*/runs/:run/pin", unpin)
+  router.read("GET /pins", list)
+}
+
+data PinView is Json { run: RunId, by: Text, at: Moment, note: Note }
+
+fn pin_view(run: RunId, saved: Pin) -> PinView {
+  PinView { run, by: saved.by, at: saved.at, note: saved.note }
+}
+
+data SentPin is Json { note: Note = "" }
+
+// A run can be pinned before it passes, so that a release's inputs are safe while it's being built.
+fn pin(
+  by: Manager,
+  request: Request,
+  branch: WithSlashes,
+  run: RunNumber,
+  sent: SentPin,
+) -> Response {
+  id = paths.run(branch, run)
+  database.write(request, by.caller, (state, tx) => {
+    _ = state.plan_of(id)
+    status: u16 = if state.pins.has(id) { 200 } else { 201 }
+    saved = Pin { by: tx.user_id, at: tx.now, note: sent.note }
+    state.pins.put(id, saved)
+    http.json_of(status, pin_view(id, saved))
+  })
+}
+
+fn unpin(by: Manager, request: Request, branch: WithSlashes, run: RunNumber) -> Response {
+  id = paths.run(branch, run)
+  database.write(request, by.caller, (state, _) => {
+    if not state.pins.has(id) { fail error.not_found("This run isn't pinned.") }
+    state.pins.remove(id)
+    http.empty(204)
+  })
+}
+
+fn list(_: SignedIn<Text>, request: Request, wanted: Wanted) -> Listing<PinView> {
+  database.read(request, state => {
+    page = state.pins.all().page(wanted.from, wanted.limit, (run, saved) => pin_view(run, saved))
+    Listing { items: page.items, next: page.next }
+  })
+}
