@@ -13,6 +13,7 @@ import ./access { Keyring }
 import ./api/artifacts
 import ./api/inputs
 import ./api/pins
+import ./api/rules
 import ./api/runs
 import ./api/sets
 import ./state { database }
@@ -23,6 +24,7 @@ fn add_routes(edit router: http.Router<Text>) {
   sets.add_routes(edit router)
   inputs.add_routes(edit router)
   pins.add_routes(edit router)
+  rules.add_routes(edit router)
   router.health("/healthz", () => true)
 }
 
@@ -39,7 +41,7 @@ pub fn main() {
   host = settings.host("HOST") else "127.0.0.1"
   port = settings.port("PORT") else 8080
   keyring = Keyring.from_settings()
-  http_config = http.Config { logged_params: ["branch", "run"] }
+  http_config = http.Config { logged_params: ["branch", "run", "pattern"] }
 
   // Check the settings first, since opening the data may upgrade it, and that can't be undone.
   http_config.validate(host)

@@ -5,6 +5,7 @@ import server/attachments { File }
 import server/saved_state { Tx }
 import server/store
 import ./access { builder_role, manager_role }
+import ./branch_rules { Pattern, Retention }
 import ./labels { AttemptNumber, Branch, JobId, Label, RunId, RunNumber }
 import ./plans { Plan }
 import ./sets { assemble }
@@ -31,6 +32,7 @@ pub type State {
   // What each run was directly built from, and when it said so.
   pub inputs: store.Table<(RunId, Label), Moment> = store.Table(),
   pub pins: store.Table<RunId, Pin> = store.Table(),
+  pub retention: store.Table<Pattern, Retention> = store.Table(),
 }
 
 pub State is store.Tables
@@ -49,7 +51,7 @@ pub State is saved_state.Stored {
   keeps_files = true
 
   fn rules(before: State, after: State, edit tx: Tx) {
-    State { runs, attempts, artifacts, sets, inputs, pins } = after
+    State { runs, attempts, artifacts, sets, inputs, pins, retention } = after
 
     plans_are_final = runs.all_old_rows(before.runs, _ => false)
     kept_plans = tx.keeps_rule("a run's plan never changes", plans_are_final)
@@ -101,6 +103,7 @@ pub State is saved_state.Stored {
     )
 
     is_policy_unchanged = pins.all_changes(before.pins, (_, _, _) => false)
+      and retention.all_changes(before.retention, (_, _, _) => false)
     tx.guard_rule(
       "only a release manager decides what's kept",
       tx.role == manager_role or is_policy_unchanged,
