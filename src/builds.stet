@@ -42,7 +42,7 @@ pub fn add_artifact(edit state: State, label: Label, kind: Kind, file: File, now
   state.artifacts.insert(label, artifact)
   attempt = (label.job_id(), label.attempt)
   if not state.attempts.has(attempt) { state.attempts.insert(attempt, :running) }
-  sets.complete_if_passing(edit state, label.run, now)
+  note_progress(edit state, label.run, now)
   :first
 }
 
@@ -62,8 +62,14 @@ pub fn report(
   }
 
   state.attempts.put((job, attempt), outcome)
-  sets.complete_if_passing(edit state, job.run, now)
+  note_progress(edit state, job.run, now)
   :first
+}
+
+fn note_progress(edit state: State, run: RunId, now: Moment) {
+  // A clock that's set back mustn't shorten the life of the run's earlier artifacts.
+  state.activity.put(run, max(now, state.activity.get(run) else now))
+  sets.complete_if_passing(edit state, run, now)
 }
 
 pub fn add_input(edit state: State, run: RunId, input: Label, now: Moment) -> News {

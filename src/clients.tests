@@ -67,3 +67,22 @@ pub fn app_label(number: Size, platform: Name) -> Text {
 pub fn add_input(run: Int, label: Str) -> Reply {
   builder().post("/branches/main/runs/{run}/inputs", label)
 }
+
+// The path of the Linux "app" from a run's first attempt.
+pub fn app_path(run: Int) -> Text { attempt_path(run, "linux", 1) + "/files/app" }
+
+pub fn pin_run(run: Int) {
+  expect manager().put("/branches/main/runs/{run}/pin", `{}`).status() == 201
+}
+
+pub fn set_rule(pattern: Str, days: Int, sets: Int) {
+  rule = json.object().put("keep_seconds", days * 86_400).put("keep_sets", sets).finish()
+  expect manager().put("/rules/{pattern}", rule).status() is 200 | 201
+}
+
+// An artifact's status and the reasons for it, as in "kept: pinned recent".
+pub fn why(path: Str) -> Text {
+  reply = developer().get("{path}/why")
+  reasons = List.filled_by(reply.int_at("reasons.size"), i => reply.text_at("reasons.{i}.reason"))
+  "{reply.text_at("status")}: {reasons.join(" ")}"
+}

@@ -11,6 +11,7 @@ import server/http
 import server/saved_state
 import ./access { Keyring }
 import ./api/artifacts
+import ./api/explanations
 import ./api/inputs
 import ./api/pins
 import ./api/rules
@@ -25,6 +26,7 @@ fn add_routes(edit router: http.Router<Text>) {
   inputs.add_routes(edit router)
   pins.add_routes(edit router)
   rules.add_routes(edit router)
+  explanations.add_routes(edit router)
   router.health("/healthz", () => true)
 }
 

@@ -18,6 +18,12 @@ pub Kind is Json
 
 pub data Artifact { kind: Kind, size: Size, sha256: Text, uploaded_at: Moment, file: File }
 
+pub data ArtifactIndexes { run: store.Index<RunId> }
+
+pub ArtifactIndexes is store.Indexes<Label, Artifact> {
+  fn add_keys(edit self, label: Label, _artifact: Artifact) { @run.add(label.run) }
+}
+
 pub data PassingSet { members: List<Label>, completed_at: Moment }
 
 pub type Note = Text where it.size <= 1_000
@@ -25,8 +31,9 @@ pub data Pin { by: Text, at: Moment, note: Note }
 
 pub type State {
   pub runs: store.Table<RunId, Plan> = store.Table(),
+  pub activity: store.Table<RunId, Moment> = store.Table(),  // each run's last upload or result
   pub attempts: store.Table<(JobId, AttemptNumber), Outcome> = store.Table(),
-  pub artifacts: store.Table<Label, Artifact> = store.Table(),
+  pub artifacts: store.Table<Label, Artifact, store.InMemory, ArtifactIndexes> = store.Table(),
   pub sets: store.Table<(Branch, RunNumber), PassingSet> = store.Table(),
 
   // What each run was directly built from, and when it said so.
@@ -43,6 +50,10 @@ pub fn State.plan_of(self, run: RunId) -> Plan {
   @runs.get(run) else fail error.not_found("This run hasn't been declared.")
 }
 
+pub fn State.last_activity(self, run: RunId) -> Moment {
+  @activity.get(run) else panic("a run that has an artifact has been active")
+}
+
 pub fn State.artifact_at(self, label: Label) -> Artifact {
   @artifacts.get(label) else fail error.not_found("No artifact has this label.")
 }
@@ -51,7 +62,7 @@ pub State is saved_state.Stored {
   keeps_files = true
 
   fn rules(before: State, after: State, edit tx: Tx) {
-    State { runs, attempts, artifacts, sets, inputs, pins, retention } = after
+    State { runs, activity, attempts, artifacts, sets, inputs, pins, retention } = after
 
     plans_are_final = runs.all_old_rows(before.runs, _ => false)
     kept_plans = tx.keeps_rule("a run's plan never changes", plans_are_final)
@@ -93,6 +104,7 @@ pub State is saved_state.Stored {
     proved require kept_inputs
 
     is_build_unchanged = runs.all_changes(before.runs, (_, _, _) => false)
+      and activity.all_changes(before.activity, (_, _, _) => false)
       and attempts.all_changes(before.attempts, (_, _, _) => false)
       and artifacts.all_changes(before.artifacts, (_, _, _) => false)
       and sets.all_changes(before.sets, (_, _, _) => false)

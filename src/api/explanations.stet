@@ -1,0 +1,96 @@
+// The routes that say why each artifact is kept.
+import json { Json }
+import server/http { Request, SignedIn, WithSlashes }
+import server/verbs { Verbs }
+import ../branch_rules { BranchRule }
+import ../keeping { Reason, Survey }
+import ../labels { AttemptNumber, Label, Name, RunId, RunNumber }
+import ../state { database, State }
+import ./paging { Listing, Wanted }
+import ./paths
+import ./views { ArtifactView }
+
+pub fn add_routes(edit router: http.Router<Text>) {
+  router.read("GET /branches/:branch*/runs/:run/artifacts", list)
+  router.read(
+    "GET /branches/:branch*/runs/:run/jobs/:job/:platform/attempts/:attempt/files/:name/why",
+    show,
+  )
+}
+
+type Status = kept | due
+
+data Explanation is Json {
+  artifact: ArtifactView,
+  status: Status,
+  summary: Text,
+  reasons: List<Reason>,
+  rule: BranchRule?,
+
+  // How a pinned run came to be built from it. A chain can be long, so a list leaves it out.
+  chain: List<Label>? = none,
+}
+
+fn list(
+  _: SignedIn<Text>,
+  request: Request,
+  branch: WithSlashes,
+  run: RunNumber,
+  wanted: Wanted,
+) -> Listing<Explanation> {
+  (id, now) = (paths.run(branch, run), Clock.now())
+  database.read(request, state => {
+    _ = state.plan_of(id)
+    survey = Survey.of(state, now)
+    rows = state.artifacts.all_with_key(it => it.run, id)
+    page = rows.page(wanted.from, wanted.limit, (label, _) => explain(state, survey, label))
+    Listing { items: page.items, next: page.next }
+  })
+}
+
+fn show(
+  _: SignedIn<Text>,
+  request: Request,
+  branch: WithSlashes,
+  run: RunNumber,
+  job: Name,
+  platform: Name,
+  attempt: AttemptNumber,
+  name: Name,
+) -> Explanation {
+  label = Label { run: paths.run(branch, run), job, platform, attempt, name }
+  now = Clock.now()
+  database.read(request, state => {
+    _ = state.artifact_at(label)
+    survey = Survey.of(state, now)
+    Explanation { ..explain(state, survey, label), chain: survey.pinned_lineage.chain_to(label) }
+  })
+}
+
+fn explain(state: State, survey: Survey, label: Label) -> Explanation {
+  artifact = views.artifact(state, label)
+  reasons = survey.reasons(state, label)
+  rule = survey.rule_for(label.run)
+  if reasons.is_empty() {
+    summary = "No pin or rule keeps it any longer, so the next sweep will expire it."
+    return Explanation { artifact, status: :due, summary, reasons, rule }
+  }
+
+  Explanation { artifact, status: :kept, summary: reasons.map(sentence).join(" "), reasons, rule }
+}
+
+fn sentence(reason: Reason) -> Text {
+  match reason {
+    :pinned(pin) => "Its run was pinned by {pin.by}."
+    :built_into_pin(use) if use.used_by == use.pinned_run =>
+      "The pinned {run_name(use.pinned_run)} was built from it."
+    :built_into_pin(use) =>
+      "The pinned {run_name(use.pinned_run)} was built from it, by way of {run_name(use.used_by)}."
+    :no_rule => "No rule covers its branch."
+    :newest_sets(set) if set.newer_sets == 0 => "It's in its branch's latest passing set."
+    :newest_sets(_) => "It's in one of the passing sets that its branch's rule keeps."
+    :recent(recent) => "Its branch's rule keeps its run's artifacts until {recent.until}."
+  }
+}
+
+fn run_name(run: RunId) -> Text { "run {run.number} of {run.branch}" }

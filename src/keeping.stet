@@ -1,0 +1,59 @@
+// Why an artifact is kept. The explanations and the sweep both ask this module, so they agree.
+import json { Json }
+import ./branch_rules { BranchRule }
+import ./labels { Label, RunId }
+import ./lineage { Lineage }
+import ./state { Note, State }
+
+pub data Pinned { by: Text, note: Note }
+pub data BuiltInto { pinned_run: RunId, used_by: RunId }
+pub data NewestSets { newer_sets: Size }
+pub data Recent { until: Moment }
+
+pub type Reason =
+  | pinned(Pinned)
+  | built_into_pin(BuiltInto)
+  | no_rule
+  | newest_sets(NewestSets)
+  | recent(Recent)
+
+pub Reason is Json { tag = :member("reason") }
+
+// What's worked out once to judge many artifacts. It's only good for the State that it came from.
+pub type Survey { pub readonly pinned_lineage: Lineage, rules: List<BranchRule>, now: Moment }
+
+pub fn Survey.of(state: State, now: Moment) -> Survey {
+  pinned_lineage = lineage.trace_from(state, state.pins.all().keys())
+  rules = state.retention.all().map(row => row.value().for_pattern(row.key()))
+  Survey { pinned_lineage, rules, now }
+}
+
+pub fn Survey.rule_for(self, run: RunId) -> BranchRule? {
+  branch_rules.rule_for(@rules, run.branch)
+}
+
+// Every reason to keep a stored artifact. If there's none, it's due to expire.
+pub fn Survey.reasons(self, state: State, label: Label) -> List<Reason> {
+  var reasons = List<Reason>()
+  if state.pins.get(label.run) is some(pin) {
+    reasons.push(:pinned(Pinned { by: pin.by, note: pin.note }))
+  }
+
+  if @pinned_lineage.inputs.get(label) is some(use) {
+    reasons.push(:built_into_pin(BuiltInto { pinned_run: use.root, used_by: use.by }))
+  }
+
+  rule = @rule_for(label.run) else return reasons + [Reason.no_rule]
+  newer_sets = state.sets.all().under(label.run.branch).after(label.run.key()).count()
+  if newer_sets < rule.keep_sets and is_in_set(state, label) {
+    reasons.push(:newest_sets(NewestSets { newer_sets }))
+  }
+
+  until = state.last_activity(label.run) + Duration.from_seconds(rule.keep_seconds)
+  if @now < until { reasons.push(:recent(Recent { until })) }
+  reasons
+}
+
+fn is_in_set(state: State, label: Label) -> Bool {
+  state.sets.read(label.run.key(), set => set.members.has(label)) == true
+}
