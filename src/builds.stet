@@ -34,11 +34,18 @@ pub fn check_job(state: State, id: JobId) {
 pub fn add_artifact(edit state: State, label: Label, kind: Kind, file: File, now: Moment) -> News {
   check_job(state, label.job_id())
   if state.artifacts.get(label) is some(earlier) {
-    if earlier.sha256 == file.sha256 and earlier.kind == kind { return :repeat }
+    if earlier.file().sha256 == file.sha256 and earlier.kind == kind { return :repeat }
     fail error.conflict("This attempt has another file by that name.", code: "artifact_differs")
   }
 
-  artifact = Artifact { kind, size: file.blob.size, sha256: file.sha256, uploaded_at: now, file }
+  artifact = Artifact {
+    kind,
+    size: file.blob.size,
+    sha256: file.sha256,
+    uploaded_at: now,
+    contents: :stored(file),
+  }
+
   state.artifacts.insert(label, artifact)
   attempt = (label.job_id(), label.attempt)
   if not state.attempts.has(attempt) { state.attempts.insert(attempt, :running) }

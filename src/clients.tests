@@ -86,3 +86,6 @@ pub fn why(path: Str) -> Text {
   reasons = List.filled_by(reply.int_at("reasons.size"), i => reply.text_at("reasons.{i}.reason"))
   "{reply.text_at("status")}: {reasons.join(" ")}"
 }
+
+// Returns how many artifacts it expired.
+pub fn run_sweep() -> Int { manager().post("/sweep", "").int_at("expired") }

@@ -3,7 +3,7 @@ import json { Json }
 import ./branch_rules { BranchRule }
 import ./labels { Label, RunId }
 import ./lineage { Lineage }
-import ./state { Note, State }
+import ./state { Expiry, Note, State }
 
 pub data Pinned { by: Text, note: Note }
 pub data BuiltInto { pinned_run: RunId, used_by: RunId }
@@ -52,6 +52,13 @@ pub fn Survey.reasons(self, state: State, label: Label) -> List<Reason> {
   until = state.last_activity(label.run) + Duration.from_seconds(rule.keep_seconds)
   if @now < until { reasons.push(:recent(Recent { until })) }
   reasons
+}
+
+// What to record if the artifact is expired now, or none if it's to be left alone.
+pub fn Survey.expiry(self, state: State, label: Label) -> Expiry? {
+  if not state.is_stored(label) or not @reasons(state, label).is_empty() { return none }
+  rule = @rule_for(label.run) else panic("having no rule is a reason to be kept")
+  Expiry { at: @now, rule, idle_since: state.last_activity(label.run) }
 }
 
 fn is_in_set(state: State, label: Label) -> Bool {

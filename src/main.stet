@@ -17,6 +17,7 @@ import ./api/pins
 import ./api/rules
 import ./api/runs
 import ./api/sets
+import ./api/sweeps
 import ./state { database }
 
 fn add_routes(edit router: http.Router<Text>) {
@@ -27,6 +28,7 @@ fn add_routes(edit router: http.Router<Text>) {
   pins.add_routes(edit router)
   rules.add_routes(edit router)
   explanations.add_routes(edit router)
+  sweeps.add_routes(edit router)
   router.health("/healthz", () => true)
 }
 

@@ -24,7 +24,7 @@ pub spec fn has_passed(state: State, run: RunId, job: Job) -> Bool {
   id = job.id_in(run)
   last_attempt(state, id) is some(attempt)
     and state.attempts.row((id, attempt)) == :passed
-    and every name in job.outputs { state.artifacts.has(id.label(attempt, name)) }
+    and every name in job.outputs { state.is_stored(id.label(attempt, name)) }
 }
 
 pub fn status(state: State, run: RunId, job: Job) -> JobStatus {
@@ -35,7 +35,7 @@ pub fn status(state: State, run: RunId, job: Job) -> JobStatus {
   match state.attempts.get((id, attempt)) else panic("the last attempt is in the table") {
     :running => :running
     :failed => :failed
-    :passed if job.outputs.all(name => state.artifacts.has(id.label(attempt, name))) => :passed
+    :passed if job.outputs.all(name => state.is_stored(id.label(attempt, name))) => :passed
     :passed => :missing_output
   }
 }

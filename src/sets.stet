@@ -29,7 +29,7 @@ pub fn assemble(state: State, run: RunId, plan: Plan) -> List<Label>? {
   claim if result is some(members) {
     every member in members {
       member.run == run
-        and state.artifacts.has(member)
+        and state.is_stored(member)
         and state.attempts.row((member.job_id(), member.attempt)) == :passed
         and progress.last_attempt(state, member.job_id()) == member.attempt
     }

@@ -5,7 +5,7 @@ import server/attachments { File }
 import server/saved_state { Tx }
 import server/store
 import ./access { builder_role, manager_role }
-import ./branch_rules { Pattern, Retention }
+import ./branch_rules { BranchRule, Pattern, Retention }
 import ./labels { AttemptNumber, Branch, JobId, Label, RunId, RunNumber }
 import ./plans { Plan }
 import ./sets { assemble }
@@ -16,12 +16,26 @@ pub Outcome is Json
 pub type Kind = package | report | log
 pub Kind is Json
 
-pub data Artifact { kind: Kind, size: Size, sha256: Text, uploaded_at: Moment, file: File }
+// What a sweep went by. The rule is copied, since it may be changed later.
+pub data Expiry { at: Moment, rule: BranchRule, idle_since: Moment }
 
-pub data ArtifactIndexes { run: store.Index<RunId> }
+pub type Contents = stored(File) | expired(Expiry)
+
+// The row outlives its file, so that its expiry can be explained.
+pub data Artifact { kind: Kind, size: Size, sha256: Text, uploaded_at: Moment, contents: Contents }
+
+pub fn Artifact.file(self) -> File {
+  :stored(file) = @contents else fail error.new(410, "This artifact has expired.", code: "expired")
+  file
+}
+
+pub data ArtifactIndexes { run: store.Index<RunId>, stored: store.Index<RunId> }
 
 pub ArtifactIndexes is store.Indexes<Label, Artifact> {
-  fn add_keys(edit self, label: Label, _artifact: Artifact) { @run.add(label.run) }
+  fn add_keys(edit self, label: Label, artifact: Artifact) {
+    @run.add(label.run)
+    if artifact.contents is :stored(_) { @stored.add(label.run) }
+  }
 }
 
 pub data PassingSet { members: List<Label>, completed_at: Moment }
@@ -54,6 +68,10 @@ pub fn State.last_activity(self, run: RunId) -> Moment {
   @activity.get(run) else panic("a run that has an artifact has been active")
 }
 
+pub fn State.is_stored(self, label: Label) -> Bool {
+  @artifacts.get(label)?.contents is some(:stored(_))
+}
+
 pub fn State.artifact_at(self, label: Label) -> Artifact {
   @artifacts.get(label) else fail error.not_found("No artifact has this label.")
 }
@@ -80,8 +98,16 @@ pub State is saved_state.Stored {
     kept_results = tx.keeps_rule("an attempt's result never changes", results_are_final)
     proved require kept_results
 
-    artifacts_are_final = artifacts.all_old_rows(before.artifacts, _ => false)
-    kept_artifacts = tx.keeps_rule("an artifact never changes", artifacts_are_final)
+    artifacts_are_final = artifacts.all_changes(before.artifacts, (_, earlier, later) => {
+      was = earlier else return true
+      later is some(saved)
+        and was.contents is :stored(_)
+        and saved.contents is :expired(_)
+        and Artifact { ..saved, contents: was.contents } == was
+    })
+
+    kept_artifacts =
+      tx.keeps_rule("an artifact never changes, except to expire", artifacts_are_final)
     proved require kept_artifacts
 
     sets_are_final = sets.all_old_rows(before.sets, _ => false)
@@ -106,7 +132,7 @@ pub State is saved_state.Stored {
     is_build_unchanged = runs.all_changes(before.runs, (_, _, _) => false)
       and activity.all_changes(before.activity, (_, _, _) => false)
       and attempts.all_changes(before.attempts, (_, _, _) => false)
-      and artifacts.all_changes(before.artifacts, (_, _, _) => false)
+      and artifacts.all_changes(before.artifacts, (_, earlier, _) => earlier is not none)
       and sets.all_changes(before.sets, (_, _, _) => false)
       and inputs.all_changes(before.inputs, (_, _, _) => false)
     tx.guard_rule(

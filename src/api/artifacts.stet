@@ -72,7 +72,7 @@ fn download(
   name: Name,
 ) {
   label = Label { run: paths.run(branch, run), job, platform, attempt, name }
-  file = database.read(request, state => state.artifact_at(label).file)
+  file = database.read(request, state => state.artifact_at(label).file())
   attachments.send(
     request,
     database.upload_folder(),

@@ -1,11 +1,11 @@
-// The routes that say why each artifact is kept.
+// The routes that say why each artifact is kept or expired.
 import json { Json }
 import server/http { Request, SignedIn, WithSlashes }
 import server/verbs { Verbs }
 import ../branch_rules { BranchRule }
 import ../keeping { Reason, Survey }
 import ../labels { AttemptNumber, Label, Name, RunId, RunNumber }
-import ../state { database, State }
+import ../state { database, Expiry, State }
 import ./paging { Listing, Wanted }
 import ./paths
 import ./views { ArtifactView }
@@ -18,7 +18,7 @@ pub fn add_routes(edit router: http.Router<Text>) {
   )
 }
 
-type Status = kept | due
+type Status = kept | due | expired
 
 data Explanation is Json {
   artifact: ArtifactView,
@@ -69,6 +69,16 @@ fn show(
 
 fn explain(state: State, survey: Survey, label: Label) -> Explanation {
   artifact = views.artifact(state, label)
+  if state.artifact_at(label).contents is :expired(expiry) {
+    return Explanation {
+      artifact,
+      status: :expired,
+      summary: expiry_sentence(expiry),
+      reasons: [],
+      rule: expiry.rule,
+    }
+  }
+
   reasons = survey.reasons(state, label)
   rule = survey.rule_for(label.run)
   if reasons.is_empty() {
@@ -91,6 +101,12 @@ fn sentence(reason: Reason) -> Text {
     :newest_sets(_) => "It's in one of the passing sets that its branch's rule keeps."
     :recent(recent) => "Its branch's rule keeps its run's artifacts until {recent.until}."
   }
+}
+
+fn expiry_sentence(expiry: Expiry) -> Text {
+  "It expired at {expiry.at}, under the rule for {expiry.rule.pattern}. "
+    + "Its run had been idle since {expiry.idle_since}, it wasn't in a set that the rule keeps, "
+    + "and no pinned run had made it or been built from it."
 }
 
 fn run_name(run: RunId) -> Text { "run {run.number} of {run.branch}" }

@@ -40,5 +40,9 @@ fn set_view(state: State, run: RunId) -> SetView {
   commit = state.plan_of(run).commit
   set = state.sets.get(run.key()) else fail error.not_found("This run hasn't passed.")
   artifacts = set.members.map(label => views.artifact(state, label))
+  if artifacts.any(artifact => artifact.expired_at is not none) {
+    fail error.new(410, "The set of run {run.number} has expired.", code: "expired")
+  }
+
   SetView { run, commit, completed_at: set.completed_at, artifacts }
 }

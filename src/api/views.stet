@@ -11,6 +11,7 @@ pub data ArtifactView is Json {
   size: Size,
   sha256: Text,
   uploaded_at: Moment,
+  expired_at: Moment?,
 }
 
 pub fn artifact(state: State, label: Label) -> ArtifactView {
@@ -22,5 +23,6 @@ pub fn artifact(state: State, label: Label) -> ArtifactView {
     size: found.size,
     sha256: found.sha256,
     uploaded_at: found.uploaded_at,
+    expired_at: if found.contents is :expired(expiry) { expiry.at } else { none },
   }
 }

@@ -1,0 +1,17 @@
+// The route for sweeping at once.
+import json { Json }
+import server/http
+import server/verbs { Verbs }
+import ../access { Manager }
+import ../sweep
+
+pub fn add_routes(edit router: http.Router<Text>) {
+  router.with(
+    http.Options { time_limit: 1h, cpu: 5s },
+    group => group.write("POST /sweep", sweep_now),
+  )
+}
+
+data Swept is Json { expired: Int }
+
+fn sweep_now(_: Manager) -> Swept { Swept { expired: sweep.run() } }

@@ -1,0 +1,75 @@
+import server/scenarios { becomes_true, count_files_containing, day, move_clock }
+import ../clients {
+  add_input, app_label, app_path, build, builder, declare_run, developer, manager, pass_run,
+  pin_run, put_file, run_sweep, set_rule, why, with_server,
+}
+
+with scenarios
+
+test "a sweep deletes what's due, and remembers the rule that it went by" {
+  with_server(() => {
+    set_rule("ma*", days: 1, sets: 1)
+    for run in 1..=2 { pass_run(run) }
+    expect run_sweep() == 0 and count_files_containing("run 1 linux 1") == 1
+
+    move_clock(day * 2)
+    expect builder().post("/sweep", "").status() == 403
+    expect run_sweep() == 2 and run_sweep() == 0
+    expect becomes_true(1m, () => count_files_containing("run 1 linux 1") == 0)
+    expect developer().get(app_path(2)).body == "run 2 linux 1"
+    expect developer().get(app_path(1)).status() == 410
+    expect developer().get("/branches/main/runs/1/set").status() == 410
+    expect put_file(app_path(1), "run 1 linux 1").status() == 410
+
+    expect manager().delete("/rules/ma*").status() == 204
+    expect why(app_path(1)) == "expired: "
+    explanation = developer().get(app_path(1) + "/why")
+    expect explanation.text_at("rule.pattern") == "ma*"
+    expect explanation.text_at("artifact.expired_at").starts_with("2027-03-03")
+  })
+}
+
+test "all that a pinned run was built from is kept, until it's unpinned" {
+  with_server(() => {
+    set_rule("*", days: 1, sets: 0)
+    for run in 1..=4 { pass_run(run) }
+    pin_run(4)
+    for run in reverse 2..5 {
+      expect add_input(run, app_label(run - 1, "linux")).status() == 201
+    }
+
+    move_clock(day * 2)
+    expect run_sweep() == 3  // Nothing used the Mac builds of runs 1 to 3.
+    for run in 1..=4 { expect developer().get(app_path(run)).status() == 200 }
+
+    expect manager().delete("/branches/main/runs/4/pin").status() == 204
+    expect run_sweep() == 5
+  })
+}
+
+test "when the latest set expires, an older pinned one doesn't take its place" {
+  with_server(() => {
+    set_rule("*", days: 1, sets: 0)
+    for run in 1..=2 { pass_run(run) }
+    pin_run(1)
+    move_clock(day * 2)
+    expect run_sweep() == 2
+    expect developer().get("/branches/main/latest").status() == 410
+  })
+}
+
+test "an earlier success that has expired has to be built again" {
+  with_server(() => {
+    set_rule("*", days: 1, sets: 1)
+    declare_run(1)
+    build(1, "linux", 1, "passed")
+    move_clock(day * 2)
+    expect run_sweep() == 1
+
+    build(1, "mac", 2, "passed")
+    expect developer().get("/branches/main/latest").status() == 404
+    expect developer().get("/branches/main/runs/1").text_at("jobs.0.status") == "missing_output"
+    build(1, "linux", 3, "passed")
+    expect developer().get("/branches/main/latest").int_at("artifacts.0.label.attempt") == 3
+  })
+}

@@ -1,0 +1,52 @@
+// Expires the artifacts that nothing keeps.
+import error
+import tasks
+import server/rules
+import ./keeping { Survey }
+import ./labels { Label }
+import ./state { Artifact, database, Expiry, State }
+
+// Other writers wait for each batch.
+const usual_batch_size = 2_000
+
+// Returns how many artifacts it expired. It finds candidates in a snapshot, so that uploads can go
+// on meanwhile. If it's cut short, the next sweep finds the rest.
+pub fn run(batch_size: Size = usual_batch_size) -> Int {
+  snapshot = database.state()
+  survey = Survey.of(snapshot.value, Clock.now())
+  var candidates = List<Label>(), expired = 0
+  for row in snapshot.artifacts.all_by(it => it.stored) {
+    if not tasks.yield_now() {
+      fail error.stopped("The sweep was cut short.").as_partly_done()
+    }
+
+    if survey.expiry(snapshot.value, row.key()) is not none { candidates.push(row.key()) }
+    if candidates.size >= batch_size {
+      expired += save_batch(candidates)
+      candidates.clear()
+    }
+  }
+
+  if candidates.is_empty() { expired } else { expired + save_batch(candidates) }
+}
+
+fn save_batch(candidates: [Label]) -> Int {
+  database.change(rules.no_caller(), (state, tx) => expire_due(edit state, candidates, tx.now))
+}
+
+// Judges each candidate again, since a pin, an input or a rule may have been saved since the
+// snapshot, and another sweep may have got there first.
+pub fn expire_due(edit state: State, candidates: [Label], now: Moment) -> Int {
+  before = copy state
+  survey = Survey.of(before, now)
+  var expired = 0
+  for label in candidates {
+    expiry = survey.expiry(before, label) else continue
+
+    // The store deletes a file once no row holds it.
+    state.artifacts.put(label, Artifact { ..before.artifact_at(label), contents: :expired(expiry) })
+    expired += 1
+  }
+
+  expired
+}
