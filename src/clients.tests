@@ -4,14 +4,19 @@ import server/scenarios { Reply, TestClient, as_user }
 import ./labels { Label, Name, RunId }
 import ./main
 
-pub fn with_server(scene: fn()) {
-  tokens = [
+// No sweep runs unless the scene asks for one.
+pub fn with_server(scene: fn()) { with_sweeps_every("36500d", scene) }
+
+// An empty period leaves the default.
+pub fn with_sweeps_every(period: Str, scene: fn()) {
+  settings: List<Text> = [
+    "SWEEP_EVERY={period}",
     "DEVELOPER_TOKENS=dev:dev-token-0123456789",
     "BUILDER_TOKENS=ci:ci-token-0123456789",
     "MANAGER_TOKENS=rita:rita-token-0123456789",
   ]
 
-  scenarios.run(main.main, settings: tokens, scene)
+  scenarios.run(main.main, settings: settings, scene)
 }
 
 fn client(name: Str) -> TestClient {

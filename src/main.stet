@@ -19,8 +19,9 @@ import ./api/runs
 import ./api/sets
 import ./api/sweeps
 import ./state { database }
+import ./sweep
 
-fn add_routes(edit router: http.Router<Text>) {
+fn add_routes(edit router: http.Router<Text>, sweep_every: Duration) {
   runs.add_routes(edit router)
   artifacts.add_routes(edit router)
   sets.add_routes(edit router)
@@ -29,6 +30,7 @@ fn add_routes(edit router: http.Router<Text>) {
   rules.add_routes(edit router)
   explanations.add_routes(edit router)
   sweeps.add_routes(edit router)
+  sweep.run_regularly(edit router, sweep_every)
   router.health("/healthz", () => true)
 }
 
@@ -45,6 +47,11 @@ pub fn main() {
   host = settings.host("HOST") else "127.0.0.1"
   port = settings.port("PORT") else 8080
   keyring = Keyring.from_settings()
+  sweep_every = settings.duration("SWEEP_EVERY") else 1h
+  if sweep_every < 1s {
+    fail settings.invalid("SWEEP_EVERY", "it has to be at least 1s")
+  }
+
   http_config = http.Config { logged_params: ["branch", "run", "pattern"] }
 
   // Check the settings first, since opening the data may upgrade it, and that can't be undone.
@@ -57,7 +64,7 @@ pub fn main() {
         http_config,
         request => keyring.sign_in(request),
         http.coded_errors,
-        add_routes,
+        router => add_routes(edit router, sweep_every),
         store: database.upkeep(),
       )
     })

@@ -78,6 +78,7 @@ pub fn State.artifact_at(self, label: Label) -> Artifact {
 
 pub State is saved_state.Stored {
   keeps_files = true
+  keeps_jobs = true
 
   fn rules(before: State, after: State, edit tx: Tx) {
     State { runs, activity, attempts, artifacts, sets, inputs, pins, retention } = after

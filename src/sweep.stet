@@ -1,6 +1,9 @@
 // Expires the artifacts that nothing keeps.
 import error
+import logging
 import tasks
+import server/http
+import server/jobs
 import server/rules
 import ./keeping { Survey }
 import ./labels { Label }
@@ -31,7 +34,10 @@ pub fn run(batch_size: Size = usual_batch_size) -> Int {
 }
 
 fn save_batch(candidates: [Label]) -> Int {
-  database.change(rules.no_caller(), (state, tx) => expire_due(edit state, candidates, tx.now))
+  database.change(rules.no_caller(), (state, tx) => {
+    tx.allow_when_full()
+    expire_due(edit state, candidates, tx.now)
+  })
 }
 
 // Judges each candidate again, since a pin, an input or a rule may have been saved since the
@@ -49,4 +55,26 @@ pub fn expire_due(edit state: State, candidates: [Label], now: Moment) -> Int {
   }
 
   expired
+}
+
+// A sweep makes several changes, so a regular one is a job, which is resumed after a restart.
+data Sweeps {}
+Sweeps is jobs.Queue { name = "sweeps" }
+
+const job_owner = "schedule"
+const job_options = jobs.Options { try_timeout: 1h, limits: tasks.Limits { cpu: :total(1h) } }
+
+pub fn run_regularly(edit router: http.Router<Text>, period: Duration) {
+  router.background(() => jobs.every(database, "sweep", period, (_, tx) => {
+    // A full disk is when a sweep is needed most.
+    tx.allow_when_full()
+    if Sweeps {}.count_for(tx, job_owner) == 0 { Sweeps {}.add(edit tx, job_owner, "") }
+  }))
+
+  router.background(
+    () => Sweeps {}.run_calls(database, :one_peer, _ => {
+      expired = run()
+      logging.info("sweep", [("expired", "{expired}")])
+    }, job_options)
+  )
 }

@@ -1,7 +1,7 @@
-import server/scenarios { becomes_true, count_files_containing, day, move_clock }
+import server/scenarios { becomes_true, count_files_containing, day, kill, move_clock, start, wait }
 import ../clients {
   add_input, app_label, app_path, build, builder, declare_run, developer, manager, pass_run,
-  pin_run, put_file, run_sweep, set_rule, why, with_server,
+  pin_run, put_file, run_sweep, set_rule, why, with_server, with_sweeps_every,
 }
 
 with scenarios
@@ -71,5 +71,22 @@ test "an earlier success that has expired has to be built again" {
     expect developer().get("/branches/main/runs/1").text_at("jobs.0.status") == "missing_output"
     build(1, "linux", 3, "passed")
     expect developer().get("/branches/main/latest").int_at("artifacts.0.label.attempt") == 3
+  })
+}
+
+test "a sweep runs by itself every hour, and after a long stop" {
+  with_sweeps_every("", () => {
+    set_rule("*", days: 1, sets: 1)
+    for run in 1..=2 { pass_run(run) }
+    wait(day + 1h, jumps: 30)
+    expect becomes_true(1m, () => why(app_path(1)) == "expired: ")
+
+    pass_run(3)
+    expect why(app_path(2)) == "due: "
+    kill()
+    move_clock(3h)
+    start([])
+    expect becomes_true(1m, () => why(app_path(2)) == "expired: ")
+    expect why(app_path(3)) == "kept: newest_sets recent"
   })
 }
