@@ -79,10 +79,11 @@ fn note_progress(edit state: State, run: RunId, now: Moment) {
   sets.complete_if_passing(edit state, run, now)
 }
 
+// Fails if the input has expired, since the run can't download it.
 pub fn add_input(edit state: State, run: RunId, input: Label, now: Moment) -> News {
   _ = state.plan_of(run)
-  _ = state.artifact_at(input)
   if state.inputs.has((run, input)) { return :repeat }
+  _ = state.artifact_at(input).file()
   state.inputs.insert((run, input), now)
   :first
 }

@@ -64,3 +64,11 @@ pub fn Survey.expiry(self, state: State, label: Label) -> Expiry? {
 fn is_in_set(state: State, label: Label) -> Bool {
   state.sets.read(label.run.key(), set => set.members.has(label)) == true
 }
+
+// What a pin on this run would come too late for: the expired artifacts that it made or was built
+// from.
+pub fn already_expired(state: State, run: RunId) -> List<Label> {
+  var covered = Set.of(state.artifacts.all_with_key(it => it.run, run).keys())
+  covered.extend(lineage.trace_from(state, [run]).inputs.keys())
+  covered.keys().filter(label => not state.is_stored(label))
+}

@@ -4,7 +4,8 @@ import json { Json }
 import server/http { Request, Response, SignedIn, WithSlashes }
 import server/verbs { Verbs }
 import ../access { Manager }
-import ../labels { RunId, RunNumber }
+import ../keeping
+import ../labels { Label, RunId, RunNumber }
 import ../state { database, Note, Pin }
 import ./paging { Listing, Wanted }
 import ./paths
@@ -21,7 +22,13 @@ fn pin_view(run: RunId, saved: Pin) -> PinView {
   PinView { run, by: saved.by, at: saved.at, note: saved.note }
 }
 
-data SentPin is Json { note: Note = "" }
+data SentPin is Json { note: Note = "", allow_missing: Bool = false }
+
+// `missing` has the first few of the artifacts that expired before the pin could protect them.
+data Pinned is Json { pin: PinView, missing_count: Size, missing: List<Label> }
+data TooLate is Json { error: Text, message: Text, missing_count: Size, missing: List<Label> }
+
+const max_missing_listed = 100
 
 // A run can be pinned before it passes, so that a release's inputs are safe while it's being built.
 fn pin(
@@ -34,10 +41,22 @@ fn pin(
   id = paths.run(branch, run)
   database.write(request, by.caller, (state, tx) => {
     _ = state.plan_of(id)
+    expired = keeping.already_expired(state, id)
+    (missing_count, missing) = (expired.size, copy expired.first_items(max_missing_listed))
+    if missing_count > 0 and not sent.allow_missing {
+      message = "Some of what this run made or was built from has expired. To pin the rest, set allow_missing."
+      return http.json(409, json.encode(TooLate {
+        error: "already_expired",
+        message,
+        missing_count,
+        missing,
+      }))
+    }
+
     status: u16 = if state.pins.has(id) { 200 } else { 201 }
     saved = Pin { by: tx.user_id, at: tx.now, note: sent.note }
     state.pins.put(id, saved)
-    http.json_of(status, pin_view(id, saved))
+    http.json_of(status, Pinned { pin: pin_view(id, saved), missing_count, missing })
   })
 }
 

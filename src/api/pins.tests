@@ -1,5 +1,8 @@
-import server/scenarios
-import ../clients { builder, declare_run, developer, manager, with_server }
+import server/scenarios { day, move_clock }
+import ../clients {
+  add_input, app_label, app_path, builder, declare_run, developer, manager, pass_run, run_sweep,
+  set_rule, why, with_server,
+}
 
 with scenarios
 
@@ -29,5 +32,40 @@ test "only a release manager pins or unpins" {
     for other in [builder(), developer()] {
       expect other.put(pin_path, `{}`).status() == 403 and other.delete(pin_path).status() == 403
     }
+  })
+}
+
+test "a pin that comes too late says what's gone, and can still protect the rest" {
+  with_server(() => {
+    set_rule("*", days: 1, sets: 0)
+    pass_run(3)
+    move_clock(20h)
+    for run in [2, 1] {
+      pass_run(run)
+      expect add_input(run, app_label(run + 1, "linux")).status() == 201
+    }
+
+    move_clock(5h)
+    expect run_sweep() == 2
+    refused = manager().put(pin_path, `{}`)
+    expect refused.status() == 409 and refused.text_at("error") == "already_expired"
+    expect refused.json_at("missing") == "[{app_label(3, "linux")}]"
+    expect developer().get("/pins").int_at("items.size") == 0
+
+    expect manager().put(pin_path, `{"allow_missing":true}`).int_at("missing_count") == 1
+    move_clock(day)
+    expect run_sweep() == 1 and why(app_path(2)) == "kept: built_into_pin"
+  })
+}
+
+test "a run can't take an expired artifact as an input, or be pinned unawares without its own" {
+  with_server(() => {
+    set_rule("*", days: 1, sets: 0)
+    pass_run(1)
+    move_clock(day * 2)
+    expect run_sweep() == 2
+    declare_run(2)
+    expect add_input(2, app_label(1, "linux")).status() == 410
+    expect manager().put(pin_path, `{}`).int_at("missing_count") == 2
   })
 }
