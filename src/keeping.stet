@@ -23,9 +23,34 @@ pub Reason is Json { tag = :member("reason") }
 pub type Survey { pub readonly pinned_lineage: Lineage, rules: List<BranchRule>, now: Moment }
 
 pub fn Survey.of(state: State, now: Moment) -> Survey {
+  claim result.covers_pins(state) and result.now == now
+
   pinned_lineage = lineage.trace_from(state, state.pins.all().keys())
+  prove every pinned: RunId, between: List<Label>, label: Label {
+    if state.pins.has(pinned) and lineage.was_built_from(state, pinned, between, label) {
+      pinned_lineage.inputs.has(label)
+    }
+  } by {
+    lineage.misses_nothing(pinned_lineage, state, pinned, between, label)
+  }
+
   rules = state.retention.all().map(row => row.value().for_pattern(row.key()))
   Survey { pinned_lineage, rules, now }
+}
+
+pub spec fn Survey.covers_pins(self, state: State) -> Bool {
+  every pinned: RunId, between: List<Label>, label: Label {
+    if state.pins.has(pinned) and lineage.was_built_from(state, pinned, between, label) {
+      @pinned_lineage.inputs.has(label)
+    }
+  }
+}
+
+// Whether no pinned run made this artifact or was built from it, however indirectly.
+pub spec fn is_unprotected(state: State, label: Label) -> Bool {
+  not state.pins.has(label.run) and every pinned: RunId, between: List<Label> {
+    not (state.pins.has(pinned) and lineage.was_built_from(state, pinned, between, label))
+  }
 }
 
 pub fn Survey.rule_for(self, run: RunId) -> BranchRule? {
@@ -56,9 +81,22 @@ pub fn Survey.reasons(self, state: State, label: Label) -> List<Reason> {
 
 // What to record if the artifact is expired now, or none if it's to be left alone.
 pub fn Survey.expiry(self, state: State, label: Label) -> Expiry? {
+  claim if result is not none { state.is_stored(label) }
+  claim if result is not none and @covers_pins(state) { is_unprotected(state, label) }
+
   if not state.is_stored(label) or not @reasons(state, label).is_empty() { return none }
   rule = @rule_for(label.run) else panic("having no rule is a reason to be kept")
   Expiry { at: @now, rule, idle_since: state.last_activity(label.run) }
+}
+
+// One of the rules for every change.
+pub fn expired_only_when_due(before: State, after: State, now: Moment) -> Bool {
+  // Most changes edit no artifact, and so needn't pay for a survey.
+  if after.artifacts.all_old_rows(before.artifacts, _ => false) { return true }
+  survey = Survey.of(before, now)
+  after.artifacts.all_changes(before.artifacts, (label, earlier, _) => {
+    earlier is none or survey.expiry(before, label) is not none
+  })
 }
 
 fn is_in_set(state: State, label: Label) -> Bool {

@@ -6,6 +6,7 @@ import server/saved_state { Tx }
 import server/store
 import ./access { builder_role, manager_role }
 import ./branch_rules { BranchRule, Pattern, Retention }
+import ./keeping
 import ./labels { AttemptNumber, Branch, JobId, Label, RunId, RunNumber }
 import ./plans { Plan }
 import ./sets { assemble }
@@ -110,6 +111,18 @@ pub State is saved_state.Stored {
     kept_artifacts =
       tx.keeps_rule("an artifact never changes, except to expire", artifacts_are_final)
     proved require kept_artifacts
+
+    only_due_expire = keeping.expired_only_when_due(before, after, tx.now)
+    tx.guard_rule("an artifact expires only when nothing keeps it", only_due_expire)
+
+    // Nothing that a pinned run made or was built from expires.
+    if not tx.skips_proof {
+      proved require every label: Label {
+        if before.is_stored(label) and not after.is_stored(label) {
+          keeping.is_unprotected(before, label)
+        }
+      }
+    }
 
     sets_are_final = sets.all_old_rows(before.sets, _ => false)
     kept_sets = tx.keeps_rule("a set is never changed or withdrawn", sets_are_final)

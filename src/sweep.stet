@@ -43,10 +43,16 @@ fn save_batch(candidates: [Label]) -> Int {
 // Judges each candidate again, since a pin, an input or a rule may have been saved since the
 // snapshot, and another sweep may have got there first.
 pub fn expire_due(edit state: State, candidates: [Label], now: Moment) -> Int {
+  claim every label: Label { is_same_or_expired(old state, state, label) }
+  claim identical(state, State { ..old state, artifacts: state.artifacts })
+
   before = copy state
   survey = Survey.of(before, now)
   var expired = 0
   for label in candidates {
+    invariant every other: Label { is_same_or_expired(before, state, other) }
+    invariant identical(state, State { ..before, artifacts: state.artifacts })
+
     expiry = survey.expiry(before, label) else continue
 
     // The store deletes a file once no row holds it.
@@ -55,6 +61,16 @@ pub fn expire_due(edit state: State, candidates: [Label], now: Moment) -> Int {
   }
 
   expired
+}
+
+spec fn is_same_or_expired(before: State, after: State, label: Label) -> Bool {
+  identical(after.artifacts.row(label), before.artifacts.row(label))
+    or (before.artifacts.row(label) is some(was)
+      and after.artifacts.row(label) is some(saved)
+      and was.contents is :stored(_)
+      and saved.contents is :expired(_)
+      and identical(Artifact { ..saved, contents: was.contents }, was)
+      and keeping.is_unprotected(before, label))
 }
 
 // A sweep makes several changes, so a regular one is a job, which is resumed after a restart.
