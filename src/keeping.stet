@@ -3,6 +3,7 @@ import json { Json }
 import ./branch_rules { BranchRule }
 import ./labels { Label, RunId }
 import ./lineage { Lineage }
+import ./sets
 import ./state { Expiry, Note, State }
 
 pub data Pinned { by: Text, note: Note }
@@ -69,7 +70,7 @@ pub fn Survey.reasons(self, state: State, label: Label) -> List<Reason> {
   }
 
   rule = @rule_for(label.run) else return reasons + [Reason.no_rule]
-  newer_sets = state.sets.all().under(label.run.branch).after(label.run.key()).count()
+  newer_sets = sets.count_newer(state, label.run)
   if newer_sets < rule.keep_sets and is_in_set(state, label) {
     reasons.push(:newest_sets(NewestSets { newer_sets }))
   }
@@ -83,6 +84,21 @@ pub fn Survey.reasons(self, state: State, label: Label) -> List<Reason> {
 pub fn Survey.expiry(self, state: State, label: Label) -> Expiry? {
   claim if result is not none { state.is_stored(label) }
   claim if result is not none and @covers_pins(state) { is_unprotected(state, label) }
+
+  // It takes a rule that covers the branch, and the run has been idle for as long as that says.
+  claim if result is some(expiry) {
+    @rules.has(expiry.rule)
+      and branch_rules.matches(expiry.rule.pattern, label.run.branch)
+      and state.activity.row(label.run) is some(last)
+      and @now >= last + Duration.from_seconds(expiry.rule.keep_seconds)
+  }
+
+  // A developer can always download the latest set, unless the rule keeps no sets.
+  claim if result is some(expiry)
+      and expiry.rule.keep_sets > 0
+      and sets.latest(state, label.run.branch) == label.run.number {
+    state.sets.row(label.run.key()) is some(set) and not set.members.has(label)
+  }
 
   if not state.is_stored(label) or not @reasons(state, label).is_empty() { return none }
   rule = @rule_for(label.run) else panic("having no rule is a reason to be kept")
@@ -100,6 +116,8 @@ pub fn expired_only_when_due(before: State, after: State, now: Moment) -> Bool {
 }
 
 fn is_in_set(state: State, label: Label) -> Bool {
+  claim result == (state.sets.row(label.run.key()) is some(set) and set.members.has(label))
+
   state.sets.read(label.run.key(), set => set.members.has(label)) == true
 }
 

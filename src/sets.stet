@@ -86,3 +86,21 @@ pub fn latest(state: State, branch: Branch) -> RunNumber? {
   newest = state.sets.all().under(branch).reversed().limit(1).keys()
   (try newest.first()).1
 }
+
+// How many newer runs of the same branch have a set.
+pub fn count_newer(state: State, run: RunId) -> Size {
+  claim if latest(state, run.branch) == run.number { result == 0 }
+
+  newer = state.sets.all().under(run.branch).after(run.key())
+  prove every key: (Branch, RunNumber) {
+    if newer.plan.rows.get(key) is not none {
+      state.sets.has(key) and key.0 == run.branch and key.1 > run.number
+    }
+  }
+
+  prove if latest(state, run.branch) == run.number {
+    every key: (Branch, RunNumber) { newer.plan.rows.get(key) is none }
+  }
+
+  newer.count()
+}
