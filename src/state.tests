@@ -1,0 +1,100 @@
+// These break each rule in `State.rules` on purpose. The routes never do, so nothing else would
+// notice if a rule were weakened.
+import server/attachments { fake_file }
+import ./builds
+import ./plans { Job }
+import ./sweep
+
+const plan = Plan {
+  commit: "abc",
+  jobs: [Job { name: "build", platform: "linux", outputs: ["app"] }],
+}
+
+const now = Moment.epoch() + 1h
+
+fn run(number: Size) -> RunId { RunId { branch: "main", number } }
+fn job(number: Size) -> JobId { JobId { run: run(number), name: "build", platform: "linux" } }
+fn app(number: Size) -> Label { job(number).label(1, "app") }
+
+// Runs 1 to 3 have passed, and are all past their rule's time. Run 3 is pinned, and was built from
+// run 2. Run 4 has only been declared.
+fn history() -> State {
+  var state = State {}
+  for number in 1..=4 { _ = builds.declare(edit state, run(number), plan) }
+  for number in 1..=3 {
+    _ = builds.add_artifact(edit state, app(number), :package, fake_file("app"), Moment.epoch())
+    _ = builds.report(edit state, job(number), 1, :passed, Moment.epoch())
+  }
+
+  _ = builds.add_input(edit state, run(3), app(2), Moment.epoch())
+  state.pins.insert(run(3), Pin { by: "rita", at: Moment.epoch(), note: "" })
+  state.retention.insert("*", Retention { keep_seconds: 1, keep_sets: 0 })
+  state
+}
+
+// The first rule that this edit breaks when it's made with this role, or "".
+fn broken_by(role: Int, make_edit: fn(edit State) fails error.Error) -> Text {
+  before = history()
+  var after = copy before, tx = saved_state.fake_tx("someone", now, role: role)
+  make_edit(edit after)
+  saved_state.run_rules(before, after, edit tx)
+  tx.broken_rule.map(broken => "{broken.text()}") else ""
+}
+
+fn broken(make_edit: fn(edit State) fails error.Error) -> Text {
+  broken_by(builder_role, make_edit)
+}
+
+fn expire(edit state: State, label: Label) {
+  rule = BranchRule { pattern: "*", keep_seconds: 1, keep_sets: 0 }
+  expiry = Expiry { at: now, rule, idle_since: Moment.epoch() }
+  _ = state.artifacts.update(label, artifact => { artifact.contents = :expired(expiry) })
+}
+
+test "what a build reported is final" {
+  expect broken(state => state.runs.remove(run(4))) == "a run's plan never changes"
+  expect broken(state => state.attempts.put((job(1), 1), :failed))
+    == "an attempt's result never changes"
+  expect broken(state => state.sets.remove(run(3).key())) == "a set is never changed or withdrawn"
+  expect broken(state => state.inputs.remove((run(3), app(2))))
+    == "what a run was built from is never forgotten"
+
+  is_final = "an artifact never changes, except to expire"
+  expect broken(state => state.artifacts.remove(app(1))) == is_final
+  expect broken(state => {
+    _ = state.artifacts.update(app(1), artifact => {
+      artifact.contents = :stored(fake_file("other"))
+    })
+  }) == is_final
+}
+
+test "a flawed plan, or a set with another run's file, isn't saved" {
+  expect broken(state => state.runs.insert(run(5), Plan { ..plan, jobs: [] }))
+    == "a run's plan has no flaw"
+  borrowed = PassingSet { members: [app(3)], completed_at: now }
+  expect broken(state => state.sets.insert(run(4).key(), borrowed))
+    == "a set is saved only as its run's jobs made it"
+}
+
+test "an artifact expires only when nothing keeps it" {
+  expect broken(state => expire(edit state, app(1))) == ""
+  expect broken(state => expire(edit state, app(each(2, 3))))
+    == "an artifact expires only when nothing keeps it"
+}
+
+test "each role changes only its own tables" {
+  declare = broken_by(manager_role, state => state.runs.insert(run(5), plan))
+  expect declare == "only a build machine records a build"
+  expect broken_by(manager_role, state => state.pins.remove(run(3))) == ""
+  expect broken(state => state.pins.remove(run(3))) == "only a release manager decides what's kept"
+  expect broken(state => state.retention.remove("*"))
+    == "only a release manager decides what's kept"
+}
+
+test "a sweep's candidates are judged again, and at the very moment that they're due" {
+  var state = history()
+  candidates = [app(1), app(2), app(3)]
+  expect sweep.expire_due(edit state, candidates, Moment.epoch() + 999ms) == 0
+  expect sweep.expire_due(edit state, candidates, Moment.epoch() + 1s) == 1
+  expect sweep.expire_due(edit state, candidates, now) == 0
+}
