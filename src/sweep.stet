@@ -7,14 +7,14 @@ import server/jobs
 import server/rules
 import ./keeping { Survey }
 import ./labels { Label }
-import ./state { Artifact, database, Expiry, State }
+import ./state { Artifact, database, State }
 
 // Other writers wait for each batch.
-const usual_batch_size = 2_000
+const batch_size = 2_000
 
 // Returns how many artifacts it expired. It finds candidates in a snapshot, so that uploads can go
 // on meanwhile. If it's cut short, the next sweep finds the rest.
-pub fn run(batch_size: Size = usual_batch_size) -> Int {
+pub fn run() -> Int {
   snapshot = database.state()
   survey = Survey.of(snapshot.value, Clock.now())
   var candidates = List<Label>(), expired = 0

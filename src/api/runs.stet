@@ -8,10 +8,12 @@ import ../labels { AttemptNumber, JobId, Name, RunId, RunNumber }
 import ../plans { Commit, Job, Plan }
 import ../progress { JobStatus }
 import ../state { database, Outcome, State }
+import ./paging { Listing, Wanted }
 import ./paths
 
 pub fn add_routes(edit router: http.Router<Text>) {
   router.write("PUT /branches/:branch*/runs/:run", declare)
+  router.read("GET /branches/:branch*/runs", list)
   router.read("GET /branches/:branch*/runs/:run", show)
   router.write("PUT /branches/:branch*/runs/:run/jobs/:job/:platform/attempts/:attempt", report)
 }
@@ -30,6 +32,29 @@ fn declare(
   database.write(request, by.caller, (state, _) => {
     news = builds.declare(edit state, id, plan)
     http.json_of(news.status, run_view(state, id))
+  })
+}
+
+data RunSummary is Json { run: RunId, commit: Commit, has_set: Bool, is_pinned: Bool }
+
+// Lists a branch's runs, newest first.
+fn list(
+  _: SignedIn<Text>,
+  request: Request,
+  branch: WithSlashes,
+  wanted: Wanted,
+) -> Listing<RunSummary> {
+  (oldest, newest) = (paths.run(branch, 0), paths.run(branch, Int.max_value()))
+  database.read(request, state => {
+    rows = state.runs.all().from(oldest).through(newest).reversed()
+    page = rows.page(wanted.from, wanted.limit, (run, plan) => RunSummary {
+      run,
+      commit: plan.commit,
+      has_set: state.sets.has(run.key()),
+      is_pinned: state.pins.has(run),
+    })
+
+    Listing { items: page.items, next: page.next }
   })
 }
 

@@ -76,3 +76,17 @@ test "a result can be repeated, but not changed" {
     expect developer().put(attempt, `{"outcome":"failed"}`).status() == 403
   })
 }
+
+test "a branch's runs are listed newest first, without other branches'" {
+  with_server(() => {
+    for number in [2, 10, 0] { declare_run(number) }
+    for other in ["mai", "main2"] {
+      expect builder().put("/branches/{other}/runs/5", two_platforms).status() == 201
+    }
+
+    first = developer().get("/branches/main/runs?limit=2")
+    expect [0, 1].map(i => first.int_at("items.{i}.run.number")) == [10, 2]
+    rest = developer().get("/branches/main/runs?from={first.text_at("next")}")
+    expect rest.int_at("items.size") == 1 and rest.int_at("items.0.run.number") == 0
+  })
+}
