@@ -25,8 +25,14 @@ pub fn declare(edit state: State, run: RunId, plan: Plan) -> News {
 
 // Fails unless the run was declared with this job.
 pub fn check_job(state: State, id: JobId) {
-  if not state.plan_of(id.run).jobs
-      .any(job => job.name == id.name and job.platform == id.platform) {
+  state.check_declared(id.run)
+
+  // A plan can be large, and `read` doesn't copy it.
+  is_planned = state.runs.read(
+    id.run,
+    plan => plan.jobs.any(job => job.platform == id.platform and job.name == id.name),
+  )
+  if is_planned != true {
     fail error.not_found("This run has no such job on this platform.")
   }
 }
@@ -49,7 +55,7 @@ pub fn add_artifact(edit state: State, label: Label, kind: Kind, file: File, now
   state.artifacts.insert(label, artifact)
   attempt = (label.job_id(), label.attempt)
   if not state.attempts.has(attempt) { state.attempts.insert(attempt, :running) }
-  note_progress(edit state, label.run, now)
+  note_progress(edit state, label.job_id(), label.attempt, now)
   :first
 }
 
@@ -69,19 +75,23 @@ pub fn report(
   }
 
   state.attempts.put((job, attempt), outcome)
-  note_progress(edit state, job.run, now)
+  note_progress(edit state, job, attempt, now)
   :first
 }
 
-fn note_progress(edit state: State, run: RunId, now: Moment) {
+fn note_progress(edit state: State, job: JobId, attempt: AttemptNumber, now: Moment) {
   // A clock that's set back mustn't shorten the life of the run's earlier artifacts.
-  state.activity.put(run, max(now, state.activity.get(run) else now))
-  sets.complete_if_passing(edit state, run, now)
+  state.activity.put(job.run, max(now, state.activity.get(job.run) else now))
+
+  // Only an attempt that has passed can complete a set, so most uploads needn't look at other jobs.
+  if state.attempts.get((job, attempt)) == :passed {
+    sets.complete_if_passing(edit state, job.run, now)
+  }
 }
 
 // Fails if the input has expired, since the run can't download it.
 pub fn add_input(edit state: State, run: RunId, input: Label, now: Moment) -> News {
-  _ = state.plan_of(run)
+  state.check_declared(run)
   if state.inputs.has((run, input)) { return :repeat }
   _ = state.artifact_at(input).file()
   state.inputs.insert((run, input), now)

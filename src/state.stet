@@ -61,8 +61,12 @@ pub State is store.Tables
 
 pub const database = saved_state.Database<State>.new()
 
-pub fn State.plan_of(self, run: RunId) -> Plan {
-  @runs.get(run) else fail error.not_found("This run hasn't been declared.")
+fn undeclared() -> error.Error { error.not_found("This run hasn't been declared.") }
+
+pub fn State.plan_of(self, run: RunId) -> Plan { @runs.get(run) else fail undeclared() }
+
+pub fn State.check_declared(self, run: RunId) {
+  if not @runs.has(run) { fail undeclared() }
 }
 
 pub fn State.last_activity(self, run: RunId) -> Moment {

@@ -40,7 +40,7 @@ fn list(
 ) -> Listing<Explanation> {
   (id, now) = (paths.run(branch, run), Clock.now())
   database.read(request, state => {
-    _ = state.plan_of(id)
+    state.check_declared(id)
     survey = Survey.of(state, now)
     rows = state.artifacts.all_with_key(it => it.run, id)
     page = rows.page(wanted.from, wanted.limit, (label, _) => explain(state, survey, label))

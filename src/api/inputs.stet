@@ -38,7 +38,7 @@ fn list(
 ) -> Listing<ArtifactView> {
   id = paths.run(branch, run)
   database.read(request, state => {
-    _ = state.plan_of(id)
+    state.check_declared(id)
     page = state.inputs.all()
       .under(id)
       .page(wanted.from, wanted.limit, ((_, input), _) => views.artifact(state, input))

@@ -40,7 +40,7 @@ fn pin(
 ) -> Response {
   id = paths.run(branch, run)
   database.write(request, by.caller, (state, tx) => {
-    _ = state.plan_of(id)
+    state.check_declared(id)
     expired = keeping.already_expired(state, id)
     (missing_count, missing) = (expired.size, copy expired.first_items(max_missing_listed))
     if missing_count > 0 and not sent.allow_missing {
