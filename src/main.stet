@@ -34,12 +34,9 @@ fn add_routes(edit router: http.Router<Text>, sweep_every: Duration) {
   router.health("/healthz", () => true)
 }
 
-// Each branch owns its files. Only the disk limits their total size.
+// Only the disk limits the total size of the files.
 const store_options = saved_state.Options {
-  files: attachments.Options {
-    max_bytes_per_owner: system.no_limit,
-    max_files_per_owner: 1_000_000,
-  },
+  files: attachments.Options { max_bytes_per_owner: system.no_limit },
 }
 
 pub fn main() {

@@ -9,8 +9,8 @@ import ./keeping { Survey }
 import ./labels { Label }
 import ./state { Artifact, database, State }
 
-// Other writers wait for each batch.
-const batch_size = 2_000
+// Other writers wait for each batch. With the store's bookkeeping, an expiry edits seven rows.
+const batch_size = 1_250
 
 // Returns how many artifacts it expired. It finds candidates in a snapshot, so that uploads can go
 // on meanwhile. If it's cut short, the next sweep finds the rest.

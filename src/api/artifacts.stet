@@ -51,7 +51,10 @@ fn upload(
     // This runs before the body is read, so a wrong label doesn't cost a whole upload.
     (state, _) => {
       builds.check_job(state, label.job_id())
-      label.run.branch
+
+      // An upload waits while its owner's expired files are being deleted. With each run as an
+      // owner, a large sweep doesn't hold up new runs.
+      "{run} {label.run.branch}"
     },
     (state, tx, file) => {
       news = builds.add_artifact(edit state, label, query.kind, file, tx.now)

@@ -11,7 +11,11 @@ import ./paging { Listing, Wanted }
 import ./paths
 
 pub fn add_routes(edit router: http.Router<Text>) {
-  router.write("PUT /branches/:branch*/runs/:run/pin", pin)
+  // Pinning follows all that the run was built from, which may go back years.
+  router.with(http.Options { cpu: 5s }, group => {
+    group.write("PUT /branches/:branch*/runs/:run/pin", pin)
+  })
+
   router.write("DELETE /branches/:branch*/runs/:run/pin", unpin)
   router.read("GET /pins", list)
 }
