@@ -1,0 +1,62 @@
+"""Starts the built server and calls it, for the scripts here and in slow/."""
+import contextlib
+import http.client
+import json
+import os
+import subprocess
+import threading
+import time
+from concurrent.futures import ThreadPoolExecutor
+
+TOKENS = {role: f"{role}-token-0123456789" for role in ("developer", "builder", "manager")}
+connections = threading.local()
+
+
+@contextlib.contextmanager
+def server(**settings):
+    """Runs the server in the current folder, and kills it afterward, as a crash would."""
+    tokens = {f"{role.upper()}_TOKENS": f"{role}:{token}" for role, token in TOKENS.items()}
+    with open("server.log", "a") as log:
+        process = subprocess.Popen(
+            [os.environ["PROGRAM"]],
+            env={**os.environ, **tokens, **settings},
+            stdout=subprocess.PIPE,
+            stderr=log,
+        )
+    try:
+        assert process.stdout.readline(), open("server.log").read()
+        vars(connections).clear()
+        yield process
+    finally:
+        process.kill()
+        process.wait()
+
+
+def send(role, method, path, body=None, headers={}):
+    if not hasattr(connections, "open"):
+        port = int(os.environ["PORT"])
+        connections.open = http.client.HTTPConnection("127.0.0.1", port, timeout=600)
+    headers = {"authorization": f"Bearer {TOKENS[role]}", **headers}
+    if isinstance(body, dict):
+        body, headers["content-type"] = json.dumps(body).encode(), "application/json"
+    connections.open.request(method, path, body, headers)
+    return connections.open.getresponse()
+
+
+def call(role, method, path, body=None, status=200, headers={}):
+    reply = send(role, method, path, body, headers)
+    text = reply.read()
+    assert reply.status == status, (method, path[:200], reply.status, text[:300])
+    return json.loads(text) if text else None
+
+
+def in_parallel(work, items):
+    with ThreadPoolExecutor(16) as pool:
+        return list(pool.map(work, items))
+
+
+@contextlib.contextmanager
+def timed(what):
+    start = time.monotonic()
+    yield
+    print(f"{what}: {time.monotonic() - start:.2f} s", flush=True)
