@@ -26,3 +26,21 @@
    expired.
 6. What I download is what was uploaded. A file, a result or a set never changes once it's saved.
 7. Only build machines record builds, and only release managers pin runs or change the rules.
+
+## Other rules
+- Everyone with a token can read every branch. The roles aren't ranked, so a manager can't upload.
+- An input is protected only once a run that was built from it is pinned. A run can be pinned as soon
+  as it's declared, which is the way to keep a release's inputs safe while it's built.
+- A pin covers all of the run's own artifacts, even logs and failed attempts'. Of another run's, it
+  covers only those that were used.
+- An artifact that has expired can't become an input, or be uploaded again under the same label.
+- An upload starts its attempt. A result may come before the attempt's files, and logs may follow it.
+- If a job's output expires before its run has a set, that job has to be run again.
+- A branch's own rule wins over any prefix, and a longer prefix over a shorter one. A changed rule
+  applies to the artifacts that are already there.
+- An artifact that's due can still be downloaded, used or pinned until a sweep expires it.
+- Pinning a pinned run again replaces the pin's note, name and time.
+- A run has to require at least one file. It may have 1,000 jobs and 5,000 required files, 1,000
+  attempts at each job, and 100,000 stored files in all. A file may be 4 GiB.
+- Names are case-sensitive, and up to 255 bytes. A branch has no spaces or stars, and a job, a
+  platform or a file has no slashes.

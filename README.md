@@ -1,4 +1,113 @@
 # Build Artifact Keeper
 
 An HTTP service that stores build outputs, finds the latest complete passing set for a branch, and
-explains why each artifact is kept or expired.
+explains why each artifact is kept or expired. NOTES.md has the decisions that the spec left open.
+
+## Running it
+
+    stet build
+    export BUILDER_TOKENS=ci:$(openssl rand -hex 16)
+    export MANAGER_TOKENS=rita:$(openssl rand -hex 16)
+    export DEVELOPER_TOKENS=dev:$(openssl rand -hex 16)
+    tmp/main &
+
+Each of those settings is a comma-separated list of `name:token` pairs. It listens on `HOST` and
+`PORT` (127.0.0.1:8080), keeps its data in the folder `DATA` (data), and sweeps every `SWEEP_EVERY`
+(1h).
+
+## An example
+
+    url=127.0.0.1:8080
+    ci() { curl -sS -H "Authorization: Bearer ${BUILDER_TOKENS#*:}" "$@"; }
+    manager() { curl -sS -H "Authorization: Bearer ${MANAGER_TOKENS#*:}" "$@"; }
+    dev() { curl -sS -H "Authorization: Bearer ${DEVELOPER_TOKENS#*:}" "$@"; }
+
+Run 7 has to make `app` on two platforms. Linux passes, and the Mac job passes when it's rerun.
+
+    run=$url/branches/main/runs/7
+    ci -X PUT $run --json '{"commit": "4f2a9c1", "jobs": [
+      {"name": "build", "platform": "linux", "outputs": ["app"]},
+      {"name": "build", "platform": "mac", "outputs": ["app"]}]}'
+    echo linux | ci -T - "$run/jobs/build/linux/attempts/1/files/app?kind=package"
+    ci -X PUT $run/jobs/build/linux/attempts/1 --json '{"outcome": "passed"}'
+    ci -X PUT $run/jobs/build/mac/attempts/1 --json '{"outcome": "failed"}'
+    echo mac | ci -T - "$run/jobs/build/mac/attempts/2/files/app?kind=package"
+    ci -X PUT $run/jobs/build/mac/attempts/2 --json '{"outcome": "passed"}'
+
+The latest set has Linux's attempt 1 and the Mac's attempt 2, each with a `url` and a `sha256`.
+
+    dev $url/branches/main/latest
+    dev $run/jobs/build/mac/attempts/2/files/app
+
+A release is built from one of those files, and pinned. That file then outlives main's rule.
+
+    release=$url/branches/release%2F1.0/runs/1
+    ci -X PUT $release --json '{"commit": "4f2a9c1", "jobs": [
+      {"name": "sign", "platform": "linux", "outputs": ["app.signed"]}]}'
+    ci $release/inputs --json '{"run": {"branch": "main", "number": 7},
+      "job": "build", "platform": "linux", "attempt": 1, "name": "app"}'
+    manager -X PUT $release/pin --json '{"note": "1.0"}'
+    manager -X PUT $url/rules/main --json '{"keep_seconds": 1, "keep_sets": 0}'
+    sleep 1; manager -X POST $url/sweep
+    dev $run/jobs/build/linux/attempts/1/files/app/why    # kept
+    dev $run/jobs/build/mac/attempts/2/files/app/why      # expired
+
+## Routes
+
+RUN is `/branches/BRANCH/runs/NUMBER`, ATTEMPT is `RUN/jobs/JOB/PLATFORM/attempts/NUMBER`, and FILE
+is `ATTEMPT/files/NAME`. Send a slash in a branch or a pattern as `%2F`.
+
+| Who | Route | What it does |
+|-|-|-|
+| Builder | `PUT RUN` | Declares the run's `commit` and `jobs`. Each job's `outputs` are required |
+| Builder | `POST RUN/inputs` | Records that the run is built from the artifact with this `label`. Send it before downloading that |
+| Builder | `PUT FILE?kind=` | Uploads a `package`, a `report` or a `log`. It needn't be a required one |
+| Builder | `PUT ATTEMPT` | Reports an `outcome`: `running`, `passed` or `failed` |
+| Anyone with a token | `GET /branches/BRANCH/latest`, `GET RUN/set` | The latest passing set, or one run's |
+| Anyone with a token | `GET FILE` | Downloads it |
+| Anyone with a token | `GET FILE/why` | Says whether it's `kept`, `due` for the next sweep or `expired`, with every reason, and the `chain` of inputs from a pinned run |
+| Anyone with a token | `GET RUN` | Each job's highest attempt and status |
+| Anyone with a token | `GET /branches/BRANCH/runs`, `RUN/artifacts`, `RUN/inputs`, `/pins`, `/rules` | Lists `items`, up to `?limit=`. If there's a `next`, pass it as `?from=` |
+| Manager | `PUT RUN/pin`, `DELETE RUN/pin` | Pins the run, with an optional `note` and `allow_missing`, or unpins it |
+| Manager | `PUT /rules/PATTERN`, `DELETE /rules/PATTERN` | Sets or removes the rule for a branch, or for a prefix such as `fix/*` or `*` |
+| Manager | `POST /sweep` | Sweeps now |
+| Anyone | `GET /healthz` | Says that it's up |
+
+A rule keeps all of a run's artifacts for `keep_seconds` after its last upload or result, and the
+files of the branch's newest `keep_sets` sets (1 by default) for good. Without a rule, nothing
+expires.
+
+A builder can safely repeat any request, and gets 200 in place of 201. One that contradicts what's
+saved gets 409, and whatever has expired gets 410. To rerun jobs that had passed, first report each
+new attempt as `running`, so that the set waits for them all.
+
+## What's proved
+
+These hold for every route and job:
+- Nothing that a pinned run made or was built from expires, through a chain of inputs of any length.
+- A set is saved only when each job's highest attempt has passed. It has exactly one file for each
+  required name and platform, all from those attempts of that one run, and no others.
+- A run's plan, its set, its recorded inputs and an attempt's result are never changed or removed.
+  Nor is an artifact's record, except to mark it expired.
+
+These are proved of the functions that decide them:
+- The latest run is the branch's highest-numbered one that has a set. Since sets are never removed,
+  an older run never displaces it.
+- An artifact is only due once its run has been idle for as long as its branch's rule says, and never
+  while it's in the latest set, unless that rule keeps no sets. Which rule matches a branch, and
+  how many older sets it keeps, are only tested.
+
+## What's only checked at run time, or tested
+
+Every change is checked before it's saved: only a builder records builds, only a manager changes pins
+and rules, and an artifact expires only if it's due.
+
+The rest is tested: that a set appears as soon as its jobs have passed, that a sweep expires all that's
+due, the explanations and other replies, tokens, and that a download has the bytes that were uploaded.
+The tests compare the server with a plain model on random histories, race pins and inputs against
+sweeps, and crash it or fail its disk during uploads and sweeps. test/ runs the built server.
+
+slow/scale.py measures it with 50,000 runs, each built from the one before, and the last one pinned.
+On four cores that took 200 MB of memory, 0.2 s to explain an artifact, and 11 s to sweep 50,000. Each
+explanation, and each batch of a sweep, follows the pinned runs' inputs afresh, so their times grow with
+that number. The records stay in memory, even for expired artifacts.
