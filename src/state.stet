@@ -74,6 +74,9 @@ pub fn State.last_activity(self, run: RunId) -> Moment {
 }
 
 pub fn State.is_stored(self, label: Label) -> Bool {
+  // The code and its claims both call this, so only this claim would notice a mistake in it.
+  claim result == (@artifacts.row(label) is some(artifact) and artifact.contents is not :expired(_))
+
   @artifacts.get(label)?.contents is some(:stored(_))
 }
 
