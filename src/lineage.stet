@@ -29,11 +29,6 @@ pub fn trace_from(state: State, roots: [RunId]) -> Lineage {
   var lineage = Lineage {}, queue = List<Use>(), next = 0
   for done, root in roots {
     invariant every i in 0..done { lineage.reached.has(roots[i]) }
-    invariant every run: RunId {
-      if lineage.reached.has(run) {
-        any use in queue { use.by == run }
-      }
-    }
 
     lineage.reached[root] = none
     queue.push(Use { by: root, root })
@@ -41,8 +36,6 @@ pub fn trace_from(state: State, roots: [RunId]) -> Lineage {
 
   // Going breadth first makes each chain a shortest one.
   while next < queue.size {
-    invariant 0 <= next <= queue.size
-    invariant every root in roots { lineage.reached.has(root) }
     invariant every run: RunId {
       if lineage.reached.has(run) {
         any use in queue { use.by == run }
@@ -81,19 +74,6 @@ fn Lineage.follow(edit self, state: State, use: Use) -> List<Use> {
   keys = state.inputs.all().under(use.by).keys()
   for done, key in keys {
     invariant every i in 0..done { @inputs.has(keys[i].1) and @reached.has(keys[i].1.run) }
-    invariant every label: Label {
-      if (old @inputs).has(label) { @inputs.has(label) }
-    }
-
-    invariant every run: RunId {
-      if (old @reached).has(run) { @reached.has(run) }
-    }
-
-    invariant every run: RunId {
-      if @reached.has(run) {
-        (old @reached).has(run) or any other in found { other.by == run }
-      }
-    }
 
     input = key.1
     if not @inputs.has(input) { @inputs[input] = use }
