@@ -73,6 +73,7 @@ fn send_build(platform: Str) -> (Reply, Reply) {
 }
 
 test "whatever fails, an acknowledged upload is kept, and retries complete the set" {
+  set_time_limit(120s)
   with_server(() => {
     declare_run(1)
     _ = send_build("mac")
