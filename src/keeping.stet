@@ -1,10 +1,11 @@
 // Why an artifact is kept. The explanations and the sweep both ask this module, so they agree.
 import json { Json }
-import ./branch_rules { BranchRule }
+import ./branch_rules { BranchRule, Pattern }
 import ./labels { Label, RunId }
 import ./lineage { Lineage }
 import ./sets
 import ./state { Expiry, Note, State }
+import ./terms
 
 pub data Pinned { by: Text, note: Note }
 pub data BuiltInto { pinned_run: RunId, used_by: RunId }
@@ -24,7 +25,7 @@ pub Reason is Json { tag = :member("reason") }
 pub type Survey { pub readonly pinned_lineage: Lineage, rules: List<BranchRule>, now: Moment }
 
 pub fn Survey.of(state: State, now: Moment) -> Survey {
-  claim result.covers_pins(state) and result.now == now
+  claim result.covers_pins(state) and result.has_rules_of(state) and result.now == now
 
   pinned_lineage = lineage.trace_from(state, state.pins.all().keys())
   prove every pinned: RunId, between: List<Label>, label: Label {
@@ -47,6 +48,14 @@ pub spec fn Survey.covers_pins(self, state: State) -> Bool {
   }
 }
 
+spec fn Survey.has_rules_of(self, state: State) -> Bool {
+  (every rule in @rules { terms.is_saved(state, rule) }) and every pattern: Pattern {
+    if state.retention.has(pattern) {
+      any rule in @rules { rule.pattern == pattern }
+    }
+  }
+}
+
 // Whether no pinned run made this artifact or was built from it, however indirectly.
 pub spec fn is_unprotected(state: State, label: Label) -> Bool {
   not state.pins.has(label.run) and every pinned: RunId, between: List<Label> {
@@ -55,6 +64,16 @@ pub spec fn is_unprotected(state: State, label: Label) -> Bool {
 }
 
 pub fn Survey.rule_for(self, run: RunId) -> BranchRule? {
+  claim every state: State {
+    if @has_rules_of(state) {
+      if result is some(rule) {
+        terms.governs(state, rule, run.branch)
+      } else {
+        not terms.has_rule(state, run.branch)
+      }
+    }
+  }
+
   branch_rules.rule_for(@rules, run.branch)
 }
 
@@ -88,7 +107,7 @@ pub fn Survey.expiry(self, state: State, label: Label) -> Expiry? {
   // It takes a rule that covers the branch, and the run has been idle for as long as that says.
   claim if result is some(expiry) {
     @rules.has(expiry.rule)
-      and branch_rules.matches(expiry.rule.pattern, label.run.branch)
+      and terms.covers(expiry.rule.pattern, label.run.branch)
       and state.activity.row(label.run) is some(last)
       and @now >= last + Duration.from_seconds(expiry.rule.keep_seconds)
   }
