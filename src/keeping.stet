@@ -22,7 +22,11 @@ pub type Reason =
 pub Reason is Json { tag = :member("reason") }
 
 // What's worked out once to judge many artifacts. It's only good for the State that it came from.
-pub type Survey { pub readonly pinned_lineage: Lineage, rules: List<BranchRule>, now: Moment }
+pub type Survey {
+  pub readonly pinned_lineage: Lineage,
+  rules: List<BranchRule>,
+  pub readonly now: Moment,
+}
 
 pub fn Survey.of(state: State, now: Moment) -> Survey {
   claim result.covers_pins(state) and result.has_rules_of(state) and result.now == now
@@ -48,7 +52,7 @@ pub spec fn Survey.covers_pins(self, state: State) -> Bool {
   }
 }
 
-spec fn Survey.has_rules_of(self, state: State) -> Bool {
+pub spec fn Survey.has_rules_of(self, state: State) -> Bool {
   (every rule in @rules { terms.is_saved(state, rule) }) and every pattern: Pattern {
     if state.retention.has(pattern) {
       any rule in @rules { rule.pattern == pattern }
@@ -103,6 +107,9 @@ pub fn Survey.reasons(self, state: State, label: Label) -> List<Reason> {
 pub fn Survey.expiry(self, state: State, label: Label) -> Expiry? {
   claim if result is not none { state.is_stored(label) }
   claim if result is not none and @covers_pins(state) { is_unprotected(state, label) }
+  claim if result is some(expiry) and @has_rules_of(state) {
+    expiry.at == @now and terms.rule_allows(state, label, expiry)
+  }
 
   // It takes a rule that covers the branch, and the run has been idle for as long as that says.
   claim if result is some(expiry) {
@@ -124,7 +131,8 @@ pub fn Survey.expiry(self, state: State, label: Label) -> Expiry? {
   Expiry { at: @now, rule, idle_since: state.last_activity(label.run) }
 }
 
-// One of the rules for every change.
+// One of the rules for every change. It asks what the sweep asks, so it's there for a change that
+// doesn't. A mistake in `expiry` itself is for the claims to find.
 pub fn expired_only_when_due(before: State, after: State, now: Moment) -> Bool {
   // Most changes edit no artifact, and so needn't pay for a survey.
   if after.artifacts.all_old_rows(before.artifacts, _ => false) { return true }

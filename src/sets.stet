@@ -3,6 +3,7 @@ import ./labels { Branch, JobId, Label, RunId, RunNumber }
 import ./plans { Plan, Slot }
 import ./progress
 import ./state { PassingSet, State }
+import ./terms
 
 // Returns the artifacts that make up the run's set, or none unless every job has passed.
 pub fn assemble(state: State, run: RunId, plan: Plan) -> List<Label>? {
@@ -89,6 +90,7 @@ pub fn latest(state: State, branch: Branch) -> RunNumber? {
 
 // How many newer runs of the same branch have a set.
 pub fn count_newer(state: State, run: RunId) -> Size {
+  claim result == terms.newer_sets(state, run)
   claim if latest(state, run.branch) == run.number { result == 0 }
 
   newer = state.sets.all().under(run.branch).after(run.key())

@@ -10,6 +10,7 @@ import ./keeping
 import ./labels { AttemptNumber, Branch, JobId, Label, RunId, RunNumber }
 import ./plans { Plan }
 import ./sets { assemble }
+import ./terms
 
 pub type Outcome = running | passed | failed
 pub Outcome is Json
@@ -127,6 +128,18 @@ pub State is saved_state.Stored {
       proved require every label: Label {
         if before.is_stored(label) and not after.is_stored(label) {
           keeping.is_unprotected(before, label)
+        }
+      }
+    }
+
+    // An artifact expires only when its branch's rule says so, and the record of that is true.
+    if not tx.skips_proof {
+      proved require every label: Label {
+        if before.is_stored(label) and not after.is_stored(label) {
+          artifacts.row(label) is some(saved)
+            and saved.contents is :expired(expiry)
+            and expiry.at == tx.now
+            and terms.rule_allows(before, label, expiry)
         }
       }
     }

@@ -8,6 +8,7 @@ import server/rules
 import ./keeping { Survey }
 import ./labels { Label }
 import ./state { Artifact, database, State }
+import ./terms
 
 // Other writers wait for each batch. With the store's bookkeeping, an expiry edits seven rows.
 const batch_size = 1_250
@@ -43,14 +44,14 @@ fn save_batch(candidates: [Label]) -> Int {
 // Judges each candidate again, since a pin, an input or a rule may have been saved since the
 // snapshot, and another sweep may have got there first.
 pub fn expire_due(edit state: State, candidates: [Label], now: Moment) -> Int {
-  claim every label: Label { is_same_or_expired(old state, state, label) }
+  claim every label: Label { is_same_or_expired(old state, state, label, now) }
   claim identical(state, State { ..old state, artifacts: state.artifacts })
 
   before = copy state
   survey = Survey.of(before, now)
   var expired = 0
   for label in candidates {
-    invariant every other: Label { is_same_or_expired(before, state, other) }
+    invariant every other: Label { is_same_or_expired(before, state, other, now) }
     invariant identical(state, State { ..before, artifacts: state.artifacts })
 
     expiry = survey.expiry(before, label) else continue
@@ -63,13 +64,15 @@ pub fn expire_due(edit state: State, candidates: [Label], now: Moment) -> Int {
   expired
 }
 
-spec fn is_same_or_expired(before: State, after: State, label: Label) -> Bool {
+spec fn is_same_or_expired(before: State, after: State, label: Label, now: Moment) -> Bool {
   identical(after.artifacts.row(label), before.artifacts.row(label))
     or (before.artifacts.row(label) is some(was)
       and after.artifacts.row(label) is some(saved)
       and was.contents is :stored(_)
-      and saved.contents is :expired(_)
+      and saved.contents is :expired(expiry)
       and identical(Artifact { ..saved, contents: was.contents }, was)
+      and expiry.at == now
+      and terms.rule_allows(before, label, expiry)
       and keeping.is_unprotected(before, label))
 }
 

@@ -1,8 +1,8 @@
 // What NOTES.md and README.md say about keeping artifacts, as terms for claims. These read only the
 // tables. Don't call the code that they judge from here, or one slip would change both.
 import ./branch_rules { BranchRule, Pattern }
-import ./labels { Branch }
-import ./state { State }
+import ./labels { Branch, Label, RunId }
+import ./state { Expiry, State }
 
 pub spec fn covers(pattern: Pattern, branch: Branch) -> Bool {
   pattern == branch
@@ -33,4 +33,24 @@ pub spec fn governs(state: State, rule: BranchRule, branch: Branch) -> Bool {
 
 pub spec fn has_rule(state: State, branch: Branch) -> Bool {
   any pattern: Pattern { state.retention.has(pattern) and covers(pattern, branch) }
+}
+
+// How many higher-numbered runs of the same branch have a set. The store counts up to 2^50.
+pub spec fn newer_sets(state: State, run: RunId) -> Int {
+  newer = state.sets.contents().filter((key, _) => key.0 == run.branch and key.1 > run.number)
+  min(newer.size(), 1 << 50)
+}
+
+pub spec fn is_in_kept_set(state: State, label: Label, rule: BranchRule) -> Bool {
+  state.sets.row((label.run.branch, label.run.number)) is some(set)
+    and set.members.has(label)
+    and newer_sets(state, label.run) < rule.keep_sets
+}
+
+// Whether the record of an expiry is true, and the branch's rule let the artifact go at that time.
+pub spec fn rule_allows(state: State, label: Label, expiry: Expiry) -> Bool {
+  governs(state, expiry.rule, label.run.branch)
+    and state.activity.row(label.run) == expiry.idle_since
+    and expiry.at >= expiry.idle_since + Duration.from_seconds(expiry.rule.keep_seconds)
+    and not is_in_kept_set(state, label, expiry.rule)
 }
