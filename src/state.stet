@@ -74,6 +74,10 @@ pub fn State.last_activity(self, run: RunId) -> Moment {
   @activity.get(run) else panic("a run that has an artifact has been active")
 }
 
+fn State.was_active_since(self, run: RunId, since: Moment) -> Bool {
+  @activity.get(run) is some(last) and last >= since
+}
+
 pub fn State.is_stored(self, label: Label) -> Bool {
   // The code and its claims both call this, so only this claim would notice a mistake in it.
   claim result == (@artifacts.row(label) is some(artifact) and artifact.contents is not :expired(_))
@@ -84,6 +88,17 @@ pub fn State.is_stored(self, label: Label) -> Bool {
 pub fn State.artifact_at(self, label: Label) -> Artifact {
   @artifacts.get(label) else fail error.not_found("No artifact has this label.")
 }
+
+spec fn State.activity_covers_uploads(self) -> Bool {
+  every label: Label {
+    if @artifacts.row(label) is some(artifact) {
+      @activity.row(label.run) is some(last) and last >= artifact.uploaded_at
+    }
+  }
+}
+
+// `State.rules` says that every change keeps this true.
+pub proof fn holds_of_a_new_server() { claim State {}.activity_covers_uploads() }
 
 pub State is saved_state.Stored {
   keeps_files = true
@@ -120,6 +135,32 @@ pub State is saved_state.Stored {
       tx.keeps_rule("an artifact never changes, except to expire", artifacts_are_final)
     proved require kept_artifacts
 
+    // A run's idle time is measured from its activity, so that mustn't be early.
+    activity_moves_on = activity.all_changes(before.activity, (_, earlier, later) => {
+      later == tx.now and (earlier else tx.now) <= tx.now
+    })
+
+    kept_activity = tx.keeps_rule("a run's activity only moves forward, to now", activity_moves_on)
+    proved require kept_activity
+
+    uploads_are_activity = artifacts.all_changes(before.artifacts, (label, earlier, later) => {
+      earlier is not none
+        or (later is some(saved)
+          and saved.contents is :stored(_)
+          and saved.uploaded_at == tx.now
+          and after.was_active_since(label.run, tx.now))
+    })
+
+    kept_uploads = tx.keeps_rule("a new artifact is stored now, as activity", uploads_are_activity)
+    proved require kept_uploads
+
+    results_are_activity = attempts.all_changes(before.attempts, ((job, _), _, _) => {
+      after.was_active_since(job.run, tx.now)
+    })
+
+    kept_reports = tx.keeps_rule("an attempt's start or result is activity", results_are_activity)
+    proved require kept_reports
+
     only_due_expire = keeping.expired_only_when_due(before, after, tx.now)
     tx.guard_rule("an artifact expires only when nothing keeps it", only_due_expire)
 
@@ -140,6 +181,19 @@ pub State is saved_state.Stored {
             and saved.contents is :expired(expiry)
             and expiry.at == tx.now
             and terms.rule_allows(before, label, expiry)
+        }
+      }
+    }
+
+    // However the clock has been set, no file goes sooner after its own upload than its rule says.
+    if not tx.skips_proof {
+      proved require if before.activity_covers_uploads() { after.activity_covers_uploads() }
+      proved require every label: Label {
+        if before.activity_covers_uploads()
+            and before.is_stored(label)
+            and artifacts.row(label) is some(saved)
+            and saved.contents is :expired(expiry) {
+          tx.now >= saved.uploaded_at + Duration.from_seconds(expiry.rule.keep_seconds)
         }
       }
     }

@@ -45,6 +45,10 @@ fn broken(make_edit: fn(edit State) fails error.Error) -> Text {
   broken_by(builder_role, make_edit)
 }
 
+fn upload(edit state: State, label: Label, at: Moment) {
+  _ = builds.add_artifact(edit state, label, :log, fake_file("text"), at)
+}
+
 fn expire(edit state: State, label: Label) {
   rule = BranchRule { pattern: "*", keep_seconds: 1, keep_sets: 0 }
   expiry = Expiry { at: now, rule, idle_since: Moment.epoch() }
@@ -74,6 +78,39 @@ test "a flawed plan, or a set with another run's file, isn't saved" {
   borrowed = PassingSet { members: [app(3)], completed_at: now }
   expect broken(state => state.sets.insert(run(4).key(), borrowed))
     == "a set is saved only as its run's jobs made it"
+}
+
+test "a run's activity is as late as each upload and result" {
+  moves_on = "a run's activity only moves forward, to now"
+  expect broken(state => state.activity.put(run(1), now)) == ""
+  expect broken(state => state.activity.remove(run(1))) == moves_on
+  expect broken(state => state.activity.put(run(1), now + each(-2h, -1ms, 1ms))) == moves_on
+  expect broken(state => state.attempts.put((job(1), 2), :failed))
+    == "an attempt's start or result is activity"
+
+  log = job(1).label(1, "log")
+  is_stored_now = "a new artifact is stored now, as activity"
+  expect broken(state => upload(edit state, log, now)) == ""
+  expect broken(state => upload(edit state, log, Moment.epoch())) == is_stored_now
+  expect broken(state => {
+    upload(edit state, log, now)
+    state.activity.put(run(1), Moment.epoch())
+  }) == is_stored_now
+
+  expect broken(state => {
+    upload(edit state, log, now)
+    expire(edit state, log)
+  }) == is_stored_now
+}
+
+test "a run's activity doesn't follow a clock that's set back" {
+  before = history()
+  earlier = Moment.epoch() - 1h
+  var after = copy before, tx = saved_state.fake_tx("ci", earlier, role: builder_role)
+  after.activity.put(run(1), earlier)
+  saved_state.run_rules(before, after, edit tx)
+  expect tx.broken_rule.map(broken => "{broken.text()}")
+    == "a run's activity only moves forward, to now"
 }
 
 test "an artifact expires only when nothing keeps it" {

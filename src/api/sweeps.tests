@@ -74,6 +74,39 @@ test "an earlier success that has expired has to be built again" {
   })
 }
 
+test "an upload or a result after the clock is set back doesn't shorten a run's life" {
+  with_server(() => {
+    set_rule("*", days: 2, sets: 0)
+    declare_run(1)
+    build(1, "linux", 1, "passed")
+    move_clock(day * -10)
+    build(1, "mac", 1, "passed")
+    kill()
+    start([])
+    expect run_sweep() == 0
+
+    move_clock(day * 12 - 1m)
+    expect run_sweep() == 0 and why(app_path(1)) == "kept: recent"
+    move_clock(2m)
+    expect run_sweep() == 2
+  })
+}
+
+test "setting the clock back reprieves what was due, but not what has expired" {
+  with_server(() => {
+    set_rule("*", days: 1, sets: 1)
+    for run in 1..=2 { pass_run(run) }
+    move_clock(day * 2)
+    expect run_sweep() == 2
+    pass_run(3)
+    expect why(app_path(2)) == "due: "
+
+    move_clock(day * -2)
+    expect run_sweep() == 0 and why(app_path(2)) == "kept: recent"
+    expect why(app_path(1)) == "expired: " and developer().get(app_path(1)).status() == 410
+  })
+}
+
 test "a sweep runs by itself every hour, and after a long stop" {
   with_sweeps_every("", () => {
     set_rule("*", days: 1, sets: 1)
