@@ -20,11 +20,19 @@ pub fn last_attempt(state: State, job: JobId) -> AttemptNumber? {
   keys.map(key => key.1).max()
 }
 
+pub spec fn is_highest(state: State, job: JobId, attempt: AttemptNumber) -> Bool {
+  state.attempts.has((job, attempt)) and every other: AttemptNumber {
+    if state.attempts.has((job, other)) { other <= attempt }
+  }
+}
+
 pub spec fn has_passed(state: State, run: RunId, job: Job) -> Bool {
   id = job.id_in(run)
-  last_attempt(state, id) is some(attempt)
-    and state.attempts.row((id, attempt)) == :passed
-    and every name in job.outputs { state.is_stored(id.label(attempt, name)) }
+  any attempt: AttemptNumber {
+    is_highest(state, id, attempt)
+      and state.attempts.row((id, attempt)) == :passed
+      and every name in job.outputs { state.is_stored(id.label(attempt, name)) }
+  }
 }
 
 pub fn status(state: State, run: RunId, job: Job) -> JobStatus {

@@ -69,6 +69,16 @@ fn filling(state: State, run: RunId, slot: Slot) -> Label {
   job.label(attempt, slot.name)
 }
 
+// Whether each run whose jobs have all passed has a set.
+pub spec fn has_every_set(state: State) -> Bool {
+  every run: RunId {
+    if state.runs.row(run) is some(plan)
+        and every job in plan.jobs { progress.has_passed(state, run, job) } {
+      state.sets.has((run.branch, run.number))
+    }
+  }
+}
+
 // Saves the run's set as soon as it has one. It's final from then on, so that whoever downloads or
 // pins it can rely on getting the same files later.
 pub fn complete_if_passing(edit state: State, run: RunId, now: Moment) {

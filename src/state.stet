@@ -9,7 +9,7 @@ import ./branch_rules { BranchRule, Pattern, Retention }
 import ./keeping
 import ./labels { AttemptNumber, Branch, JobId, Label, RunId, RunNumber }
 import ./plans { Plan }
-import ./sets { assemble }
+import ./sets { assemble, has_every_set }
 import ./terms
 
 pub type Outcome = running | passed | failed
@@ -97,8 +97,17 @@ spec fn State.activity_covers_uploads(self) -> Bool {
   }
 }
 
-// `State.rules` says that every change keeps this true.
-pub proof fn holds_of_a_new_server() { claim State {}.activity_covers_uploads() }
+spec fn State.has_only_declared_attempts(self) -> Bool {
+  every job: JobId, attempt: AttemptNumber {
+    if @attempts.has((job, attempt)) { @runs.has(job.run) }
+  }
+}
+
+// `State.rules` says that every change keeps these true.
+pub proof fn holds_of_a_new_server() {
+  claim State {}.activity_covers_uploads()
+  claim State {}.has_only_declared_attempts() and has_every_set(State {})
+}
 
 pub State is saved_state.Stored {
   keeps_files = true
@@ -212,6 +221,14 @@ pub State is saved_state.Stored {
     kept_assembled =
       tx.keeps_rule("a set is saved only as its run's jobs made it", sets_are_assembled)
     proved require kept_assembled
+
+    // The change that lets a run's last job pass also saves its set.
+    if not tx.skips_proof {
+      proved require if before.has_only_declared_attempts() { after.has_only_declared_attempts() }
+      proved require if before.has_only_declared_attempts() and has_every_set(before) {
+        has_every_set(after)
+      }
+    }
 
     inputs_are_final = inputs.all_old_rows(before.inputs, _ => false)
     kept_inputs = tx.keeps_rule("what a run was built from is never forgotten", inputs_are_final)

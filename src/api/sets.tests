@@ -1,7 +1,8 @@
 import tasks
 import server/scenarios
 import ../clients {
-  attempt_path, build, declare_run, developer, finish, pass_run, put_file, with_server,
+  attempt_path, build, builder, declare_run, developer, finish, pass_run, put_file, two_platforms,
+  with_server,
 }
 
 with scenarios
@@ -30,6 +31,46 @@ test "a rerun's new outputs are combined with the earlier successes" {
     build(1, "mac", 2, "passed")
     expect contents(latest) == ["run 1 linux 1", "run 1 mac 2"]
     expect developer().get("/branches/main/runs/1").contains(`"has_set":true`)
+  })
+}
+
+test "a rerun of jobs that had passed waits for each one that was reported as running" {
+  with_server(() => {
+    declare_run(1)
+    build(1, "linux", 1, "passed")
+    build(1, "mac", 1, "failed")
+    for platform in ["linux", "mac"] {
+      expect finish(attempt_path(1, platform, 2), "running").status() == 201
+    }
+
+    build(1, "mac", 2, "passed")
+    expect developer().get(latest).status() == 404
+    build(1, "linux", 2, "passed")
+    expect contents(latest) == ["run 1 linux 2", "run 1 mac 2"]
+  })
+}
+
+test "a rerun that wasn't reported in time doesn't get into the set" {
+  with_server(() => {
+    declare_run(1)
+    build(1, "linux", 1, "passed")
+    build(1, "mac", 1, "failed")
+    for platform in ["mac", "linux"] { build(1, platform, 2, "passed") }
+    expect contents(latest) == ["run 1 linux 1", "run 1 mac 2"]
+  })
+}
+
+test "a job without outputs has to pass too, and adds nothing to the set" {
+  with_server(() => {
+    plan = two_platforms.replace(`"jobs":[`, `"jobs":[{"name":"lint","platform":"linux"},`)
+    expect builder().put("/branches/main/runs/1", plan).status() == 201
+    for platform in ["linux", "mac"] { build(1, platform, 1, "passed") }
+    lint = "/branches/main/runs/1/jobs/lint/linux/attempts"
+    expect put_file("{lint}/1/files/app", "from the lint").status() == 201
+    expect finish("{lint}/1", "failed").status() == 201
+    expect developer().get(latest).status() == 404
+    expect finish("{lint}/2", "passed").status() == 201
+    expect contents(latest) == ["run 1 linux 1", "run 1 mac 1"]
   })
 }
 
