@@ -13,6 +13,10 @@ pub table News | status: u16 {
 }
 
 pub fn declare(edit state: State, run: RunId, plan: Plan) -> News {
+  claim succeeds == (plan.flaw() is none and ((old state).runs.row(run) else plan) == plan)
+  claim if succeeds { state.runs.row(run) == plan }
+  claim if succeeds { (result is :repeat) == (old state).runs.has(run) }
+
   if plan.flaw() is some(flaw) { fail error.bad_request("{flaw.message}", code: "{flaw}") }
   if state.runs.get(run) is some(earlier) {
     if earlier == plan { return :repeat }
@@ -23,8 +27,15 @@ pub fn declare(edit state: State, run: RunId, plan: Plan) -> News {
   :first
 }
 
+spec fn is_in_plan(state: State, id: JobId) -> Bool {
+  state.runs.row(id.run) is some(plan)
+    and any job in plan.jobs { job.name == id.name and job.platform == id.platform }
+}
+
 // Fails unless the run was declared with this job.
 pub fn check_job(state: State, id: JobId) {
+  claim succeeds == is_in_plan(state, id)
+
   state.check_declared(id.run)
 
   // A plan can be large, and `read` doesn't copy it.
@@ -38,6 +49,19 @@ pub fn check_job(state: State, id: JobId) {
 }
 
 pub fn add_artifact(edit state: State, label: Label, kind: Kind, file: File, now: Moment) -> News {
+  // A planned job's new file is accepted, and saved under its own label.
+  claim if is_in_plan(old state, label.job_id()) and not (old state).artifacts.has(label) {
+    succeeds and result is :first and state.artifacts.row(label)?.contents == :stored(file)
+  }
+
+  // Even after a repeat, what's stored there is what was sent.
+  claim if succeeds {
+    state.artifacts.row(label) is some(saved)
+      and saved.kind == kind
+      and saved.contents is :stored(held)
+      and held.sha256 == file.sha256
+  }
+
   check_job(state, label.job_id())
   if state.artifacts.get(label) is some(earlier) {
     if earlier.file().sha256 == file.sha256 and earlier.kind == kind { return :repeat }
@@ -67,6 +91,12 @@ pub fn report(
   outcome: Outcome,
   now: Moment,
 ) -> News {
+  spec was = (old state).attempts.row((job, attempt))
+  claim succeeds
+    == (is_in_plan(old state, job) and (was is none | some(:running) or was == outcome))
+  claim if succeeds { state.attempts.row((job, attempt)) == outcome }
+  claim if succeeds { (result is :repeat) == (was == outcome) }
+
   check_job(state, job)
   earlier = state.attempts.get((job, attempt))
   if earlier == outcome { return :repeat }
@@ -91,6 +121,11 @@ fn note_progress(edit state: State, job: JobId, attempt: AttemptNumber, now: Mom
 
 // Fails if the input has expired, since the run can't download it.
 pub fn add_input(edit state: State, run: RunId, input: Label, now: Moment) -> News {
+  claim succeeds
+    == ((old state).runs.has(run)
+      and ((old state).is_stored(input) or (old state).inputs.has((run, input))))
+  claim if succeeds { state.inputs.has((run, input)) }
+
   state.check_declared(run)
   if state.inputs.has((run, input)) { return :repeat }
   _ = state.artifact_at(input).file()

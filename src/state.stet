@@ -234,6 +234,14 @@ pub State is saved_state.Stored {
     kept_inputs = tx.keeps_rule("what a run was built from is never forgotten", inputs_are_final)
     proved require kept_inputs
 
+    inputs_are_real = inputs.all_changes(before.inputs, ((run, input), _, _) => {
+      runs.has(run) and after.is_stored(input)
+    })
+
+    kept_real =
+      tx.keeps_rule("a new input is a stored artifact, for a declared run", inputs_are_real)
+    proved require kept_real
+
     is_build_unchanged = runs.all_changes(before.runs, (_, _, _) => false)
       and activity.all_changes(before.activity, (_, _, _) => false)
       and attempts.all_changes(before.attempts, (_, _, _) => false)

@@ -80,6 +80,17 @@ test "a flawed plan, or a set with another run's file, isn't saved" {
     == "a set is saved only as its run's jobs made it"
 }
 
+test "an input has to be stored, and its run declared" {
+  is_real = "a new input is a stored artifact, for a declared run"
+  expect broken(state => state.inputs.insert((run(4), app(1)), now)) == ""
+  expect broken(state => state.inputs.insert((run(5), app(1)), now)) == is_real
+  expect broken(state => state.inputs.insert((run(4), app(4)), now)) == is_real
+  expect broken(state => {
+    expire(edit state, app(1))
+    state.inputs.insert((run(3), app(1)), now)
+  }) == is_real
+}
+
 test "a run's activity is as late as each upload and result" {
   moves_on = "a run's activity only moves forward, to now"
   expect broken(state => state.activity.put(run(1), now)) == ""
