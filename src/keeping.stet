@@ -32,21 +32,13 @@ pub fn Survey.of(state: State, now: Moment) -> Survey {
   claim result.covers_pins(state) and result.has_rules_of(state) and result.now == now
 
   pinned_lineage = lineage.trace_from(state, state.pins.all().keys())
-  prove every pinned: RunId, between: List<Label>, label: Label {
-    if state.pins.has(pinned) and lineage.was_built_from(state, pinned, between, label) {
-      pinned_lineage.inputs.has(label)
-    }
-  } by {
-    lineage.misses_nothing(pinned_lineage, state, pinned, between, label)
-  }
-
   rules = state.retention.all().map(row => row.value().for_pattern(row.key()))
   Survey { pinned_lineage, rules, now }
 }
 
 pub spec fn Survey.covers_pins(self, state: State) -> Bool {
-  every pinned: RunId, between: List<Label>, label: Label {
-    if state.pins.has(pinned) and lineage.was_built_from(state, pinned, between, label) {
+  every pinned: RunId, label: Label {
+    if state.pins.has(pinned) and lineage.is_source(state, pinned, label) {
       @pinned_lineage.inputs.has(label)
     }
   }
@@ -62,8 +54,8 @@ pub spec fn Survey.has_rules_of(self, state: State) -> Bool {
 
 // Whether no pinned run made this artifact or was built from it, however indirectly.
 pub spec fn is_unprotected(state: State, label: Label) -> Bool {
-  not state.pins.has(label.run) and every pinned: RunId, between: List<Label> {
-    not (state.pins.has(pinned) and lineage.was_built_from(state, pinned, between, label))
+  not state.pins.has(label.run) and every pinned: RunId {
+    not (state.pins.has(pinned) and lineage.is_source(state, pinned, label))
   }
 }
 
@@ -151,6 +143,15 @@ fn is_in_set(state: State, label: Label) -> Bool {
 // What a pin on this run would come too late for: the expired artifacts that it made or was built
 // from.
 pub fn already_expired(state: State, run: RunId) -> List<Label> {
+  claim every label: Label {
+    result.has(label)
+      == (not state.is_stored(label)
+        and ((label.run == run and state.artifacts.has(label))
+          or lineage.is_source(state, run, label)))
+  }
+
+  claim result.all_distinct(label => label)
+
   var covered = Set.of(state.artifacts.all_with_key(it => it.run, run).keys())
   covered.extend(lineage.trace_from(state, [run]).inputs.keys())
   covered.keys().filter(label => not state.is_stored(label))

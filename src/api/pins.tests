@@ -1,7 +1,7 @@
 import server/scenarios { day, move_clock }
 import ../clients {
-  add_input, app_label, app_path, builder, declare_run, developer, manager, pass_run, run_sweep,
-  set_rule, why, with_server,
+  add_input, app_label, app_path, builder, declare_run, developer, manager, pass_run, put_file,
+  run_sweep, set_rule, why, with_server,
 }
 
 with scenarios
@@ -55,6 +55,21 @@ test "a pin that comes too late says what's gone, and can still protect the rest
     expect manager().put(pin_path, `{"allow_missing":true}`).int_at("missing_count") == 1
     move_clock(day)
     expect run_sweep() == 1 and why(app_path(2)) == "kept: built_into_pin"
+  })
+}
+
+test "a late pin counts all that's gone, and lists the first 100" {
+  with_server(() => {
+    set_rule("*", days: 1, sets: 0)
+    declare_run(1)
+    for i in 0..101 {
+      expect put_file("{app_path(1)}-{i}", "text", "log").status() == 201
+    }
+
+    move_clock(day * 2)
+    expect run_sweep() == 101
+    reply = manager().put(pin_path, each(`{}`, `{"allow_missing":true}`))
+    expect reply.int_at("missing_count") == 101 and reply.int_at("missing.size") == 100
   })
 }
 
