@@ -2,7 +2,7 @@
 import json { Json }
 import ./branch_rules { BranchRule, Pattern }
 import ./labels { Label, RunId }
-import ./lineage { Lineage }
+import ./lineage { Lineage, Use }
 import ./sets
 import ./state { Expiry, Note, State }
 import ./terms
@@ -29,14 +29,18 @@ pub type Survey {
 }
 
 pub fn Survey.of(state: State, now: Moment) -> Survey {
-  claim result.covers_pins(state) and result.has_rules_of(state) and result.now == now
+  claim result.is_of(state) and result.now == now
 
   pinned_lineage = lineage.trace_from(state, state.pins.all().keys())
   rules = state.retention.all().map(row => row.value().for_pattern(row.key()))
   Survey { pinned_lineage, rules, now }
 }
 
-pub spec fn Survey.covers_pins(self, state: State) -> Bool {
+pub spec fn Survey.is_of(self, state: State) -> Bool {
+  @covers_pins(state) and @has_only_pins(state) and @has_rules_of(state)
+}
+
+spec fn Survey.covers_pins(self, state: State) -> Bool {
   every pinned: RunId, label: Label {
     if state.pins.has(pinned) and lineage.is_source(state, pinned, label) {
       @pinned_lineage.inputs.has(label)
@@ -44,7 +48,15 @@ pub spec fn Survey.covers_pins(self, state: State) -> Bool {
   }
 }
 
-pub spec fn Survey.has_rules_of(self, state: State) -> Bool {
+spec fn Survey.has_only_pins(self, state: State) -> Bool {
+  every label: Label {
+    if @pinned_lineage.inputs.get(label) is some(use) {
+      state.pins.has(use.root) and lineage.is_real(state, use, label)
+    }
+  }
+}
+
+spec fn Survey.has_rules_of(self, state: State) -> Bool {
   (every rule in @rules { terms.is_saved(state, rule) }) and every pattern: Pattern {
     if state.retention.has(pattern) {
       any rule in @rules { rule.pattern == pattern }
@@ -52,22 +64,9 @@ pub spec fn Survey.has_rules_of(self, state: State) -> Bool {
   }
 }
 
-// Whether no pinned run made this artifact or was built from it, however indirectly.
-pub spec fn is_unprotected(state: State, label: Label) -> Bool {
-  not state.pins.has(label.run) and every pinned: RunId {
-    not (state.pins.has(pinned) and lineage.is_source(state, pinned, label))
-  }
-}
-
 pub fn Survey.rule_for(self, run: RunId) -> BranchRule? {
   claim every state: State {
-    if @has_rules_of(state) {
-      if result is some(rule) {
-        terms.governs(state, rule, run.branch)
-      } else {
-        not terms.has_rule(state, run.branch)
-      }
-    }
+    if @has_rules_of(state) { terms.is_rule_of(state, result, run.branch) }
   }
 
   branch_rules.rule_for(@rules, run.branch)
@@ -75,6 +74,21 @@ pub fn Survey.rule_for(self, run: RunId) -> BranchRule? {
 
 // Every reason to keep a stored artifact. If there's none, it's due to expire.
 pub fn Survey.reasons(self, state: State, label: Label) -> List<Reason> {
+  claim if @is_of(state) {
+    every reason in result { terms.is_true(reason, state, label, @now) }
+  }
+
+  claim every reason in result {
+    if reason is :built_into_pin(said) {
+      @pinned_lineage.inputs.get(label) == Use { by: said.used_by, root: said.pinned_run }
+    }
+  }
+
+  claim if @is_of(state) { terms.lacks_no_reason(result, state, label, @now) }
+  claim if @is_of(state) and state.is_stored(label) {
+    result.is_empty() == terms.is_due(state, label, @now)
+  }
+
   var reasons = List<Reason>()
   if state.pins.get(label.run) is some(pin) {
     reasons.push(:pinned(Pinned { by: pin.by, note: pin.note }))
@@ -98,8 +112,8 @@ pub fn Survey.reasons(self, state: State, label: Label) -> List<Reason> {
 // What to record if the artifact is expired now, or none if it's to be left alone.
 pub fn Survey.expiry(self, state: State, label: Label) -> Expiry? {
   claim if result is not none { state.is_stored(label) }
-  claim if result is not none and @covers_pins(state) { is_unprotected(state, label) }
-  claim if result is some(expiry) and @has_rules_of(state) {
+  claim if @is_of(state) { (result is not none) == terms.is_due(state, label, @now) }
+  claim if result is some(expiry) and @is_of(state) {
     expiry.at == @now and terms.rule_allows(state, label, expiry)
   }
 

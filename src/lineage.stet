@@ -46,7 +46,10 @@ pub spec fn is_source(state: State, root: RunId, label: Label) -> Bool {
 
 // Whether `use.by` recorded this input, and `use.root` is that run or was built from it.
 pub spec fn is_real(state: State, use: Use, label: Label) -> Bool {
-  state.inputs.has((use.by, label)) and is_source(state, use.root, label)
+  state.inputs.has((use.by, label))
+    and is_source(state, use.root, label)
+    and (use.by == use.root
+      or any link: Label { link.run == use.by and is_source(state, use.root, link) })
 }
 
 pub fn trace_from(state: State, roots: [RunId]) -> Lineage {
@@ -195,8 +198,30 @@ spec fn Lineage.is_closed(self, state: State) -> Bool {
 // The inputs that lead from a root to this artifact. The root used the first, and the run that made
 // each one used the next. It's empty if the roots weren't built from the artifact.
 pub fn Lineage.chain_to(self, label: Label) -> List<Label> {
+  claim result.is_empty() == not @inputs.has(label)
+  claim if @inputs.get(label) is some(use) {
+    result.last() == label
+      and @inputs.get(result[0]) == Use { by: use.root, root: use.root }
+      and every i in 1..result.size {
+        @inputs.get(result[i]) == Use { by: result[i - 1].run, root: use.root }
+      }
+  }
+
   var chain = List<Label>(), link: Label? = label
   while link is some(input) and @inputs.get(input) is some(use) {
+    invariant if chain.last() is some(last) {
+      chain[0] == label
+        and @inputs.get(label) is some(first)
+        and @inputs.get(last) is some(latest)
+        and latest.root == first.root
+        and @reached.get(latest.by) == some(link)
+        and every i in 1..chain.size {
+          @inputs.get(chain[i - 1]) == Use { by: chain[i].run, root: first.root }
+        }
+    } else {
+      link == label
+    }
+
     chain.push(input)
     link = @reached.get(use.by) else panic("a run that used an input was reached")
   }

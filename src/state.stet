@@ -177,7 +177,7 @@ pub State is saved_state.Stored {
     if not tx.skips_proof {
       proved require every label: Label {
         if before.is_stored(label) and not after.is_stored(label) {
-          keeping.is_unprotected(before, label)
+          terms.is_unprotected(before, label)
         }
       }
     }

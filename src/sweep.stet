@@ -73,7 +73,7 @@ spec fn is_same_or_expired(before: State, after: State, label: Label, now: Momen
       and identical(Artifact { ..saved, contents: was.contents }, was)
       and expiry.at == now
       and terms.rule_allows(before, label, expiry)
-      and keeping.is_unprotected(before, label))
+      and terms.is_unprotected(before, label))
 }
 
 // A sweep makes several changes, so a regular one is a job, which is resumed after a restart.

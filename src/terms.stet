@@ -1,7 +1,9 @@
 // What NOTES.md and README.md say about keeping artifacts, as terms for claims. These read only the
 // tables. Don't call the code that they judge from here, or one slip would change both.
 import ./branch_rules { BranchRule, Pattern }
+import ./keeping { Reason }
 import ./labels { Branch, Label, RunId }
+import ./lineage { Use }
 import ./state { Expiry, State }
 
 pub spec fn covers(pattern: Pattern, branch: Branch) -> Bool {
@@ -35,6 +37,10 @@ pub spec fn has_rule(state: State, branch: Branch) -> Bool {
   any pattern: Pattern { state.retention.has(pattern) and covers(pattern, branch) }
 }
 
+pub spec fn is_rule_of(state: State, found: BranchRule?, branch: Branch) -> Bool {
+  if found is some(rule) { governs(state, rule, branch) } else { not has_rule(state, branch) }
+}
+
 // How many higher-numbered runs of the same branch have a set. The store counts up to 2^50.
 pub spec fn newer_sets(state: State, run: RunId) -> Int {
   newer = state.sets.contents().filter((key, _) => key.0 == run.branch and key.1 > run.number)
@@ -53,4 +59,75 @@ pub spec fn rule_allows(state: State, label: Label, expiry: Expiry) -> Bool {
     and state.activity.row(label.run) == expiry.idle_since
     and expiry.at >= expiry.idle_since + Duration.from_seconds(expiry.rule.keep_seconds)
     and not is_in_kept_set(state, label, expiry.rule)
+}
+
+// Whether no pinned run made this artifact or was built from it, however indirectly.
+pub spec fn is_unprotected(state: State, label: Label) -> Bool {
+  not state.pins.has(label.run) and not is_built_into_pin(state, label)
+}
+
+pub spec fn is_built_into_pin(state: State, label: Label) -> Bool {
+  any pinned: RunId {
+    state.pins.has(pinned) and lineage.is_source(state, pinned, label)
+  }
+}
+
+// Whether nothing keeps the artifact any longer.
+pub spec fn is_due(state: State, label: Label, now: Moment) -> Bool {
+  state.is_stored(label) and is_unprotected(state, label) and any rule: BranchRule {
+    governs(state, rule, label.run.branch)
+      and kept_until(state, label.run, rule) is some(until)
+      and now >= until
+      and not is_in_kept_set(state, label, rule)
+  }
+}
+
+// Whether this reason for keeping the artifact is true, with all of its details.
+pub spec fn is_true(reason: Reason, state: State, label: Label, now: Moment) -> Bool {
+  match reason {
+    :pinned(said) =>
+      state.pins.row(label.run) is some(pin) and pin.by == said.by and pin.note == said.note
+    :built_into_pin(said) => state.pins.has(said.pinned_run)
+      and lineage.is_real(state, Use { by: said.used_by, root: said.pinned_run }, label)
+    :no_rule => not has_rule(state, label.run.branch)
+    :newest_sets(said) => said.newer_sets == newer_sets(state, label.run) and any rule: BranchRule {
+      governs(state, rule, label.run.branch) and is_in_kept_set(state, label, rule)
+    }
+    :recent(said) => now < said.until and any rule: BranchRule {
+      governs(state, rule, label.run.branch) and kept_until(state, label.run, rule) == said.until
+    }
+  }
+}
+
+pub spec fn lacks_no_reason(reasons: [Reason], state: State, label: Label, now: Moment) -> Bool {
+  (if state.pins.has(label.run) {
+    any reason in reasons { reason is :pinned(_) }
+  })
+    and (if is_built_into_pin(state, label) {
+      any reason in reasons { reason is :built_into_pin(_) }
+    })
+    and (has_rule(state, label.run.branch) or reasons.has(:no_rule))
+    and every rule: BranchRule {
+      if governs(state, rule, label.run.branch) {
+        (if is_in_kept_set(state, label, rule) {
+          any reason in reasons { reason is :newest_sets(_) }
+        })
+          and (if kept_until(state, label.run, rule) is some(until) and now < until {
+            any reason in reasons { reason is :recent(_) }
+          })
+      }
+    }
+}
+
+spec fn kept_until(state: State, run: RunId, rule: BranchRule) -> Moment? {
+  last = state.activity.row(run) else return none
+  last + Duration.from_seconds(rule.keep_seconds)
+}
+
+// Whether `root` used the first of these, the run that made each one used the next, and the last is
+// `label`.
+pub spec fn is_chain(state: State, root: RunId, chain: [Label], label: Label) -> Bool {
+  chain.last() == label
+    and state.inputs.has((root, chain[0]))
+    and every i in 1..chain.size { state.inputs.has((chain[i - 1].run, chain[i])) }
 }

@@ -6,6 +6,7 @@ import ../branch_rules { BranchRule }
 import ../keeping { Reason, Survey }
 import ../labels { AttemptNumber, Label, Name, RunId, RunNumber }
 import ../state { database, Expiry, State }
+import ../terms
 import ./paging { Listing, Wanted }
 import ./paths
 import ./views { ArtifactView }
@@ -60,14 +61,54 @@ fn show(
 ) -> Explanation {
   label = Label { run: paths.run(branch, run), job, platform, attempt, name }
   now = Clock.now()
-  database.read(request, state => {
-    _ = state.artifact_at(label)
-    survey = Survey.of(state, now)
-    Explanation { ..explain(state, survey, label), chain: survey.pinned_lineage.chain_to(label) }
-  })
+  database.read(request, state => explain_with_chain(state, label, now))
+}
+
+fn explain_with_chain(state: State, label: Label, now: Moment) -> Explanation {
+  claim succeeds == state.artifacts.has(label)
+  claim if succeeds { is_right(result, state, label, now) }
+  claim if succeeds {
+    result.chain is some(chain) and chain.is_empty() == not terms.is_built_into_pin(state, label)
+  }
+
+  // The chain leads from a pinned run to this artifact, by inputs that were recorded.
+  claim if succeeds and result.chain is some(chain) and not chain.is_empty() {
+    any pinned: RunId {
+      state.pins.has(pinned) and terms.is_chain(state, pinned, chain, label)
+    }
+  }
+
+  // It begins and ends with the runs that the reason names.
+  claim if succeeds and result.chain is some(chain) {
+    every reason in result.reasons {
+      if reason is :built_into_pin(said) {
+        terms.is_chain(state, said.pinned_run, chain, label)
+          and said.used_by
+            == if chain.size > 1 { chain[chain.size - 2].run } else { said.pinned_run }
+      }
+    }
+  }
+
+  _ = state.artifact_at(label)
+  survey = Survey.of(state, now)
+  Explanation { ..explain(state, survey, label), chain: survey.pinned_lineage.chain_to(label) }
+}
+
+spec fn is_right(said: Explanation, state: State, label: Label, now: Moment) -> Bool {
+  artifact = state.artifacts.row(label) else return false
+  if artifact.contents is :expired(expiry) {
+    return said.status is :expired and said.rule == expiry.rule and said.reasons.is_empty()
+  }
+
+  said.status == (if terms.is_due(state, label, now) { Status.due } else { Status.kept })
+    and terms.is_rule_of(state, said.rule, label.run.branch)
+    and terms.lacks_no_reason(said.reasons, state, label, now)
+    and every reason in said.reasons { terms.is_true(reason, state, label, now) }
 }
 
 fn explain(state: State, survey: Survey, label: Label) -> Explanation {
+  claim if succeeds and survey.is_of(state) { is_right(result, state, label, survey.now) }
+
   artifact = views.artifact(state, label)
   if state.artifact_at(label).contents is :expired(expiry) {
     return Explanation {
