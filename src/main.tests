@@ -5,7 +5,7 @@ import server/request_search
 import server/scenarios { Reply, day, move_clock }
 import ./clients {
   add_input, app_label, app_path, attempt_path, builder, declare_run, developer, finish, manager,
-  pass_run, pin_run, put_file, run_sweep, set_rule, two_platforms, with_server,
+  pass_run, pin_run, put_file, run_sweep, set_rule, two_platforms, why, with_server,
 }
 
 with scenarios
@@ -46,6 +46,31 @@ test "a pinned run's input that races a sweep is either protected with its sourc
     )
 
     expect (added, download_statuses()) is (201, [200, 200]) | (410, [410, 410])
+  })
+}
+
+test "an upload or a longer rule that races a sweep either saves the run's files, or comes after" {
+  with_server(() => {
+    set_up_due_runs()
+    is_upload = each(true, false)
+    _ = simulate(
+      only: [],
+      () => tasks.all(
+        () => {
+          if is_upload {
+            expect put_file(app_path(1) + ".log", "late", "log").status() == 201
+          } else {
+            set_rule("main", days: 9, sets: 0)
+          }
+        },
+        () => run_sweep(),
+      ),
+    )
+
+    // Run 1's two files go together, and nothing is left due or kept for another reason.
+    mac = attempt_path(1, "mac", 1) + "/files/app"
+    expect why(app_path(1)) is "kept: recent" | "expired: " and why(mac) == why(app_path(1))
+    if is_upload { expect why(app_path(1) + ".log") == "kept: recent" }
   })
 }
 

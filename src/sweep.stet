@@ -45,12 +45,23 @@ fn save_batch(candidates: [Label]) -> Int {
 // snapshot, and another sweep may have got there first.
 pub fn expire_due(edit state: State, candidates: [Label], now: Moment) -> Int {
   claim every label: Label { is_same_or_expired(old state, state, label, now) }
+  claim if succeeds {
+    every label in candidates {
+      if terms.is_due(old state, label, now) { not state.is_stored(label) }
+    }
+  }
+
+  claim never fails
   claim identical(state, State { ..old state, artifacts: state.artifacts })
 
   before = copy state
   survey = Survey.of(before, now)
   var expired = 0
-  for label in candidates {
+  for done, label in candidates {
+    invariant every i in 0..done {
+      if terms.is_due(before, candidates[i], now) { not state.is_stored(candidates[i]) }
+    }
+
     invariant every other: Label { is_same_or_expired(before, state, other, now) }
     invariant identical(state, State { ..before, artifacts: state.artifacts })
 

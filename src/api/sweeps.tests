@@ -29,6 +29,25 @@ test "a sweep deletes what's due, and remembers the rule that it went by" {
   })
 }
 
+test "expiring a file leaves another artifact that has the same bytes" {
+  with_server(() => {
+    set_rule("*", days: 1, sets: 0)
+    for run in 1..=2 {
+      declare_run(run)
+      expect put_file(app_path(run), "same bytes").status() == 201
+    }
+
+    // What a repeat sent is thrown away, and that mustn't take the first copy with it.
+    expect put_file(app_path(2), "same bytes").status() == 200
+    pin_run(2)
+    move_clock(day * 2)
+    expect run_sweep() == 1
+    expect becomes_true(1m, () => count_files_containing("same bytes") == 1)
+    wait(day)
+    expect developer().get(app_path(2)).body == "same bytes"
+  })
+}
+
 test "all that a pinned run was built from is kept, until it's unpinned" {
   with_server(() => {
     set_rule("*", days: 1, sets: 0)
@@ -121,5 +140,17 @@ test "a sweep runs by itself every hour, and after a long stop" {
     start([])
     expect becomes_true(1m, () => why(app_path(2)) == "expired: ")
     expect why(app_path(3)) == "kept: newest_sets recent"
+  })
+}
+
+test "sweeps go on by themselves after a clock that was far ahead is put right" {
+  with_sweeps_every("", () => {
+    move_clock(day * 3650)
+    wait(1m)
+    move_clock(day * -3650)
+    set_rule("*", days: 1, sets: 0)
+    pass_run(1)
+    wait(day + 2h, jumps: 30)
+    expect becomes_true(1m, () => why(app_path(1)) == "expired: ")
   })
 }
