@@ -1,41 +1,51 @@
 // Runs random histories on the server and on a plain model, which is written from the words of
 // SPEC.md and NOTES.md, and calls none of the server's code.
-import json
+import json { Json }
 import random
 import server/scenarios { day, kill, move_clock, start }
-import ./clients {
-  builder, developer, finish, manager, put_file, run_sweep, set_rule, two_platforms, with_server,
-}
+import ./clients { builder, developer, finish, manager, put_file, run_sweep, set_rule, with_server }
 
-data Run { branch: Text, number: Int }
-data Attempt { run: Run, platform: Text, number: Int }
-data File { attempt: Attempt, name: Text }
+data Run is Json { branch: Text, number: Int }
+data Job is Json { name: Text, platform: Text, outputs: List<Text> }
+data Plan is Json { commit: Text, jobs: List<Job> }
+data Attempt { run: Run, job: Text, platform: Text, number: Int }
+data File is Json { run: Run, job: Text, platform: Text, attempt: Int, name: Text }
 data Rule { days: Int, sets: Int }
 
-const platforms: List<Text> = ["linux", "mac"]
 const branches: List<Text> = ["main", "main2"]
 const runs_per_branch = 3
+const file_names: List<Text> = ["app", "docs", "log"]
+
+const linux = Job { name: "build", platform: "linux", outputs: ["app"] }
+const mac = Job { ..linux, platform: "mac" }
+const lint = Job { name: "lint", platform: "linux", outputs: [] }
+
+const job_lists: List<List<Job>> = [
+  [linux],
+  [linux, mac],
+  [lint, Job { ..linux, outputs: ["docs", "app"] }],
+  [mac, Job { ..lint, outputs: ["docs"] }, linux],
+]
 
 fn Run.path(self) -> Text { "/branches/{@branch}/runs/{@number}" }
-fn Attempt.path(self) -> Text { "{@run.path()}/jobs/build/{@platform}/attempts/{@number}" }
-fn File.path(self) -> Text { "{@attempt.path()}/files/{@name}" }
+fn Attempt.path(self) -> Text { "{@run.path()}/jobs/{@job}/{@platform}/attempts/{@number}" }
+fn File.path(self) -> Text { "{@made_by().path()}/files/{@name}" }
 
-fn File.label(self) -> Text {
-  json
-    .object()
-    .object(
-      "run",
-      json.object().put("branch", @attempt.run.branch).put("number", @attempt.run.number),
-    )
-    .put("job", "build")
-    .put("platform", @attempt.platform)
-    .put("attempt", @attempt.number)
-    .put("name", @name)
-    .finish()
+fn File.made_by(self) -> Attempt {
+  Attempt { run: @run, job: @job, platform: @platform, number: @attempt }
+}
+
+fn Attempt.file(self, name: Str) -> File {
+  File { run: @run, job: @job, platform: @platform, attempt: @number, name }
+}
+
+fn Job.attempt(self, run: Run, number: Int) -> Attempt {
+  Attempt { run, job: @name, platform: @platform, number }
 }
 
 type Model {
   today: Int = 0,
+  plans: Map<Run, Plan> = Map(),
   files: List<File> = [],
   expired: List<File> = [],
   outcomes: Map<Attempt, Text> = Map(),
@@ -46,19 +56,38 @@ type Model {
   rules: Map<Text, Rule> = Map(),
 }
 
-fn Model.note_activity(edit self, run: Run) {
-  @active_on[run] = @today
+fn Model.is_planned(self, attempt: Attempt) -> Bool {
+  plan = @plans.get(attempt.run) else return false
+  plan.jobs.any(job => job.name == attempt.job and job.platform == attempt.platform)
+}
+
+fn Model.last_attempt(self, run: Run, job: Job) -> Attempt? {
+  attempts = @outcomes.keys().filter(attempt => attempt == job.attempt(run, attempt.number))
+  attempts.max_by(attempt => attempt.number)
+}
+
+fn Model.status(self, run: Run, job: Job) -> Text {
+  last = @last_attempt(run, job) else return "waiting"
+  has_outputs =
+    job.outputs.all(name => @files.has(last.file(name)) and not @expired.has(last.file(name)))
+  if @outcomes[last] == "passed" and not has_outputs { "missing_output" } else { @outcomes[last] }
+}
+
+fn Model.note_set(edit self, run: Run) {
+  if @sets.has(run) { return }
   var set = List<File>()
-  for platform in platforms {
-    attempts =
-      @outcomes.keys().filter(attempt => attempt.run == run and attempt.platform == platform)
-    last = attempts.max_by(attempt => attempt.number) else return
-    app = File { attempt: last, name: "app" }
-    if @outcomes[last] != "passed" or not @files.has(app) or @expired.has(app) { return }
-    set.push(app)
+  for job in @plans[run].jobs {
+    if @status(run, job) != "passed" { return }
+    last = @last_attempt(run, job) else panic("a job that passed has an attempt")
+    set.extend(job.outputs.map(name => last.file(name)))
   }
 
-  if not @sets.has(run) { @sets[run] = set }
+  @sets[run] = set
+}
+
+fn Model.note_activity(edit self, run: Run) {
+  @active_on[run] = @today
+  @note_set(run)
 }
 
 // All that these runs made or were built from.
@@ -66,17 +95,17 @@ fn Model.covered_by(self, roots: [Run]) -> List<File> {
   var used = List<File>()
   for _ in @inputs {
     for (run, file) in @inputs {
-      if roots.has(run) or used.any(other => other.attempt.run == run) { used.push_unique(file) }
+      if roots.has(run) or used.any(other => other.run == run) { used.push_unique(file) }
     }
   }
 
-  @files.filter(file => roots.has(file.attempt.run) or used.has(file))
+  @files.filter(file => roots.has(file.run) or used.has(file))
 }
 
 fn Model.due(self) -> List<File> {
   protected = @covered_by(@pins)
   @files.filter(file => {
-    run = file.attempt.run
+    run = file.run
     rule = @rules.get(run.branch) else @rules.get("ma*") else return false
     newer = @sets.keys().count(other => other.branch == run.branch and other.number > run.number)
     is_in_kept_set = newer < rule.sets and @sets.get(run) is some(set) and set.has(file)
@@ -85,27 +114,68 @@ fn Model.due(self) -> List<File> {
   })
 }
 
+fn Model.declare(edit self, run: Run, jobs: List<Job>) {
+  plan = Plan { commit: "abc", jobs }
+  expected = if not @plans.has(run) { 201 } else if @plans[run] == plan { 200 } else { 409 }
+  expect builder().put(run.path(), json.encode(plan)).status() == expected
+  if expected == 201 { @plans[run] = plan }
+}
+
 fn Model.upload(edit self, file: File) {
-  expected = if @expired.has(file) { 410 } else if @files.has(file) { 200 } else { 201 }
-  expect put_file(file.path(), file.path()).status() == expected
-  if expected != 201 { return }
+  status = put_file(file.path(), file.path()).status()
+  if not @is_planned(file.made_by()) {
+    expect status == 404
+    return
+  }
+
+  expect status == if @expired.has(file) { 410 } else if @files.has(file) { 200 } else { 201 }
+  if status != 201 { return }
   @files.push(file)
-  if not @outcomes.has(file.attempt) { @outcomes[file.attempt] = "running" }
-  @note_activity(file.attempt.run)
+  if not @outcomes.has(file.made_by()) { @outcomes[file.made_by()] = "running" }
+  @note_activity(file.run)
 }
 
 fn Model.report(edit self, attempt: Attempt, outcome: Str) {
-  earlier = @outcomes.get(attempt) else "running"
-  expected = if earlier == "running" { 201 } else if earlier == outcome { 200 } else { 409 }
+  expected = match @outcomes.get(attempt) {
+    _ if not @is_planned(attempt) => 404
+    some(earlier) if earlier == outcome => 200
+    none | some("running") => 201
+    else => 409
+  }
+
   expect finish(attempt.path(), outcome).status() == expected
   if expected != 201 { return }
   @outcomes[attempt] = outcome
   @note_activity(attempt.run)
 }
 
+// Runs each of the run's jobs that hasn't passed, or all of them, as CI would.
+fn Model.rerun(edit self, edit rng: random.Rng, run: Run) {
+  runs_all = rng.below(3) == 0
+  jobs = @plans[run].jobs.filter(job => runs_all or @status(run, job) != "passed")
+  attempts = jobs.map(job => job.attempt(run, 1 + (@last_attempt(run, job)?.number else 0)))
+  if runs_all {
+    for attempt in attempts { @report(attempt, "running") }
+  }
+
+  for i, attempt in attempts {
+    for name in jobs[i].outputs { @upload(attempt.file(name)) }
+    @report(attempt, if rng.below(4) == 0 { "failed" } else { "passed" })
+  }
+}
+
 fn Model.add_input(edit self, run: Run, file: File) {
-  expected = if @inputs.has((run, file)) { 200 } else if @expired.has(file) { 410 } else { 201 }
-  expect builder().post("{run.path()}/inputs", file.label()).status() == expected
+  expected = if not @plans.has(run) or not @files.has(file) {
+    404
+  } else if @inputs.has((run, file)) {
+    200
+  } else if @expired.has(file) {
+    410
+  } else {
+    201
+  }
+
+  expect builder().post("{run.path()}/inputs", json.encode(file)).status() == expected
   if expected == 201 { @inputs.push((run, file)) }
 }
 
@@ -132,10 +202,9 @@ fn Model.sweep(edit self) {
   @expired.extend(due)
 }
 
-fn Model.check_latest(self, branch: Str) {
-  reply = developer().get("/branches/{branch}/latest")
-  newest = @sets.keys().filter(run => run.branch == branch).max_by(run => run.number)
-  match newest.map(run => @sets[run]) {
+fn Model.check_set(self, path: Str, run: Run?) {
+  reply = developer().get(path)
+  match if run is some(known) { @sets.get(known) } else { none } {
     none => expect reply.status() == 404
     some(set) if set.any(file => @expired.has(file)) => expect reply.status() == 410
     some(set) => {
@@ -145,17 +214,40 @@ fn Model.check_latest(self, branch: Str) {
   }
 }
 
+data JobShown { attempt: Int?, status: Text }
+data RunShown is Json { has_set: Bool, jobs: List<JobShown> }
+
+fn Model.check_run(self, run: Run) {
+  newest = @sets.keys().filter(other => other.branch == run.branch).max_by(other => other.number)
+  @check_set("/branches/{run.branch}/latest", newest)
+  @check_set("{run.path()}/set", run)
+  jobs = @plans[run].jobs.map(job => JobShown {
+    attempt: @last_attempt(run, job)?.number,
+    status: @status(run, job),
+  })
+
+  expect json.decode<RunShown>(developer().get(run.path()).body)
+    == RunShown { has_set: @sets.has(run), jobs }
+}
+
+fn pick<T: Copy>(edit rng: random.Rng, choices: [T]) -> T { choices[rng.below(choices.size)] }
+
 fn Model.take_step(edit self, edit rng: random.Rng) {
-  run = Run { branch: branches[rng.below(2)], number: rng.below(runs_per_branch) }
-  attempt = Attempt { run, platform: platforms[rng.below(2)], number: 1 + rng.below(3) }
+  run = Run { branch: pick(edit rng, branches), number: rng.below(runs_per_branch) }
+  attempt = pick(edit rng, [linux, mac, lint]).attempt(run, 1 + rng.below(3))
+  file = attempt.file(pick(edit rng, file_names))
+  if not @plans.has(run) {
+    @upload(file)
+    @add_input(run, @files.last() else file)
+    @declare(run, pick(edit rng, job_lists))
+  }
+
   match rng.below(20) {
-    0..=5 => {
-      @upload(File { attempt, name: "app" })
-      @report(attempt, if rng.below(4) == 0 { "failed" } else { "passed" })
-    }
-    6..=7 => @upload(File { attempt, name: ["app", "log"][rng.below(2)] })
-    8 => @report(attempt, "passed")
-    9..=11 => if not @files.is_empty() { @add_input(run, @files[rng.below(@files.size)]) }
+    0..=3 => @rerun(edit rng, run)
+    4 => @declare(run, pick(edit rng, job_lists))
+    5..=6 => @upload(file)
+    7..=8 => @report(attempt, pick(edit rng, ["running", "passed", "failed"]))
+    9..=11 => @add_input(run, pick(edit rng, @files + [file]))
     12..=13 => @toggle_pin(if @pins.size >= 2 { @pins[0] } else { run })
     14 => {
       pattern: Text = if rng.below(2) == 0 { "ma*" } else { run.branch }
@@ -174,18 +266,12 @@ fn Model.take_step(edit self, edit rng: random.Rng) {
     }
   }
 
-  @check_latest(run.branch)
+  @check_run(run)
 }
 
 test "the server agrees with a plain model" (seed: u64) with scenarios {
   set_time_limit(120s)
   with_server(() => {
-    for branch in branches {
-      for number in 0..runs_per_branch {
-        expect builder().put(Run { branch, number }.path(), two_platforms).status() == 201
-      }
-    }
-
     var model = Model {}, rng = random.new(seed)
     for _ in 0..100 { model.take_step(edit rng) }
     for file in model.files {
