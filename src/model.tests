@@ -10,9 +10,10 @@ data Job is Json { name: Text, platform: Text, outputs: List<Text> }
 data Plan is Json { commit: Text, jobs: List<Job> }
 data Attempt { run: Run, job: Text, platform: Text, number: Int }
 data File is Json { run: Run, job: Text, platform: Text, attempt: Int, name: Text }
-data Rule { days: Int, sets: Int }
+data Rule { pattern: Text, keep_seconds: Int, keep_sets: Int }
 
 const branches: List<Text> = ["main", "main2"]
+const patterns: List<Text> = ["*", "ma*", "main*", "main", "main2", "main2*", "mai"]
 const runs_per_branch = 3
 const file_names: List<Text> = ["app", "docs", "log"]
 
@@ -44,15 +45,16 @@ fn Job.attempt(self, run: Run, number: Int) -> Attempt {
 }
 
 type Model {
+  began: Moment,
   today: Int = 0,
   plans: Map<Run, Plan> = Map(),
   files: List<File> = [],
-  expired: List<File> = [],
+  expired: Map<File, Rule> = Map(),  // with the rule that each went by
   outcomes: Map<Attempt, Text> = Map(),
   active_on: Map<Run, Int> = Map(),
   sets: Map<Run, List<File>> = Map(),
   inputs: List<(Run, File)> = [],
-  pins: List<Run> = [],
+  pins: Map<Run, Text> = Map(),  // with their notes
   rules: Map<Text, Rule> = Map(),
 }
 
@@ -86,32 +88,125 @@ fn Model.note_set(edit self, run: Run) {
 }
 
 fn Model.note_activity(edit self, run: Run) {
-  @active_on[run] = @today
+  @active_on[run] = max(@today, @active_on.get(run) else @today)
   @note_set(run)
 }
 
-// All that these runs made or were built from.
-fn Model.covered_by(self, roots: [Run]) -> List<File> {
-  var used = List<File>()
-  for _ in @inputs {
+// All that these runs were built from, with the length of the shortest chain to each.
+fn Model.sources_of(self, roots: [Run]) -> Map<File, Int> {
+  var sources = Map<File, Int>()
+  for length in 1..=@plans.size {
+    users = roots + sources.keys().map(file => file.run)
     for (run, file) in @inputs {
-      if roots.has(run) or used.any(other => other.run == run) { used.push_unique(file) }
+      if users.has(run) and not sources.has(file) { sources[file] = length }
     }
   }
 
-  @files.filter(file => roots.has(file.run) or used.has(file))
+  sources
 }
 
-fn Model.due(self) -> List<File> {
-  protected = @covered_by(@pins)
-  @files.filter(file => {
-    run = file.run
-    rule = @rules.get(run.branch) else @rules.get("ma*") else return false
-    newer = @sets.keys().count(other => other.branch == run.branch and other.number > run.number)
-    is_in_kept_set = newer < rule.sets and @sets.get(run) is some(set) and set.has(file)
-    is_recent = @today < @active_on[run] + rule.days
-    not (@expired.has(file) or protected.has(file) or is_in_kept_set or is_recent)
+fn Model.rule_of(self, branch: Str) -> Rule? {
+  if @rules.get(branch) is some(own) { return own }
+  for size in reverse 0..branch.size + 1 {
+    if @rules.get("{branch[..size]}*") is some(rule) { return rule }
+  }
+
+  none
+}
+
+data Reason {
+  reason: Text,
+  by: Text? = none,
+  note: Text? = none,
+  pinned_run: Run? = none,
+  used_by: Run? = none,
+  newer_sets: Int? = none,
+  until: Moment? = none,
+}
+
+data Listed { label: File }
+
+data Why is Json {
+  artifact: Listed,
+  status: Text,
+  reasons: List<Reason>,
+  rule: Rule?,
+  chain: List<File>?,
+}
+
+data Whys is Json { items: List<Why> }
+
+// Several chains may be as short, so `check_chain` judges the details of "built_into_pin".
+fn Model.reasons(self, file: File) -> List<Reason> {
+  if @expired.has(file) { return [] }
+  var reasons = List<Reason>()
+  if @pins.get(file.run) is some(note) {
+    reasons.push(Reason { reason: "pinned", by: "rita", note })
+  }
+
+  if @sources_of(@pins.keys()).has(file) { reasons.push(Reason { reason: "built_into_pin" }) }
+  rule = @rule_of(file.run.branch) else return reasons + [Reason { reason: "no_rule" }]
+
+  runs = @sets.keys().filter(run => run.branch == file.run.branch).sorted_by(run => -run.number)
+  for newer_sets, run in runs.first_items(rule.keep_sets) {
+    if @sets[run].has(file) { reasons.push(Reason { reason: "newest_sets", newer_sets }) }
+  }
+
+  last_day = @active_on[file.run] + rule.keep_seconds / 86_400
+  if @today < last_day {
+    reasons.push(Reason { reason: "recent", until: @began + day * last_day })
+  }
+
+  reasons
+}
+
+fn Model.is_due(self, file: File) -> Bool { not @expired.has(file) and @reasons(file).is_empty() }
+
+fn Model.check_why(self, why: Why) {
+  file = why.artifact.label
+  expect why.status
+    == if @expired.has(file) { "expired" } else if @is_due(file) { "due" } else { "kept" }
+  expect why.rule == (@expired.get(file) else @rule_of(file.run.branch))
+
+  // Requests take a little time, and the model only counts days.
+  reasons = why.reasons.map(said => Reason {
+    ..said,
+    pinned_run: none,
+    used_by: none,
+    until: said.until.map(until => @began + day * (until - @began).ms().floor_div(day.ms())),
   })
+
+  expect reasons == @reasons(file)
+}
+
+fn Model.check_chain(self, why: Why) {
+  file = why.artifact.label
+  chain = why.chain else panic("one artifact's explanation has a chain")
+  expect chain.size == (@sources_of(@pins.keys()).get(file) else 0)
+  if chain.is_empty() { return }
+  expect chain.last() == file and @pins.keys().any(run => @inputs.has((run, chain[0])))
+  for i in 1..chain.size { expect @inputs.has((chain[i - 1].run, chain[i])) }
+
+  said = why.reasons.first_where(said => said.reason == "built_into_pin") else return
+  expect said.pinned_run is some(run) and @pins.has(run) and @inputs.has((run, chain[0]))
+  expect said.used_by
+    == if chain.size > 1 { some(chain[chain.size - 2].run) } else { said.pinned_run }
+}
+
+fn Model.check_explanations(self) {
+  for run in @plans.keys() {
+    listed = json.decode<Whys>(developer().get("{run.path()}/artifacts?limit=1000").body).items
+    expect Set.of(listed.map(why => why.artifact.label))
+      == Set.of(@files.filter(file => file.run == run))
+    for why in listed { @check_why(why) }
+  }
+
+  for file in @files {
+    why = json.decode<Why>(developer().get("{file.path()}/why").body)
+    expect why.artifact.label == file
+    @check_why(why)
+    @check_chain(why)
+  }
 }
 
 fn Model.declare(edit self, run: Run, jobs: List<Job>) {
@@ -179,27 +274,50 @@ fn Model.add_input(edit self, run: Run, file: File) {
   if expected == 201 { @inputs.push((run, file)) }
 }
 
-fn Model.toggle_pin(edit self, run: Run) {
-  if @pins.has(run) {
-    expect manager().delete("{run.path()}/pin").status() == 204
-    @pins.retain(other => other != run)
-    return
+data Missing is Json { missing_count: Int, missing: List<File> }
+
+fn Model.pin(edit self, run: Run, note: Str, allow_missing: Bool) {
+  sources = @sources_of([run])
+  gone = @expired.keys().filter(file => file.run == run or sources.has(file))
+  expected = if not (gone.is_empty() or allow_missing) {
+    409
+  } else if @pins.has(run) {
+    200
+  } else {
+    201
   }
 
-  pinned = manager().put("{run.path()}/pin", `{"allow_missing":true}`)
-  expect pinned.int_at("missing_count") == @covered_by([run]).count(file => @expired.has(file))
-  @pins.push(run)
+  sent = json.object().put("note", note).put("allow_missing", allow_missing).finish()
+  reply = manager().put("{run.path()}/pin", sent)
+  expect reply.status() == expected
+
+  said = json.decode<Missing>(reply.body)
+  expect said.missing_count == gone.size and Set.of(said.missing) == Set.of(gone)
+  if expected != 409 { @pins[run] = note }
+}
+
+fn Model.unpin(edit self, run: Run) {
+  expected = if @pins.swap_remove(run) is none { 404 } else { 204 }
+  expect manager().delete("{run.path()}/pin").status() == expected
+}
+
+fn Model.put_rule(edit self, pattern: Str, days: Int, sets: Int) {
+  set_rule(pattern, days, sets)
+  @rules[pattern] = Rule { pattern, keep_seconds: days * 86_400, keep_sets: sets }
+}
+
+fn Model.remove_rule(edit self, pattern: Str) {
+  expected = if @rules.swap_remove(pattern) is none { 404 } else { 204 }
+  expect manager().delete("/rules/{pattern}").status() == expected
 }
 
 fn Model.sweep(edit self) {
-  due = @due()
-  for file in @files {
-    status = if @expired.has(file) { "expired" } else if due.has(file) { "due" } else { "kept" }
-    expect developer().get("{file.path()}/why").text_at("status") == status
-  }
-
+  @check_explanations()
+  due = @files.filter(file => @is_due(file))
   expect run_sweep() == due.size
-  @expired.extend(due)
+  for file in due {
+    @expired[file] = @rule_of(file.run.branch) else panic("what's due has a rule")
+  }
 }
 
 fn Model.check_set(self, path: Str, run: Run?) {
@@ -242,24 +360,22 @@ fn Model.take_step(edit self, edit rng: random.Rng) {
     @declare(run, pick(edit rng, job_lists))
   }
 
-  match rng.below(20) {
-    0..=3 => @rerun(edit rng, run)
-    4 => @declare(run, pick(edit rng, job_lists))
-    5..=6 => @upload(file)
-    7..=8 => @report(attempt, pick(edit rng, ["running", "passed", "failed"]))
-    9..=11 => @add_input(run, pick(edit rng, @files + [file]))
-    12..=13 => @toggle_pin(if @pins.size >= 2 { @pins[0] } else { run })
-    14 => {
-      pattern: Text = if rng.below(2) == 0 { "ma*" } else { run.branch }
-      rule = Rule { days: 1 + rng.below(2), sets: rng.below(3) }
-      set_rule(pattern, rule.days, rule.sets)
-      @rules[pattern] = rule
+  match rng.below(32) {
+    0..=4 => @rerun(edit rng, run)
+    5 => @declare(run, pick(edit rng, job_lists))
+    6..=7 => @upload(file)
+    8..=9 => @report(attempt, pick(edit rng, ["running", "passed", "failed"]))
+    10..=14 => @add_input(run, pick(edit rng, @files + [file]))
+    15..=17 => @pin(run, note: "note {rng.below(9)}", allow_missing: rng.below(2) == 0)
+    18..=19 => @unpin(pick(edit rng, @pins.keys() + [run]))
+    20..=22 => @put_rule(pick(edit rng, patterns), days: 1 + rng.below(2), sets: rng.below(3))
+    23 => @remove_rule(pick(edit rng, @rules.keys() + ["*"]))
+    24..=27 => {
+      days = pick(edit rng, [1, 1, 1, 2, -2])
+      move_clock(day * days)
+      @today += days
     }
-    15..=16 => {
-      move_clock(day)
-      @today += 1
-    }
-    17..=18 => @sweep()
+    28..=30 => @sweep()
     else => {
       kill()
       start([])
@@ -272,8 +388,9 @@ fn Model.take_step(edit self, edit rng: random.Rng) {
 test "the server agrees with a plain model" (seed: u64) with scenarios {
   set_time_limit(120s)
   with_server(() => {
-    var model = Model {}, rng = random.new(seed)
+    var model = Model { began: Clock.now() }, rng = random.new(seed)
     for _ in 0..100 { model.take_step(edit rng) }
+    model.check_explanations()
     for file in model.files {
       reply = developer().get(file.path())
       expect if model.expired.has(file) { reply.status() == 410 } else { reply.body == file.path() }
