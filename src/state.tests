@@ -1,6 +1,7 @@
 // These break each rule in `State.rules` on purpose. The routes never do, so nothing else would
 // notice if a rule were weakened.
 import server/attachments { fake_file }
+import ./access { developer_role }
 import ./builds
 import ./plans { Job }
 import ./sweep
@@ -137,6 +138,16 @@ test "each role changes only its own tables" {
   expect broken(state => state.pins.remove(run(3))) == "only a release manager decides what's kept"
   expect broken(state => state.retention.remove("*"))
     == "only a release manager decides what's kept"
+}
+
+test "nobody but a build machine touches any of a build's tables" {
+  (role, only_builders) =
+    (each(developer_role, manager_role), "only a build machine records a build")
+  expect broken_by(role, state => state.activity.put(run(1), now)) == only_builders
+  expect broken_by(role, state => state.inputs.insert((run(4), app(1)), now)) == only_builders
+  expect broken_by(role, state => upload(edit state, job(1).label(1, "log"), now)) == only_builders
+  expect broken_by(role, state => { _ = builds.report(edit state, job(4), 1, :failed, now) })
+    == only_builders
 }
 
 test "a sweep's candidates are judged again, and at the very moment that they're due" {
