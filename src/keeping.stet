@@ -31,42 +31,59 @@ pub type Survey {
 pub fn Survey.of(state: State, now: Moment) -> Survey {
   claim result.is_of(state) and result.now == now
 
-  pinned_lineage = lineage.trace_from(state, state.pins.all().keys())
-  rules = state.retention.all().map(row => row.value().for_pattern(row.key()))
-  Survey { pinned_lineage, rules, now }
+  Survey { pinned_lineage: trace_pins(state), rules: saved_rules(state), now }
+}
+
+fn trace_pins(state: State) -> Lineage {
+  claim covers_pins(result, state)
+  claim has_only_pins(result, state)
+
+  pinned = state.pins.all().keys()
+
+  // Stating this keeps the proof quick.
+  prove every run: RunId { pinned.has(run) == state.pins.has(run) }
+  lineage.trace_from(state, pinned)
+}
+
+fn saved_rules(state: State) -> List<BranchRule> {
+  claim are_rules_of(result, state)
+
+  state.retention.all().to_list().map(((pattern, retention)) => retention.for_pattern(pattern))
 }
 
 pub spec fn Survey.is_of(self, state: State) -> Bool {
-  @covers_pins(state) and @has_only_pins(state) and @has_rules_of(state)
+  covers_pins(@pinned_lineage, state)
+    and has_only_pins(@pinned_lineage, state)
+    and are_rules_of(@rules, state)
 }
 
-spec fn Survey.covers_pins(self, state: State) -> Bool {
+spec fn covers_pins(traced: Lineage, state: State) -> Bool {
   every pinned: RunId, label: Label {
     if state.pins.has(pinned) and lineage.is_source(state, pinned, label) {
-      @pinned_lineage.inputs.has(label)
+      traced.inputs.has(label)
     }
   }
 }
 
-spec fn Survey.has_only_pins(self, state: State) -> Bool {
+spec fn has_only_pins(traced: Lineage, state: State) -> Bool {
   every label: Label {
-    if @pinned_lineage.inputs.get(label) is some(use) {
+    if traced.inputs.get(label) is some(use) {
       state.pins.has(use.root) and lineage.is_real(state, use, label)
     }
   }
 }
 
-spec fn Survey.has_rules_of(self, state: State) -> Bool {
-  (every rule in @rules { terms.is_saved(state, rule) }) and every pattern: Pattern {
+spec fn are_rules_of(rules: [BranchRule], state: State) -> Bool {
+  (every rule in rules { terms.is_saved(state, rule) }) and every pattern: Pattern {
     if state.retention.has(pattern) {
-      any rule in @rules { rule.pattern == pattern }
+      any rule in rules { rule.pattern == pattern }
     }
   }
 }
 
 pub fn Survey.rule_for(self, run: RunId) -> BranchRule? {
   claim every state: State {
-    if @has_rules_of(state) { terms.is_rule_of(state, result, run.branch) }
+    if are_rules_of(@rules, state) { terms.is_rule_of(state, result, run.branch) }
   }
 
   branch_rules.rule_for(@rules, run.branch)

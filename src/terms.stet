@@ -100,21 +100,18 @@ pub spec fn is_true(reason: Reason, state: State, label: Label, now: Moment) -> 
 }
 
 pub spec fn lacks_no_reason(reasons: [Reason], state: State, label: Label, now: Moment) -> Bool {
-  (if state.pins.has(label.run) {
-    any reason in reasons { reason is :pinned(_) }
-  })
-    and (if is_built_into_pin(state, label) {
-      any reason in reasons { reason is :built_into_pin(_) }
-    })
-    and (has_rule(state, label.run.branch) or reasons.has(:no_rule))
+  says_pinned = any reason in reasons { reason is :pinned(_) }
+  says_built_into = any reason in reasons { reason is :built_into_pin(_) }
+  says_newest = any reason in reasons { reason is :newest_sets(_) }
+  says_recent = any reason in reasons { reason is :recent(_) }
+
+  (says_pinned or not state.pins.has(label.run))
+    and (says_built_into or not is_built_into_pin(state, label))
+    and (reasons.has(:no_rule) or has_rule(state, label.run.branch))
     and every rule: BranchRule {
       if governs(state, rule, label.run.branch) {
-        (if is_in_kept_set(state, label, rule) {
-          any reason in reasons { reason is :newest_sets(_) }
-        })
-          and (if kept_until(state, label.run, rule) is some(until) and now < until {
-            any reason in reasons { reason is :recent(_) }
-          })
+        (says_newest or not is_in_kept_set(state, label, rule))
+          and (says_recent or (kept_until(state, label.run, rule) else now) <= now)
       }
     }
 }
