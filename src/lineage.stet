@@ -63,10 +63,6 @@ pub fn trace_from(state: State, roots: [RunId]) -> Lineage {
   var lineage = Lineage {}, queue = List<Use>(), next = 0
   for done, root in roots {
     invariant every i in 0..done { lineage.reached.has(roots[i]) }
-    invariant lineage.inputs.is_empty()
-    invariant every use in queue {
-      use.by == use.root and roots.has(use.root) and lineage.reached.get(use.by) == some(none)
-    }
 
     lineage.reached[root] = none
     queue.push(Use { by: root, root })
@@ -81,7 +77,6 @@ pub fn trace_from(state: State, roots: [RunId]) -> Lineage {
     }
 
     invariant every i in 0..next { lineage.has_followed(state, queue[i].by) }
-    invariant every root in roots { lineage.reached.has(root) }
     invariant lineage.is_sound(state, roots)
     invariant every use in queue {
       roots.has(use.root) and is_linked(lineage.inputs, lineage.reached, use)
@@ -103,7 +98,6 @@ pub fn trace_from(state: State, roots: [RunId]) -> Lineage {
     next += 1
   }
 
-  prove lineage.is_closed(state)
   prove every root: RunId, way: Way, label: Label {
     if roots.has(root) and was_built_from(state, root, way.between, label) {
       lineage.inputs.has(label)

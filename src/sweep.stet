@@ -62,6 +62,7 @@ pub fn expire_due(edit state: State, candidates: [Label], now: Moment) -> Int {
       if terms.is_due(before, candidates[i], now) { not state.is_stored(candidates[i]) }
     }
 
+    // The loop only expires what was due in `before`, and touches no other table.
     invariant every other: Label { is_same_or_expired(before, state, other, now) }
     invariant identical(state, State { ..before, artifacts: state.artifacts })
 
