@@ -15,11 +15,15 @@
   `allow_missing`. It then protects what's left, and lists what's gone.
 - **May the latest set expire?** Only under a rule that says `keep_sets: 0`, as for abandoned
   branches. The branch then has no latest set. An older run doesn't take its place.
+- **What if the machine's clock is wrong?** It's believed. Setting it back never shortens the life of
+  a run's earlier files. But if it jumps ahead, or is put right after running behind, runs look idle
+  for that much longer, and the next sweep may delete their files for good. Pins and `keep_sets`
+  still hold.
 
 ## Rules that must always hold
 1. A set comes from one run, and has exactly one file for each required name and platform.
-2. A set has only files from attempts that passed. After a rerun of the failed jobs, it has their
-   new files and the other jobs' earlier ones.
+2. A run has a set as soon as its jobs have passed, with only files from attempts that passed. After
+   a rerun of the failed jobs, it has their new files and the other jobs' earlier ones.
 3. A slow older run never displaces a newer one as latest.
 4. Nothing that a pinned run made or was built from expires, however indirectly it was used.
 5. A file expires only when its branch's rule says so, and I can always find out why it was kept or
@@ -34,6 +38,8 @@
 - A pin covers all of the run's own artifacts, even logs and failed attempts'. Of another run's, it
   covers only those that were used.
 - An artifact that has expired can't become an input, or be uploaded again under the same label.
+  Repeating an input that was already recorded gets 200, even if it has expired since.
+- Only a new upload or result restarts a run's idle time. A repeat, an input or a download doesn't.
 - An upload starts its attempt. A result may come before the attempt's files, and logs may follow it.
 - If a job's output expires before its run has a set, that job has to be run again.
 - A branch's own rule wins over any prefix, and a longer prefix over a shorter one. A changed rule

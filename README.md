@@ -79,33 +79,59 @@ expires.
 
 A builder can safely repeat any request, and gets 200 in place of 201. One that contradicts what's
 saved gets 409, and whatever has expired gets 410. To rerun jobs that had passed, first report each
-new attempt as `running`, so that the set waits for them all.
+new attempt as `running`, so that the set waits for them all. A run that already has a set keeps it.
 
 ## What's proved
 
 These hold for every route and job:
 - Nothing that a pinned run made or was built from expires, through a chain of inputs of any length.
-- A set is saved only when each job's highest attempt has passed. It has exactly one file for each
-  required name and platform, all from those attempts of that one run, and no others.
+- An artifact expires only under the rule that wins for its branch, once its run has been idle for
+  that rule's `keep_seconds`, and never while it's in one of the newest `keep_sets` sets. The record
+  of the expiry has that rule and the true times.
+- A run's last activity is as late as each of its uploads and results, and never goes back, even if
+  the clock does. So no file expires less than `keep_seconds` after its own upload.
+- A run has a set as soon as each job's highest attempt has passed and has its outputs, and no sooner.
+  It has exactly one file for each required name and platform, all from those attempts of that one
+  run, and no others.
+- A new input is a stored artifact, and is recorded for a declared run.
 - A run's plan, its set, its recorded inputs and an attempt's result are never changed or removed.
   Nor is an artifact's record, except to mark it expired.
 
-These are proved of the functions that decide them:
+These are proved of the functions that decide them. That the routes pass those what was asked, and
+send back their answers, is only tested.
 - The latest run is the branch's highest-numbered one that has a set. Since sets are never removed,
   an older run never displaces it.
-- An artifact is only due once its run has been idle for as long as its branch's rule says, and never
-  while it's in the latest set, unless that rule keeps no sets. Which rule matches a branch, and
-  how many older sets it keeps, are only tested.
+- A plan that passes its checks, a planned job's new file or result, and a stored input are accepted
+  and saved, unless they contradict what's there. The checks on a plan are only tested, except that a
+  plan which passes requires no name twice for a platform.
+- An artifact is due exactly when no pin or rule keeps it, and a sweep's batch expires each of its
+  candidates that's due. That the sweep looks at every artifact is only tested.
+- An explanation has the right status and rule. Each of its reasons is true, details and all, and
+  none is left out. Its `chain` is made of recorded inputs, and leads from `pinned_run` through
+  `used_by` to the artifact. That it's a shortest one, and the words of the `summary`, are only tested.
+- A pin finds every expired artifact that its run made or was built from, and no other. That it's then
+  refused without `allow_missing`, and lists the first 100, is only tested.
+
+The claims on expiry and explanations are stated in src/terms.stet, apart from the code that they
+judge. The proofs stop here:
+- They take the store's word for its tables, and for deleting a file only once no row holds it.
+- They're about calls that return, so they don't rule out a panic or a time limit. A change that meets
+  one saves nothing.
+- Time is the machine's clock. One that jumps ahead makes artifacts due early.
+- That no passing run lacks a set, and that no file expires too soon after its own upload, are proved
+  from an empty store on. Nothing checks them of data that some other program wrote.
 
 ## What's only checked at run time, or tested
 
-Every change is checked before it's saved: only a builder records builds, only a manager changes pins
-and rules, and an artifact expires only if it's due.
+Every change is checked before it's saved: only a builder records builds, and only a manager changes
+pins and rules. It's also checked that what expires is due, but that check asks the same function as the
+sweep, so it's the proofs above that would find a mistake there.
 
-The rest is tested: that a set appears as soon as its jobs have passed, that a sweep expires all that's
-due, the explanations and other replies, tokens, and that a download has the bytes that were uploaded.
-The tests compare the server with a plain model on random histories, race pins and inputs against
-sweeps, and crash it or fail its disk during uploads and sweeps. test/ runs the built server.
+The rest is tested: the other replies, the schedule of sweeps, that a download has the bytes that were
+uploaded, and that only the right tokens work and none is sent, logged or saved. The tests compare the
+server with a plain model on random histories, which have several plans, reruns, pins, changing rules,
+crashes and a clock that goes both ways. They race pins, inputs, uploads and rules against sweeps, and
+crash the server or fail its disk during uploads and sweeps. test/ runs the built server.
 
 slow/scale.py measures it with 50,000 runs, each built from the one before, and the last one pinned.
 On four cores that took 200 MB of memory, 0.2 s to explain an artifact, and 11 s to sweep 50,000. Each
