@@ -1,6 +1,6 @@
 // The server and its callers, for scenes.
 import json
-import server/scenarios { Reply, TestClient, as_user }
+import server/scenarios { Reply, TestClient, as_user, main_host, wait }
 import ./labels { Label, Name, RunId }
 import ./main
 
@@ -94,3 +94,13 @@ pub fn why(path: Str) -> Text {
 
 // Returns how many artifacts it expired.
 pub fn run_sweep() -> Int { manager().post("/sweep", "").int_at("expired") }
+
+// Runs these steps while something else has filled the disk, and builds are being refused.
+pub fn with_full_disk(steps: fn()) {
+  free_bytes = main_host().edit_disk(disk => replace(edit disk.free_bytes, 0))
+  expect builder().put("/branches/refused/runs/1", two_platforms).status() == 507
+  wait(5s)  // After a write fails, the store takes a moment to try again.
+  steps()
+  main_host().edit_disk(disk => { disk.free_bytes = free_bytes })
+  wait(5s)
+}

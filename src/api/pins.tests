@@ -1,7 +1,7 @@
 import server/scenarios { day, move_clock }
 import ../clients {
   add_input, app_label, app_path, builder, declare_run, developer, manager, pass_run, put_file,
-  run_sweep, set_rule, why, with_server,
+  run_sweep, set_rule, why, with_full_disk, with_server,
 }
 
 with scenarios
@@ -82,5 +82,17 @@ test "a run can't take an expired artifact as an input, or be pinned unawares wi
     declare_run(2)
     expect add_input(2, app_label(1, "linux")).status() == 410
     expect manager().put(pin_path, `{}`).int_at("missing_count") == 2
+  })
+}
+
+test "a run can be pinned while the disk is full, since sweeps go on then" {
+  with_server(() => {
+    set_rule("*", days: 1, sets: 0)
+    for run in 1..=2 { pass_run(run) }
+    move_clock(day * 2)
+    with_full_disk(() => {
+      expect manager().put(pin_path, `{}`).status() == 201
+      expect run_sweep() == 2 and why(app_path(1)) == "kept: pinned"
+    })
   })
 }
