@@ -3,7 +3,9 @@
 import json { Json }
 import random
 import server/scenarios { day, kill, move_clock, start }
-import ./clients { builder, developer, finish, manager, put_file, run_sweep, set_rule, with_server }
+import ./clients {
+  builder, developer, finish, manager, put_file, run_sweep, set_rule, with_full_disk, with_server,
+}
 
 data Run is Json { branch: Text, number: Int }
 data Job is Json { name: Text, platform: Text, outputs: List<Text> }
@@ -350,6 +352,17 @@ fn Model.check_run(self, run: Run) {
 
 fn pick<T: Copy>(edit rng: random.Rng, choices: [T]) -> T { choices[rng.below(choices.size)] }
 
+// One of the things that a release manager can do. Each has the same result on a full disk.
+fn Model.manage(edit self, edit rng: random.Rng, run: Run) {
+  match rng.below(12) {
+    0..=2 => @pin(run, note: "note {rng.below(9)}", allow_missing: rng.below(2) == 0)
+    3..=4 => @unpin(pick(edit rng, @pins.keys() + [run]))
+    5..=7 => @put_rule(pick(edit rng, patterns), days: 1 + rng.below(2), sets: rng.below(3))
+    8 => @remove_rule(pick(edit rng, @rules.keys() + ["*"]))
+    else => @sweep()
+  }
+}
+
 fn Model.take_step(edit self, edit rng: random.Rng) {
   run = Run { branch: pick(edit rng, branches), number: rng.below(runs_per_branch) }
   attempt = pick(edit rng, [linux, mac, lint]).attempt(run, 1 + rng.below(3))
@@ -366,16 +379,13 @@ fn Model.take_step(edit self, edit rng: random.Rng) {
     6..=7 => @upload(file)
     8..=9 => @report(attempt, pick(edit rng, ["running", "passed", "failed"]))
     10..=14 => @add_input(run, pick(edit rng, @files + [file]))
-    15..=17 => @pin(run, note: "note {rng.below(9)}", allow_missing: rng.below(2) == 0)
-    18..=19 => @unpin(pick(edit rng, @pins.keys() + [run]))
-    20..=22 => @put_rule(pick(edit rng, patterns), days: 1 + rng.below(2), sets: rng.below(3))
-    23 => @remove_rule(pick(edit rng, @rules.keys() + ["*"]))
-    24..=27 => {
+    15..=24 => @manage(edit rng, run)
+    25..=26 => with_full_disk(() => @manage(edit rng, run))
+    27..=30 => {
       days = pick(edit rng, [1, 1, 1, 2, -2])
       move_clock(day * days)
       @today += days
     }
-    28..=30 => @sweep()
     else => {
       kill()
       start([])
