@@ -45,6 +45,8 @@
 - A branch's own rule wins over any prefix, and a longer prefix over a shorter one. A changed rule
   applies to the artifacts that are already there.
 - An artifact that's due can still be downloaded, used or pinned until a sweep expires it.
+- When the disk or memory is full, builds get 507. Sweeps, pins and rules still work, from the
+  store's small reserve.
 - Pinning a pinned run again replaces the pin's note, name and time.
 - A run has to require at least one file. It may have 1,000 jobs and 5,000 required files, 1,000
   attempts at each job, and 100,000 stored files in all. A file may be 4 GiB.

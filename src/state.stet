@@ -113,6 +113,11 @@ pub State is saved_state.Stored {
   keeps_files = true
   keeps_jobs = true
 
+  // Sweeps go on when the disk or memory is full, so a manager has to be able to steer them then.
+  fn add_to_change(_before: State, edit _after: State, edit tx: Tx) {
+    if tx.role == manager_role { tx.allow_when_full() }
+  }
+
   fn rules(before: State, after: State, edit tx: Tx) {
     State { runs, activity, attempts, artifacts, sets, inputs, pins, retention } = after
 
