@@ -50,6 +50,11 @@ def call(role, method, path, body=None, status=200, headers={}):
     return json.loads(text) if text else None
 
 
+def longest(suffix):
+    """The longest name that's allowed."""
+    return str(suffix).rjust(255, "x")
+
+
 def in_parallel(work, items):
     with ThreadPoolExecutor(16) as pool:
         return list(pool.map(work, items))

@@ -4,12 +4,7 @@ import sys
 import time
 
 sys.dont_write_bytecode = True
-from keeper import call, in_parallel, server, timed
-
-
-def longest(suffix):
-    return str(suffix).rjust(255, "x")
-
+from keeper import call, in_parallel, longest, server, timed
 
 BRANCH = f"/branches/{longest('main')}"
 RUN = f"{BRANCH}/runs/{2**63 - 1}"
