@@ -14,10 +14,12 @@ pub fn last_attempt(state: State, job: JobId) -> AttemptNumber? {
     if state.attempts.has((job, other)) { result is some(last) and other <= last }
   }
 
-  keys = state.attempts.all().under(job).keys()
-  prove every key in keys { state.attempts.has(key) }
-  prove every key in keys { key.0 == job }
-  keys.map(key => key.1).max()
+  highest = state.attempts.all().under(job).reversed().limit(1).keys()
+
+  // Stating these keeps the proof quick.
+  prove every key in highest { state.attempts.has(key) }
+  prove every key in highest { key.0 == job }
+  (try highest.first()).1
 }
 
 pub spec fn is_highest(state: State, job: JobId, attempt: AttemptNumber) -> Bool {
