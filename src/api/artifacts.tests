@@ -67,3 +67,13 @@ test "an upload needs a declared job, a kind and a build machine's token" {
     expect anonymous().get(app).status() == 401
   })
 }
+
+test "a required file can have an escaped branch in its name" {
+  with_server(() => {
+    plan = two_platforms.replace("app", "app-release%2F1.0.zip")
+    expect builder().put("/branches/main/runs/1", plan).status() == 201
+    saved = put_file("{app}-release%252F1.0.zip", "one")
+    expect saved.status() == 201 and saved.text_at("label.name") == "app-release%2F1.0.zip"
+    expect developer().get(saved.text_at("url")).body == "one"
+  })
+}
