@@ -1,9 +1,12 @@
 import codec
+import json
+import random
 import sha256
 import tasks
 import server/scenarios { anonymous, power_loss, start }
 import ../clients {
-  attempt_path, builder, declare_run, developer, manager, two_platforms, put_file, with_server,
+  attempt_path, builder, declare_run, developer, finish, manager, two_platforms, put_file, why,
+  with_server,
 }
 
 with scenarios
@@ -75,5 +78,36 @@ test "a required file can have an escaped branch in its name" {
     saved = put_file("{app}-release%252F1.0.zip", "one")
     expect saved.status() == 201 and saved.text_at("label.name") == "app-release%2F1.0.zip"
     expect developer().get(saved.text_at("url")).body == "one"
+  })
+}
+
+// Text that means something in a URL or a path.
+const odd_parts: List<Text> = [
+  ".", "..", ";", "%", "%2F", "%5c", "%2e", "?", "#", "+", " ", "é", "a",
+]
+
+fn odd_name(edit rng: random.Rng) -> Text {
+  List.filled_by(1 + rng.below(4), _ => odd_parts[rng.below(odd_parts.size)]).join("")
+}
+
+test "a run that's accepted can pass and be downloaded, whatever its names" (seed: u64) {
+  with_server(() => {
+    var rng = random.new(seed)
+    for number in 0..20 {
+      (job, platform, name) = (odd_name(edit rng), odd_name(edit rng), odd_name(edit rng))
+      planned = json.object().put("name", job).put("platform", platform).put("outputs", [name])
+      run = "/branches/main/runs/{number}"
+      declared = builder().put(run, "\{\"commit\":\"abc\",\"jobs\":[{planned.finish()}]}")
+      if declared.status() != 201 {
+        expect declared.status() == 400 and "{job}{platform}{name}".contains(".")
+        continue
+      }
+
+      attempt = "{run}/jobs/{job.percent_encode()}/{platform.percent_encode()}/attempts/1"
+      expect put_file("{attempt}/files/{name.percent_encode()}", name).status() == 201
+      expect finish(attempt, "passed").status() == 201
+      url = developer().get("{run}/set").text_at("artifacts.0.url")
+      expect developer().get(url).body == name and why(url) == "kept: no_rule"
+    }
   })
 }
