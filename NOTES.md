@@ -51,4 +51,5 @@
 - A run has to require at least one file. It may have 1,000 jobs and 5,000 required files, 1,000
   attempts at each job, and 100,000 stored files in all. A file may be 4 GiB.
 - Names are case-sensitive, and up to 255 bytes. A branch has no spaces or stars, and a job, a
-  platform or a file has no slashes.
+  platform or a file has no slashes or backslashes. A plan can't use a name such as `..` or `..;x`,
+  which a URL can't carry.

@@ -45,6 +45,7 @@ pub table Flaw    | message: Literal {
   too_large       | "A run may have up to 1,000 jobs, and require up to 5,000 files."
   repeated_job    | "Two jobs have the same name and platform."
   repeated_output | "A name is required twice for the same platform."
+  ambiguous_name  | "No part of a name, if it's split at its semicolons, may be just one or two dots."
 }
 
 pub fn Plan.flaw(self) -> Flaw? {
@@ -57,8 +58,19 @@ pub fn Plan.flaw(self) -> Flaw? {
   if @jobs.size > max_jobs or slots.size > max_required_files { return :too_large }
   if has_repeats(@jobs.map(job => (job.name, job.platform))) { return :repeated_job }
   if has_repeats(slots.map(slot => slot.place())) { return :repeated_output }
+  if @jobs.any(has_ambiguous_name) { return :ambiguous_name }
   none
 }
+
+fn has_ambiguous_name(job: Job) -> Bool {
+  is_ambiguous(job.name)
+    or is_ambiguous(job.platform)
+    or job.outputs.any(name => is_ambiguous(name))
+}
+
+// The server refuses a URL with a segment such as "..;x", which some proxies read as "..". `Name`
+// can't rule those out, since a saved plan may have one.
+fn is_ambiguous(name: Str) -> Bool { name.split(';').any(piece => piece is "." | "..") }
 
 fn has_repeats(pairs: [(Name, Name)]) -> Bool {
   claim if not result {

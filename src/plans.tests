@@ -10,6 +10,13 @@ expect flaw_of([linux, Job { ..linux, outputs: ["docs"] }]) == :repeated_job
 expect flaw_of([linux, Job { ..linux, name: "package" }]) == :repeated_output
 expect flaw_of([Job { ..linux, outputs: ["app", "app"] }]) == :repeated_output
 
+expect flaw_of([Job { ..linux, outputs: ["app", each("..;x", "x;.", "x;..;y")] }])
+  == :ambiguous_name
+
+expect flaw_of([linux, Job { name: ".;", platform: "linux" }]) == :ambiguous_name
+expect flaw_of([Job { ..linux, platform: ";.." }]) == :ambiguous_name
+expect flaw_of([Job { ..linux, outputs: ["a;b", "...;x", "a.;.b", ";"] }]) is none
+
 fn jobs_with(count: Size, outputs: Size) -> List<Job> {
   names = List<Name>.filled_by(outputs, i => "file-{i}")
   List.filled_by(count, i => Job { name: "build", platform: "platform-{i}", outputs: names })

@@ -15,13 +15,13 @@ const max_artifact_bytes = 4 << 30
 pub fn add_routes(edit router: http.Router<Text>) {
   router.with(http.Options { max_body: max_artifact_bytes, stream_body: true }, group => {
     group.write_stream(
-      "PUT /branches/:branch*/runs/:run/jobs/:job/:platform/attempts/:attempt/files/:name",
+      "PUT /branches/:branch*/runs/:run/jobs/:job*/:platform*/attempts/:attempt/files/:name*",
       upload,
     )
   })
 
   router.stream(
-    "GET /branches/:branch*/runs/:run/jobs/:job/:platform/attempts/:attempt/files/:name",
+    "GET /branches/:branch*/runs/:run/jobs/:job*/:platform*/attempts/:attempt/files/:name*",
     download,
   )
 }
@@ -34,13 +34,13 @@ fn upload(
   request: Request,
   branch: WithSlashes,
   run: RunNumber,
-  job: Name,
-  platform: Name,
+  job: WithSlashes,
+  platform: WithSlashes,
   attempt: AttemptNumber,
-  name: Name,
+  name: WithSlashes,
   query: UploadQuery,
 ) {
-  label = Label { run: paths.run(branch, run), job, platform, attempt, name }
+  label = paths.job(branch, run, job, platform).label(attempt, paths.name(name))
   attachments.receive(
     request,
     rules.caller(by.caller),
@@ -69,19 +69,19 @@ fn download(
   request: Request,
   branch: WithSlashes,
   run: RunNumber,
-  job: Name,
-  platform: Name,
+  job: WithSlashes,
+  platform: WithSlashes,
   attempt: AttemptNumber,
-  name: Name,
+  name: WithSlashes,
 ) {
-  label = Label { run: paths.run(branch, run), job, platform, attempt, name }
+  label = paths.job(branch, run, job, platform).label(attempt, paths.name(name))
   file = database.read(request, state => state.artifact_at(label).file())
   attachments.send(
     request,
     database.upload_folder(),
     file,
     "application/octet-stream",
-    name,
+    label.name,
     edit out,
   )
 }

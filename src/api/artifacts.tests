@@ -64,6 +64,7 @@ test "an upload needs a declared job, a kind and a build machine's token" {
     declare_run(1)
     expect put_file(app.replace("linux", "bsd"), "one").status() == 404
     expect put_file(app.replace("attempts/1", "attempts/0"), "one").status() == 404
+    expect put_file("{app}%2Fpart", "one").status() == 404
     expect put_file(app, "one", "picture").status() == 400
     expect manager().call_with_bytes("PUT", "{app}?kind=log", "one").status() == 403
     expect developer().get(app).status() == 404

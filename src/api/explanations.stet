@@ -14,7 +14,7 @@ import ./views { ArtifactView }
 pub fn add_routes(edit router: http.Router<Text>) {
   router.read("GET /branches/:branch*/runs/:run/artifacts", list)
   router.read(
-    "GET /branches/:branch*/runs/:run/jobs/:job/:platform/attempts/:attempt/files/:name/why",
+    "GET /branches/:branch*/runs/:run/jobs/:job*/:platform*/attempts/:attempt/files/:name*/why",
     show,
   )
 }
@@ -54,12 +54,12 @@ fn show(
   request: Request,
   branch: WithSlashes,
   run: RunNumber,
-  job: Name,
-  platform: Name,
+  job: WithSlashes,
+  platform: WithSlashes,
   attempt: AttemptNumber,
-  name: Name,
+  name: WithSlashes,
 ) -> Explanation {
-  label = Label { run: paths.run(branch, run), job, platform, attempt, name }
+  label = paths.job(branch, run, job, platform).label(attempt, paths.name(name))
   now = Clock.now()
   database.read(request, state => explain_with_chain(state, label, now))
 }

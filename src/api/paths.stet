@@ -1,12 +1,24 @@
 // Turns the parts of a URL's path into labels, and back.
 import error
 import server/http { WithSlashes }
-import ../labels { Branch, Label, RunId, RunNumber }
+import ../labels { Branch, JobId, Label, Name, RunId, RunNumber }
 
 pub fn branch(segment: WithSlashes) -> Branch { error.found(Branch.of(segment.text)) }
 
 pub fn run(segment: WithSlashes, number: RunNumber) -> RunId {
   RunId { branch: branch(segment), number }
+}
+
+// A name has no slashes, but it may have the text "%2F", which a route only takes with a star.
+pub fn name(segment: WithSlashes) -> Name { error.found(Name.of(segment.text)) }
+
+pub fn job(
+  branch_name: WithSlashes,
+  number: RunNumber,
+  job_name: WithSlashes,
+  platform: WithSlashes,
+) -> JobId {
+  JobId { run: run(branch_name, number), name: name(job_name), platform: name(platform) }
 }
 
 pub fn of_artifact(label: Label) -> Text {

@@ -15,7 +15,7 @@ pub fn add_routes(edit router: http.Router<Text>) {
   router.write("PUT /branches/:branch*/runs/:run", declare)
   router.read("GET /branches/:branch*/runs", list)
   router.read("GET /branches/:branch*/runs/:run", show)
-  router.write("PUT /branches/:branch*/runs/:run/jobs/:job/:platform/attempts/:attempt", report)
+  router.write("PUT /branches/:branch*/runs/:run/jobs/:job*/:platform*/attempts/:attempt", report)
 }
 
 data SentPlan is Json { commit: Commit, jobs: List<Job> }
@@ -70,12 +70,12 @@ fn report(
   request: Request,
   branch: WithSlashes,
   run: RunNumber,
-  job: Name,
-  platform: Name,
+  job: WithSlashes,
+  platform: WithSlashes,
   attempt: AttemptNumber,
   sent: Report,
 ) -> Response {
-  id = JobId { run: paths.run(branch, run), name: job, platform }
+  id = paths.job(branch, run, job, platform)
   database.write(request, by.caller, (state, tx) => {
     http.json_of(builds.report(edit state, id, attempt, sent.outcome, tx.now).status, sent)
   })
