@@ -1,10 +1,12 @@
 #!/usr/bin/env python3
 """Two pinned releases, each built from all 100,000 files of a run, with the longest names.
+Each route or job that follows inputs still has to give the right answer.
 
 Run it in an empty folder, with the built server's path in PROGRAM and a free port in PORT.
 """
 import os
 import sys
+import time
 
 sys.dont_write_bytecode = True
 sys.path.append(os.path.join(os.path.dirname(__file__), "..", "test"))
@@ -38,6 +40,30 @@ def build_release(number):
 with server(SWEEP_EVERY="36500d"):
     with timed("200,000 inputs"):
         releases = in_parallel(build_release, [1, 2])
-    unrelated = upload(declare("fix", 1), "app")
+
+    # From here on, they're kept only by way of a run that was built from both releases.
+    bundle = declare("bundle", 1)
+    for release in releases:
+        call("builder", "POST", f"{bundle}/inputs", upload(release, "app")["label"], 201)
+        call("manager", "DELETE", f"{release}/pin", status=204)
+    with timed("pin"):
+        assert call("manager", "PUT", f"{bundle}/pin", {}, 201)["missing_count"] == 0
+
+    fix = declare("fix", 1)
+    unrelated = upload(fix, "app")
+    call("manager", "PUT", "/rules/*", {"keep_seconds": 1}, 201)
+    time.sleep(1.1)
+    [source] = call("developer", "GET", f"{releases[1]}/inputs?limit=1")["items"]
     with timed("explain"):
-        assert call("developer", "GET", unrelated["url"] + "/why")["status"] == "kept"
+        assert len(call("developer", "GET", source["url"] + "/why")["chain"]) == 2
+    assert call("developer", "GET", unrelated["url"] + "/why")["status"] == "due"
+    assert call("developer", "GET", f"{fix}/artifacts")["items"][0]["status"] == "due"
+    with timed("sweep"):
+        assert call("manager", "POST", "/sweep") == {"expired": 1}
+    late = upload(fix, "log")
+
+with server(SWEEP_EVERY="1s"), timed("a regular sweep, after a restart"):
+    deadline = time.monotonic() + 120
+    while call("developer", "GET", late["url"] + "/why")["status"] != "expired":
+        assert time.monotonic() < deadline, "no sweep expired the file"
+    call("developer", "GET", source["url"])
