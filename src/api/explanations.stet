@@ -9,14 +9,17 @@ import ../state { database, Expiry, State }
 import ../terms
 import ./paging { Listing, Wanted }
 import ./paths
+import ./tracing
 import ./views { ArtifactView }
 
 pub fn add_routes(edit router: http.Router<Text>) {
-  router.read("GET /branches/:branch*/runs/:run/artifacts", list)
-  router.read(
-    "GET /branches/:branch*/runs/:run/jobs/:job*/:platform*/attempts/:attempt/files/:name*/why",
-    show,
-  )
+  router.with(tracing.options, group => {
+    group.read("GET /branches/:branch*/runs/:run/artifacts", list)
+    group.read(
+      "GET /branches/:branch*/runs/:run/jobs/:job*/:platform*/attempts/:attempt/files/:name*/why",
+      show,
+    )
+  })
 }
 
 type Status = kept | due | expired

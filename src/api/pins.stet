@@ -9,10 +9,10 @@ import ../labels { Label, RunId, RunNumber }
 import ../state { database, Note, Pin }
 import ./paging { Listing, Wanted }
 import ./paths
+import ./tracing
 
 pub fn add_routes(edit router: http.Router<Text>) {
-  // Pinning follows all that the run was built from, which may go back years.
-  router.with(http.Options { cpu: 5s }, group => {
+  router.with(tracing.options, group => {
     group.write("PUT /branches/:branch*/runs/:run/pin", pin)
   })
 

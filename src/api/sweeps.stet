@@ -4,10 +4,11 @@ import server/http
 import server/verbs { Verbs }
 import ../access { Manager }
 import ../sweep
+import ./tracing
 
 pub fn add_routes(edit router: http.Router<Text>) {
   router.with(
-    http.Options { time_limit: 1h, cpu: 5s },
+    http.Options { ..tracing.options, time_limit: 1h },
     group => group.write("POST /sweep", sweep_now),
   )
 }
