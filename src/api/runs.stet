@@ -11,8 +11,14 @@ import ../state { database, Outcome, State }
 import ./paging { Listing, Wanted }
 import ./paths
 
+// The largest plan has 7,000 names of 255 bytes, and JSON may escape each byte as six.
+const max_plan_bytes = 12_000_000
+
 pub fn add_routes(edit router: http.Router<Text>) {
-  router.write("PUT /branches/:branch*/runs/:run", declare)
+  router.with(http.Options { max_body: max_plan_bytes }, group => {
+    group.write("PUT /branches/:branch*/runs/:run", declare)
+  })
+
   router.read("GET /branches/:branch*/runs", list)
   router.read("GET /branches/:branch*/runs/:run", show)
   router.write("PUT /branches/:branch*/runs/:run/jobs/:job*/:platform*/attempts/:attempt", report)
