@@ -62,6 +62,27 @@ pub fn add_artifact(edit state: State, label: Label, kind: Kind, file: File, now
       and held.sha256 == file.sha256
   }
 
+  // A new record describes the file, and sending the same file again is accepted.
+  claim if succeeds and result is :first {
+    state.artifacts.row(label) is some(saved)
+      and saved.sha256 == file.sha256
+      and saved.size == file.blob.size
+  }
+
+  claim if is_in_plan(old state, label.job_id())
+      and (old state).artifacts.row(label) is some(was)
+      and was.kind == kind
+      and was.contents is :stored(held)
+      and held.sha256 == file.sha256 {
+    succeeds and result is :repeat
+  }
+
+  // An upload may start its own attempt, but never makes one pass or fail.
+  claim every key: (JobId, AttemptNumber) {
+    state.attempts.row(key) == (old state).attempts.row(key)
+      or (key == (label.job_id(), label.attempt) and state.attempts.row(key) == :running)
+  }
+
   check_job(state, label.job_id())
   if state.artifacts.get(label) is some(earlier) {
     if earlier.file().sha256 == file.sha256 and earlier.kind == kind { return :repeat }
@@ -96,6 +117,9 @@ pub fn report(
     == (is_in_plan(old state, job) and (was is none | some(:running) or was == outcome))
   claim if succeeds { state.attempts.row((job, attempt)) == outcome }
   claim if succeeds { (result is :repeat) == (was == outcome) }
+  claim every key: (JobId, AttemptNumber) {
+    if key != (job, attempt) { state.attempts.row(key) == (old state).attempts.row(key) }
+  }
 
   check_job(state, job)
   earlier = state.attempts.get((job, attempt))
