@@ -13,7 +13,8 @@ import ./views
 const max_artifact_bytes = 4 << 30
 
 pub fn add_routes(edit router: http.Router<Text>) {
-  router.with(http.Options { max_body: max_artifact_bytes, stream_body: true }, group => {
+  // An upload may complete a set, as a result may. Other writes get 1 s for that without asking.
+  router.with(http.Options { max_body: max_artifact_bytes, stream_body: true, cpu: 1s }, group => {
     group.write_stream(
       "PUT /branches/:branch*/runs/:run/jobs/:job*/:platform*/attempts/:attempt/files/:name*",
       upload,
