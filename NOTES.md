@@ -13,6 +13,8 @@
   built from all of its run's inputs, which may keep too much but never too little.
 - **What if something has expired before the pin?** The pin is refused, unless the manager says
   `allow_missing`. It then protects what's left, and lists what's gone.
+- **What if a pinned run takes an input whose own sources have expired?** It's accepted, with no
+  warning. Pinning the run again lists what's gone. Refusing it instead would stop the build.
 - **May the latest set expire?** Only under a rule that says `keep_sets: 0`, as for abandoned
   branches. The branch then has no latest set. An older run doesn't take its place.
 - **What if the machine's clock is wrong?** It's believed. Setting it back never shortens the life of

@@ -130,10 +130,13 @@ sweep, so it's the proofs above that would find a mistake there.
 The rest is tested: the other replies, the schedule of sweeps, that a download has the bytes that were
 uploaded, and that only the right tokens work and none is sent, logged or saved. The tests compare the
 server with a plain model on random histories, which have several plans, reruns, pins, changing rules,
-crashes and a clock that goes both ways. They race pins, inputs, uploads and rules against sweeps, and
+crashes, a full disk and a clock that goes both ways. They race pins, inputs, uploads and rules against sweeps, and
 crash the server or fail its disk during uploads and sweeps. test/ runs the built server.
 
 slow/scale.py measures it with 50,000 runs, each built from the one before, and the last one pinned.
 On four cores that took 200 MB of memory, 0.2 s to explain an artifact, and 11 s to sweep 50,000. Each
 explanation, and each batch of a sweep, follows the pinned runs' inputs afresh, so their times grow with
 that number. The records stay in memory, even for expired artifacts.
+
+slow/pinned_inputs.py pins 200,000 inputs with the longest names, where an explanation took 0.8 s. Each
+explanation in progress holds its own copy of those inputs, so leave memory for several.
