@@ -1,39 +1,45 @@
 # Notes
 
 ## Open questions about the spec
-- **What makes one run newer than another?** Its number, which the CI system gives it. When it
-  started, uploaded or finished doesn't matter. A CI system that restarts its numbers needs a new
-  branch name.
-- **Who says what's required?** Each run does, when it's declared, since the list changes with the
-  code. It lists its jobs, each with a platform and the names of the files that it has to make.
-- **What if a job that passed is run again?** Until the run has a set, each job's highest attempt
-  decides, so a later failure cancels an earlier pass. Once the run has a set, that set is final.
-  Later attempts are stored, but neither change it nor withdraw it.
-- **How fine is "built from"?** It's recorded for a run, and not for each file. So a file counts as
-  built from all of its run's inputs, which may keep too much but never too little.
-- **What if something has expired before the pin?** The pin is refused, unless the manager says
-  `allow_missing`. It then protects what's left, and lists what's gone.
-- **What if a pinned run takes an input whose own sources have expired?** It's accepted, with no
-  warning. Pinning the run again lists what's gone. Refusing it instead would stop the build.
-- **May the latest set expire?** Only under a rule that says `keep_sets: 0`, as for abandoned
-  branches. The branch then has no latest set. An older run doesn't take its place.
-- **What if the machine's clock is wrong?** It's believed. Setting it back never shortens the life of
-  a run's earlier files. But if it jumps ahead, or is put right after running behind, runs look idle
-  for that much longer, and the next sweep may delete their files for good. Pins and `keep_sets`
-  still hold.
+- **Does an explanation show the pin?** It's taken not to. Its `pinned` reason has only `by` and `note`,
+  and not `allow_missing`, which has no bearing on why a file is kept.
 
 ## Rules that must always hold
 1. A set comes from one run, and has exactly one file for each required name and platform.
 2. A run has a set as soon as its jobs have passed, with only files from attempts that passed. After
    a rerun of the failed jobs, it has their new files and the other jobs' earlier ones.
 3. A slow older run never displaces a newer one as latest.
-4. Nothing that a pinned run made or was built from expires, however indirectly it was used.
+4. Nothing that a pinned run made or was built from expires, however indirectly it was used, and not
+   even in the change that protects it.
 5. A file expires only when its branch's rule says so, and I can always find out why it was kept or
    expired.
 6. What I download is what was uploaded. A file, a result or a set never changes once it's saved.
 7. Only build machines record builds, and only release managers pin runs or change the rules.
+8. A pinned run never takes a new input whose sources have already expired, unless a manager allowed
+   that. This holds even when the input races a sweep.
 
 ## Other rules
+- A run's number, which the CI system gives it, is all that makes it newer than another. A CI system
+  that restarts its numbers needs a new branch name.
+- Each run says what's required when it's declared. It lists its jobs, each with a platform and the
+  names of the files that it has to make.
+- Until a run has a set, each job's highest attempt decides, so a later failure cancels an earlier
+  pass. Once it has a set, later attempts are stored, but neither change nor withdraw that.
+- The latest set expires only under a rule that says `keep_sets: 0`. The branch then has no latest
+  set, and an older run doesn't take its place.
+- "Built from" is recorded for a run, and not for each file. So a file counts as built from all of its
+  run's inputs, even those recorded after it was uploaded.
+- A pin is refused if something that it would cover has expired, unless the manager says
+  `allow_missing`. It then protects what's left, and lists what's gone. A refused pin changes nothing.
+- While a run's own pin has `allow_missing: false`, a new input gets 409 if anything that the input was
+  built from has expired. A repeated input (200), an unknown one (404) and an expired one (410) come first.
+- A run that isn't pinned is never refused that way, even if a pinned run was built from it. So any pin
+  can come to lack something, which `GET RUN/pin` shows.
+- A pin that was saved before pins remembered `allow_missing` counts as `true`.
+- The record of an expired artifact is kept for good, and in memory.
+- The machine's clock is believed. Setting it back never shortens the life of a run's earlier files.
+  But if it jumps ahead, or is put right after running behind, runs look idle for that much longer, and
+  the next sweep may delete their files for good. Pins and `keep_sets` still hold.
 - Everyone with a token can read every branch. The roles aren't ranked, so a manager can't upload.
 - An input is protected only once a run that was built from it is pinned. A run can be pinned as soon
   as it's declared, which is the way to keep a release's inputs safe while it's built.
@@ -49,7 +55,8 @@
 - An artifact that's due can still be downloaded, used or pinned until a sweep expires it.
 - When the disk or memory is full, builds get 507. Sweeps, pins and rules still work, from the
   store's small reserve.
-- Pinning a pinned run again replaces the pin's note, name and time.
+- Pinning a pinned run again replaces the pin's note, name, time and `allow_missing`, which is
+  `false` if it's left out.
 - A run has to require at least one file. It may have 1,000 jobs and 5,000 required files, 1,000
   attempts at each job, and 100,000 stored files in all. A file may be 4 GiB.
 - Names are case-sensitive, and up to 255 bytes. A branch has no spaces or stars, and a job, a
