@@ -43,7 +43,9 @@ pub ArtifactIndexes is store.Indexes<Label, Artifact> {
 pub data PassingSet { members: List<Label>, completed_at: Moment }
 
 pub type Note = Text where it.size <= 1_000
-pub data Pin { by: Text, at: Moment, note: Note }
+
+// The default is for pins that were saved without `allow_missing`, whose builds mustn't be stopped.
+pub data Pin { by: Text, at: Moment, note: Note, allow_missing: Bool = true }
 
 pub type State {
   pub runs: store.Table<RunId, Plan> = store.Table(),

@@ -28,7 +28,7 @@ fn history() -> State {
   }
 
   _ = builds.add_input(edit state, run(3), app(2), Moment.epoch())
-  state.pins.insert(run(3), Pin { by: "rita", at: Moment.epoch(), note: "" })
+  state.pins.insert(run(3), Pin { by: "rita", at: Moment.epoch(), note: "", allow_missing: false })
   state.retention.insert("*", Retention { keep_seconds: 1, keep_sets: 0 })
   state
 }

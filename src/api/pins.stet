@@ -20,10 +20,10 @@ pub fn add_routes(edit router: http.Router<Text>) {
   router.read("GET /pins", list)
 }
 
-data PinView is Json { run: RunId, by: Text, at: Moment, note: Note }
+data PinView is Json { run: RunId, by: Text, at: Moment, note: Note, allow_missing: Bool }
 
 fn pin_view(run: RunId, saved: Pin) -> PinView {
-  PinView { run, by: saved.by, at: saved.at, note: saved.note }
+  PinView { run, by: saved.by, at: saved.at, note: saved.note, allow_missing: saved.allow_missing }
 }
 
 data SentPin is Json { note: Note = "", allow_missing: Bool = false }
@@ -58,7 +58,7 @@ fn pin(
     }
 
     status: u16 = if state.pins.has(id) { 200 } else { 201 }
-    saved = Pin { by: tx.user_id, at: tx.now, note: sent.note }
+    saved = Pin { by: tx.user_id, at: tx.now, note: sent.note, allow_missing: sent.allow_missing }
     state.pins.put(id, saved)
     http.json_of(status, Pinned { pin: pin_view(id, saved), missing_count, missing })
   })

@@ -1,4 +1,4 @@
-import server/scenarios { day, move_clock }
+import server/scenarios { day, kill, move_clock, start }
 import ../clients {
   add_input, app_label, app_path, builder, declare_run, developer, manager, pass_run, put_file,
   run_sweep, set_rule, why, with_full_disk, with_server,
@@ -22,6 +22,18 @@ test "a declared run can be pinned and unpinned" {
     expect manager().delete(pin_path).status() == 204
     expect manager().delete(pin_path).status() == 404
     expect developer().get("/pins").int_at("items.size") == 0
+  })
+}
+
+test "a pin shows the allow_missing that it was last saved with" {
+  with_server(() => {
+    declare_run(1)
+    for (sent, shown) in [(`{}`, "false"), (`{"allow_missing":true}`, "true"), (`{}`, "false")] {
+      expect manager().put(pin_path, sent).json_at("pin.allow_missing") == shown
+      kill()
+      start([])
+      expect developer().get("/pins").json_at("items.0.allow_missing") == shown
+    }
   })
 }
 

@@ -1,0 +1,19 @@
+#!/usr/bin/env python3
+"""A pin that was saved before pins remembered allow_missing counts as allowing it.
+
+old_pin.tar.gz is a data folder that commit 71fda8a wrote, less the store's reserve of disk space.
+In it, main 1 was built from lib 1's app, which has expired, and rel 1 is pinned with only a note.
+"""
+import os
+import sys
+import tarfile
+
+sys.dont_write_bytecode = True
+from keeper import call, server
+
+with tarfile.open(os.path.join(os.path.dirname(__file__), "old_pin.tar.gz")) as archive:
+    archive.extractall()
+
+with server(SWEEP_EVERY="36500d"):
+    [pin] = call("developer", "GET", "/pins")["items"]
+    assert pin["note"] == "1.0" and pin["allow_missing"] is True
