@@ -2,7 +2,7 @@
 // SPEC.md and NOTES.md, and calls none of the server's code.
 import json { Json }
 import random
-import server/scenarios { day, kill, move_clock, start }
+import server/scenarios { Reply, day, kill, move_clock, start }
 import ./clients {
   builder, developer, finish, manager, put_file, run_sweep, set_rule, with_full_disk, with_server,
 }
@@ -13,6 +13,7 @@ data Plan is Json { commit: Text, jobs: List<Job> }
 data Attempt { run: Run, job: Text, platform: Text, number: Int }
 data File is Json { run: Run, job: Text, platform: Text, attempt: Int, name: Text }
 data Rule { pattern: Text, keep_seconds: Int, keep_sets: Int }
+data Pin { note: Text, allow_missing: Bool }
 
 const branches: List<Text> = ["main", "main2"]
 const patterns: List<Text> = ["*", "ma*", "main*", "main", "main2", "main2*", "mai"]
@@ -56,7 +57,7 @@ type Model {
   active_on: Map<Run, Int> = Map(),
   sets: Map<Run, List<File>> = Map(),
   inputs: List<(Run, File)> = [],
-  pins: Map<Run, Text> = Map(),  // with their notes
+  pins: Map<Run, Pin> = Map(),
   rules: Map<Text, Rule> = Map(),
 }
 
@@ -142,8 +143,8 @@ data Whys is Json { items: List<Why> }
 fn Model.reasons(self, file: File) -> List<Reason> {
   if @expired.has(file) { return [] }
   var reasons = List<Reason>()
-  if @pins.get(file.run) is some(note) {
-    reasons.push(Reason { reason: "pinned", by: "rita", note })
+  if @pins.get(file.run) is some(pin) {
+    reasons.push(Reason { reason: "pinned", by: "rita", note: pin.note })
   }
 
   if @sources_of(@pins.keys()).has(file) { reasons.push(Reason { reason: "built_into_pin" }) }
@@ -278,9 +279,18 @@ fn Model.add_input(edit self, run: Run, file: File) {
 
 data Missing is Json { missing_count: Int, missing: List<File> }
 
-fn Model.pin(edit self, run: Run, note: Str, allow_missing: Bool) {
+fn check_missing(reply: Reply, gone: [File]) {
+  said = json.decode<Missing>(reply.body)
+  expect said.missing_count == gone.size and Set.of(said.missing) == Set.of(gone)
+}
+
+fn Model.missing_from(self, run: Run) -> List<File> {
   sources = @sources_of([run])
-  gone = @expired.keys().filter(file => file.run == run or sources.has(file))
+  @expired.keys().filter(file => file.run == run or sources.has(file))
+}
+
+fn Model.pin(edit self, run: Run, note: Str, allow_missing: Bool) {
+  gone = @missing_from(run)
   expected = if not (gone.is_empty() or allow_missing) {
     409
   } else if @pins.has(run) {
@@ -292,10 +302,18 @@ fn Model.pin(edit self, run: Run, note: Str, allow_missing: Bool) {
   sent = json.object().put("note", note).put("allow_missing", allow_missing).finish()
   reply = manager().put("{run.path()}/pin", sent)
   expect reply.status() == expected
+  check_missing(reply, gone)
+  if expected != 409 { @pins[run] = Pin { note, allow_missing } }
+}
 
-  said = json.decode<Missing>(reply.body)
-  expect said.missing_count == gone.size and Set.of(said.missing) == Set.of(gone)
-  if expected != 409 { @pins[run] = note }
+data PinShown is Json { pin: Pin }
+
+fn Model.check_pin(self, run: Run) {
+  reply = developer().get("{run.path()}/pin")
+  expect reply.status() == if @pins.has(run) { 200 } else { 404 }
+  pin = @pins.get(run) else return
+  expect json.decode<PinShown>(reply.body).pin == pin
+  check_missing(reply, @missing_from(run))
 }
 
 fn Model.unpin(edit self, run: Run) {
@@ -393,6 +411,7 @@ fn Model.take_step(edit self, edit rng: random.Rng) {
   }
 
   @check_run(run)
+  @check_pin(run)
 }
 
 test "the server agrees with a plain model" (seed: u64) with scenarios {

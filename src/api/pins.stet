@@ -10,10 +10,12 @@ import ../state { database, Note, Pin }
 import ./paging { Listing, Wanted }
 import ./paths
 import ./tracing
+import ./views
 
 pub fn add_routes(edit router: http.Router<Text>) {
   router.with(tracing.options, group => {
     group.write("PUT /branches/:branch*/runs/:run/pin", pin)
+    group.read("GET /branches/:branch*/runs/:run/pin", show)
   })
 
   router.write("DELETE /branches/:branch*/runs/:run/pin", unpin)
@@ -30,9 +32,14 @@ data SentPin is Json { note: Note = "", allow_missing: Bool = false }
 
 // `missing` has the first few of the artifacts that expired before the pin could protect them.
 data Pinned is Json { pin: PinView, missing_count: Size, missing: List<Label> }
-data TooLate is Json { error: Text, message: Text, missing_count: Size, missing: List<Label> }
 
-const max_missing_listed = 100
+fn Pinned.of(run: RunId, saved: Pin, expired: [Label]) -> Pinned {
+  Pinned {
+    pin: pin_view(run, saved),
+    missing_count: expired.size,
+    missing: views.first_missing(expired),
+  }
+}
 
 // A run can be pinned before it passes, so that a release's inputs are safe while it's being built.
 fn pin(
@@ -46,28 +53,33 @@ fn pin(
   database.write(request, by.caller, (state, tx) => {
     state.check_declared(id)
     expired = keeping.already_expired(state, id)
-    (missing_count, missing) = (expired.size, copy expired.first_items(max_missing_listed))
-    if missing_count > 0 and not sent.allow_missing {
+    if not expired.is_empty() and not sent.allow_missing {
       message = "Some of what this run made or was built from has expired. To pin the rest, set allow_missing."
-      return http.json(409, json.encode(TooLate {
-        error: "already_expired",
-        message,
-        missing_count,
-        missing,
-      }))
+      return views.too_late(message, expired)
     }
 
     status: u16 = if state.pins.has(id) { 200 } else { 201 }
     saved = Pin { by: tx.user_id, at: tx.now, note: sent.note, allow_missing: sent.allow_missing }
     state.pins.put(id, saved)
-    http.json_of(status, Pinned { pin: pin_view(id, saved), missing_count, missing })
+    http.json_of(status, Pinned.of(id, saved, expired))
+  })
+}
+
+fn not_pinned() -> error.Error { error.not_found("This run isn't pinned.") }
+
+// A pin can come to lack something, since a run that it was built from may take more inputs.
+fn show(_: SignedIn<Text>, request: Request, branch: WithSlashes, run: RunNumber) -> Pinned {
+  id = paths.run(branch, run)
+  database.read(request, state => {
+    saved = state.pins.get(id) else fail not_pinned()
+    Pinned.of(id, saved, keeping.already_expired(state, id))
   })
 }
 
 fn unpin(by: Manager, request: Request, branch: WithSlashes, run: RunNumber) -> Response {
   id = paths.run(branch, run)
   database.write(request, by.caller, (state, _) => {
-    if not state.pins.has(id) { fail error.not_found("This run isn't pinned.") }
+    if not state.pins.has(id) { fail not_pinned() }
     state.pins.remove(id)
     http.empty(204)
   })

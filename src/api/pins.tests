@@ -1,4 +1,4 @@
-import server/scenarios { day, kill, move_clock, start }
+import server/scenarios { anonymous, day, kill, move_clock, start }
 import ../clients {
   add_input, app_label, app_path, builder, declare_run, developer, manager, pass_run, put_file,
   run_sweep, set_rule, why, with_full_disk, with_server,
@@ -34,6 +34,25 @@ test "a pin shows the allow_missing that it was last saved with" {
       start([])
       expect developer().get("/pins").json_at("items.0.allow_missing") == shown
     }
+  })
+}
+
+test "anyone with a token can read a pin, as its reply showed it" {
+  with_server(() => {
+    expect developer().get(pin_path).status() == 404
+    declare_run(1)
+    expect developer().get(pin_path).status() == 404
+
+    pinned = manager().put(pin_path, `{"note":"1.0"}`)
+    move_clock(day)
+    for reader in [developer(), builder(), manager()] {
+      reply = reader.get(pin_path)
+      expect reply.status() == 200 and reply.body == pinned.body
+    }
+
+    expect anonymous().get(pin_path).status() == 401
+    expect manager().delete(pin_path).status() == 204
+    expect developer().get(pin_path).status() == 404
   })
 }
 
@@ -82,6 +101,8 @@ test "a late pin counts all that's gone, and lists the first 100" {
     expect run_sweep() == 101
     reply = manager().put(pin_path, each(`{}`, `{"allow_missing":true}`))
     expect reply.int_at("missing_count") == 101 and reply.int_at("missing.size") == 100
+    shown = developer().get(pin_path)
+    expect if reply.status() == 409 { shown.status() == 404 } else { shown.body == reply.body }
   })
 }
 

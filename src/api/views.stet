@@ -1,5 +1,6 @@
 // The parts of replies that several routes share.
 import json { Json }
+import server/http { Response }
 import ../labels { Label }
 import ../state { Kind, State }
 import ./paths
@@ -25,4 +26,22 @@ pub fn artifact(state: State, label: Label) -> ArtifactView {
     uploaded_at: found.uploaded_at,
     expired_at: if found.contents is :expired(expiry) { expiry.at } else { none },
   }
+}
+
+const max_missing_listed = 100
+
+pub fn first_missing(expired: [Label]) -> List<Label> {
+  copy expired.first_items(max_missing_listed)
+}
+
+data TooLate is Json { error: Text, message: Text, missing_count: Size, missing: List<Label> }
+
+// The refusal of a change that would leave a pin without these artifacts.
+pub fn too_late(message: Str, expired: [Label]) -> Response {
+  http.json(409, json.encode(TooLate {
+    error: "already_expired",
+    message,
+    missing_count: expired.size,
+    missing: first_missing(expired),
+  }))
 }
