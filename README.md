@@ -78,6 +78,12 @@ A rule keeps all of a run's artifacts for `keep_seconds` after its last upload o
 files of the branch's newest `keep_sets` sets (1 by default) for good. Without a rule, nothing
 expires.
 
+Pin a release as soon as it's declared. A pin gets 409 `already_expired` if something that the run made
+or was built from has expired, and from then on so does a new input that was built from something that
+has. Both replies have a `missing_count`, and the first 100 labels in `missing`. Rebuild that input, or
+pin the run with `allow_missing` to go on without them. Only a run's own pin checks its inputs, so read
+`GET RUN/pin` before you ship.
+
 A builder can safely repeat any request, and gets 200 in place of 201. One that contradicts what's
 saved gets 409, and whatever has expired gets 410. To rerun jobs that had passed, first report each
 new attempt as `running`, so that the set waits for them all. A run that already has a set keeps it.

@@ -1,10 +1,12 @@
 // Records what build machines report. Each report can safely be sent again.
 import error
 import server/attachments { File }
+import ./keeping
 import ./labels { AttemptNumber, JobId, Label, RunId }
 import ./plans { Plan }
 import ./sets
 import ./state { Artifact, Kind, Outcome, State }
+import ./terms
 
 // Whether a report told us anything.
 pub table News | status: u16 {
@@ -143,16 +145,29 @@ fn note_progress(edit state: State, job: JobId, attempt: AttemptNumber, now: Mom
   }
 }
 
-// Fails if the input has expired, since the run can't download it.
+pub data SourcesExpired { expired: List<Label> }
+
+// Fails if the input has expired, since the run can't download it. If only what the input was built
+// from has, it's up to the run's own pin.
 pub fn add_input(edit state: State, run: RunId, input: Label, now: Moment) -> News {
+  spec is_repeat = (old state).inputs.has((run, input))
+  spec breaks_pin =
+    terms.must_be_whole(old state, run) and not terms.has_every_source(old state, input.run)
   claim succeeds
     == ((old state).runs.has(run)
-      and ((old state).is_stored(input) or (old state).inputs.has((run, input))))
+      and (is_repeat or ((old state).is_stored(input) and not breaks_pin)))
   claim if succeeds { state.inputs.has((run, input)) }
+  claim if succeeds { (result is :repeat) == is_repeat }
+  claim if fails { identical(state, old state) }
 
   state.check_declared(run)
   if state.inputs.has((run, input)) { return :repeat }
   _ = state.artifact_at(input).file()
+  if state.pins.get(run) is some(pin) and not pin.allow_missing {
+    expired = keeping.expired_sources(state, input.run)
+    if not expired.is_empty() { fail SourcesExpired { expired } }
+  }
+
   state.inputs.insert((run, input), now)
   :first
 }

@@ -187,3 +187,14 @@ pub fn already_expired(state: State, run: RunId) -> List<Label> {
   covered.extend(lineage.trace_from(state, [run]).inputs.keys())
   covered.keys().filter(label => not state.is_stored(label))
 }
+
+// The expired artifacts that this run was built from. Its own count only if a cycle leads to them.
+pub fn expired_sources(state: State, run: RunId) -> List<Label> {
+  claim every label: Label {
+    result.has(label) == (not state.is_stored(label) and lineage.is_source(state, run, label))
+  }
+
+  claim result.all_distinct(label => label)
+
+  lineage.trace_from(state, [run]).inputs.keys().filter(label => not state.is_stored(label))
+}

@@ -49,6 +49,43 @@ test "a pinned run's input that races a sweep is either protected with its sourc
   })
 }
 
+test "a pinned run's input that races a sweep of just its source either saves that, or is refused" {
+  with_server(() => {
+    set_up_due_runs()
+    set_rule("*", days: 1, sets: 1)
+    declare_run(3)
+    pin_run(3)
+    (added, _) = simulate(
+      only: [],
+      () => tasks.all(() => add_input(3, app_label(2, "linux")).status(), () => run_sweep()),
+    )
+
+    expect (added, download_statuses()) is (201, [200, 200]) | (409, [410, 200])
+    expect developer().get("/branches/main/runs/3/pin").int_at("missing_count") == 0
+  })
+}
+
+test "a pin, an input and a sweep at once never leave a pin that lacks something" {
+  with_server(() => {
+    set_up_due_runs()
+    set_rule("*", days: 1, sets: 1)
+    declare_run(3)
+    ((pinned, added), _) = simulate(
+      only: [],
+      () => tasks.all(
+        () => tasks.all(
+          () => manager().put("/branches/main/runs/3/pin", `{}`).status(),
+          () => add_input(3, app_label(2, "linux")).status(),
+        ),
+        () => run_sweep(),
+      ),
+    )
+
+    source = developer().get(app_path(1)).status()
+    expect (pinned, added, source) is (201, 201, 200) | (201, 409, 410) | (409, 201, 410)
+  })
+}
+
 test "an upload or a longer rule that races a sweep either saves the run's files, or comes after" {
   with_server(() => {
     set_up_due_runs()

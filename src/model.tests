@@ -263,17 +263,22 @@ fn Model.rerun(edit self, edit rng: random.Rng, run: Run) {
 }
 
 fn Model.add_input(edit self, run: Run, file: File) {
+  gone = @sources_of([file.run]).keys().filter(source => @expired.has(source))
   expected = if not @plans.has(run) or not @files.has(file) {
     404
   } else if @inputs.has((run, file)) {
     200
   } else if @expired.has(file) {
     410
+  } else if @pins.get(run)?.allow_missing == false and not gone.is_empty() {
+    409
   } else {
     201
   }
 
-  expect builder().post("{run.path()}/inputs", json.encode(file)).status() == expected
+  reply = builder().post("{run.path()}/inputs", json.encode(file))
+  expect reply.status() == expected
+  if expected == 409 { check_missing(reply, gone) }
   if expected == 201 { @inputs.push((run, file)) }
 }
 

@@ -72,6 +72,18 @@ pub spec fn is_built_into_pin(state: State, label: Label) -> Bool {
   }
 }
 
+// Whether the run has a pin of its own, whose manager didn't allow anything to be missing.
+pub spec fn must_be_whole(state: State, run: RunId) -> Bool {
+  state.pins.row(run) is some(pin) and not pin.allow_missing
+}
+
+// Whether all that the run was built from, however indirectly, is still stored.
+pub spec fn has_every_source(state: State, run: RunId) -> Bool {
+  every source: Label {
+    if lineage.is_source(state, run, source) { state.is_stored(source) }
+  }
+}
+
 // Whether nothing keeps the artifact any longer.
 pub spec fn is_due(state: State, label: Label, now: Moment) -> Bool {
   state.is_stored(label) and is_unprotected(state, label) and any rule: BranchRule {

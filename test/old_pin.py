@@ -17,3 +17,8 @@ with tarfile.open(os.path.join(os.path.dirname(__file__), "old_pin.tar.gz")) as 
 with server(SWEEP_EVERY="36500d"):
     [pin] = call("developer", "GET", "/pins")["items"]
     assert pin["note"] == "1.0" and pin["allow_missing"] is True
+
+    [app] = call("developer", "GET", "/branches/main/latest")["artifacts"]
+    call("builder", "POST", "/branches/rel/runs/1/inputs", app["label"], 201)
+    [missing] = call("developer", "GET", "/branches/rel/runs/1/pin")["missing"]
+    assert missing["run"] == {"branch": "lib", "number": 1}

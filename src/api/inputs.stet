@@ -7,11 +7,15 @@ import ../labels { Label, RunNumber }
 import ../state { database }
 import ./paging { Listing, Wanted }
 import ./paths
+import ./tracing
 import ./views { ArtifactView }
 
 pub fn add_routes(edit router: http.Router<Text>) {
-  // allow(mass-assignment): a Label only names an artifact, and the sender gives all of it.
-  router.write("POST /branches/:branch*/runs/:run/inputs", add)
+  router.with(tracing.options, group => {
+    // allow(mass-assignment): a Label only names an artifact, and the sender gives all of it.
+    group.write("POST /branches/:branch*/runs/:run/inputs", add)
+  })
+
   router.read("GET /branches/:branch*/runs/:run/inputs", list)
 }
 
@@ -24,7 +28,11 @@ fn add(
 ) -> Response {
   id = paths.run(branch, run)
   database.write(request, by.caller, (state, tx) => {
-    news = builds.add_input(edit state, id, input, tx.now)
+    news = builds.add_input(edit state, id, input, tx.now) catch builds.SourcesExpired(e) {
+      message = "This run is pinned, and some of what this input was built from has expired. To accept it, a manager can pin the run again with allow_missing."
+      return views.too_late(message, e.expired)
+    }
+
     http.json_of(news.status, views.artifact(state, input))
   })
 }

@@ -1,5 +1,8 @@
-import server/scenarios
-import ../clients { add_input, app_label, declare_run, developer, manager, pass_run, with_server }
+import server/scenarios { day, move_clock }
+import ../clients {
+  add_input, app_label, app_path, declare_run, developer, manager, pass_run, pin_run, put_file,
+  run_sweep, set_rule, with_server,
+}
 
 with scenarios
 
@@ -31,5 +34,38 @@ test "an input needs a declared run, an uploaded artifact and a build machine's 
     expect add_input(2, app_label(1, "bsd")).status() == 404
     expect manager().post(inputs, app_label(1, "linux")).status() == 403
     expect developer().get(inputs).int_at("items.size") == 0
+  })
+}
+
+test "a refused input counts all that's gone, and lists the first 100" {
+  with_server(() => {
+    set_rule("*", days: 1, sets: 1)
+    declare_run(1)
+    pass_run(2)
+    for i in 0..101 {
+      expect add_input(2, put_file("{app_path(1)}-{i}", "text").json_at("label")).status() == 201
+    }
+
+    move_clock(day * 2)
+    expect run_sweep() == 101
+    declare_run(3)
+    pin_run(3)
+    refused = add_input(3, app_label(2, "linux"))
+    expect refused.int_at("missing_count") == 101 and refused.int_at("missing.size") == 100
+    expect refused.json_at("missing")
+      == manager().put("/branches/main/runs/2/pin", `{}`).json_at("missing")
+  })
+}
+
+test "an unknown or expired input is refused as that, even if its sources have expired too" {
+  with_server(() => {
+    set_rule("*", days: 1, sets: 0)
+    for run in 1..=3 { pass_run(run) }
+    expect add_input(2, app_label(1, "linux")).status() == 201
+    pin_run(3)
+    move_clock(day * 2)
+    expect run_sweep() == 4
+    expect add_input(3, app_label(2, "bsd")).status() == 404
+    expect add_input(3, app_label(2, "linux")).status() == 410
   })
 }

@@ -1,0 +1,147 @@
+// Releases that are pinned before they're built. The steps go in order, on one server.
+import json
+import server/scenarios { Reply, kill, start, wait }
+import ./clients { builder, developer, finish, manager, put_file, run_sweep, why, with_server }
+
+const plan = `{"commit":"abc","jobs":[{"name":"build","platform":"linux","outputs":["app"]}]}`
+
+data Run is json.Json { branch: Text, number: Int }
+
+fn Run.new(branch: Str, number: Int) -> Run { Run { branch, number } }
+fn Run.path(self) -> Text { "/branches/{@branch}/runs/{@number}" }
+fn Run.attempt(self) -> Text { "{@path()}/jobs/build/linux/attempts/1" }
+fn Run.app(self) -> Text { "{@attempt()}/files/app" }
+
+fn Run.app_label(self) -> Text {
+  json.object()
+    .put("run", self)
+    .put("job", "build")
+    .put("platform", "linux")
+    .put("attempt", 1)
+    .put("name", "app")
+    .finish()
+}
+
+fn Run.pin(self, body: Str) -> Reply { manager().put("{@path()}/pin", body) }
+fn Run.get_pin(self) -> Reply { developer().get("{@path()}/pin") }
+
+fn Run.take_app_of(self, maker: Run) -> Reply {
+  builder().post("{@path()}/inputs", maker.app_label())
+}
+
+fn Run.declare(self) { expect builder().put(@path(), plan).status() == 201 }
+
+fn Run.pass(self, built_from: [Run] = []) {
+  @declare()
+  for maker in built_from { expect @take_app_of(maker).status() == 201 }
+  expect put_file(@app(), @path()).status() == 201
+  expect finish(@attempt(), "passed").status() == 201
+}
+
+const lib1 = Run("lib", 1)
+const lib2 = Run("lib", 2)
+const main1 = Run("main", 1)
+const rel1 = Run("rel", 1)
+const rel2 = Run("rel", 2)
+
+fn expect_lacks_lib1(reply: Reply, status: Int) {
+  expect reply.status() == status
+  expect reply.int_at("missing_count") == 1 and reply.json_at("missing") == "[{lib1.app_label()}]"
+  if status == 409 { expect reply.text_at("error") == "already_expired" }
+}
+
+fn main_outlives_its_library() {
+  lib1.pass()
+  main1.pass(built_from: [lib1])
+  lib2.pass()
+  expect put_file("{lib2.attempt()}/files/log", "text", "log").status() == 201
+  expect manager().put("/rules/lib", `{"keep_seconds":1,"keep_sets":1}`).status() == 201
+  wait(2s)
+  expect run_sweep() == 2
+}
+
+fn a_pinned_run_refuses_main() {
+  rel1.declare()
+  pinned = rel1.pin(`{}`)
+  expect pinned.status() == 201 and pinned.json_at("pin.allow_missing") == "false"
+
+  refused = rel1.take_app_of(main1)
+  expect_lacks_lib1(refused, 409)
+  expect refused.text_at("message").contains("a manager can pin the run again with allow_missing")
+  expect developer().get("{rel1.path()}/inputs").int_at("items.size") == 0
+  expect rel1.get_pin().int_at("missing_count") == 0
+}
+
+fn a_manager_allows_it() {
+  expect rel1.pin(`{"allow_missing":true,"note":"known"}`).status() == 200
+  expect rel1.take_app_of(main1).status() == 201
+  expect_lacks_lib1(rel1.get_pin(), 200)
+
+  expect_lacks_lib1(rel1.pin(`{}`), 409)
+  pins = developer().get("/pins")
+  expect pins.text_at("items.0.note") == "known" and pins.json_at("items.0.allow_missing") == "true"
+}
+
+fn an_indirect_source_counts() {
+  pkg1 = Run("pkg", 1)
+  pkg1.pass(built_from: [main1])
+  expect pkg1.get_pin().status() == 404
+
+  rel2.declare()
+  expect rel2.pin(`{}`).status() == 201
+  expect_lacks_lib1(rel2.take_app_of(pkg1), 409)
+  expect rel2.take_app_of(lib1).status() == 410
+}
+
+fn an_unused_log_does_not_count() { expect rel2.take_app_of(lib2).status() == 201 }
+
+fn a_pin_comes_to_lack_something() {
+  tool1 = Run("tool", 1)
+  tool1.pass()
+  expect rel2.take_app_of(tool1).status() == 201
+  expect tool1.take_app_of(main1).status() == 201
+
+  expect_lacks_lib1(rel2.get_pin(), 200)
+  expect rel2.get_pin().json_at("pin.allow_missing") == "false"
+  expect rel2.take_app_of(tool1).status() == 200
+
+  // What the pin lacks already is nothing against an input that's whole.
+  tool2 = Run("tool", 2)
+  tool2.pass(built_from: [lib2])
+  expect rel2.take_app_of(tool2).status() == 201
+}
+
+fn the_refusal_lasts_as_long_as_the_pin() {
+  kill()
+  start([])
+  expect_lacks_lib1(rel2.take_app_of(main1), 409)
+  expect manager().delete("{rel2.path()}/pin").status() == 204
+  expect rel2.take_app_of(main1).status() == 201
+}
+
+fn a_pin_saves_what_is_due() {
+  lib3 = Run("lib", 3)
+  lib3.pass()
+  Run("lib", 4).pass()
+  wait(2s)
+  expect why(lib3.app()) == "due: "
+
+  pinned = lib3.pin(`{}`)
+  expect pinned.status() == 201 and pinned.int_at("missing_count") == 0
+  expect developer().get(lib3.app()).body == lib3.path()
+  expect run_sweep() == 1  // That's lib 2's app, now that rel 2 isn't pinned.
+  expect developer().get(lib3.app()).body == lib3.path()
+}
+
+test "a release that's pinned before it's built is checked as it takes inputs" with scenarios {
+  with_server(() => {
+    main_outlives_its_library()
+    a_pinned_run_refuses_main()
+    a_manager_allows_it()
+    an_indirect_source_counts()
+    an_unused_log_does_not_count()
+    a_pin_comes_to_lack_something()
+    the_refusal_lasts_as_long_as_the_pin()
+    a_pin_saves_what_is_due()
+  })
+}
