@@ -21,14 +21,19 @@ def declare(branch, number):
     return run
 
 
+def declare_pinned(branch, number):
+    run = declare(branch, number)
+    call("manager", "PUT", f"{run}/pin", {}, 201)
+    return run
+
+
 def upload(run, name):
     attempt = f"{run}/jobs/{JOB['name']}/{JOB['platform']}/attempts/1"
     return call("builder", "PUT", f"{attempt}/files/{longest(name)}?kind=package", b"", 201)
 
 
 def build_release(number):
-    source, release = declare("main", number), declare("release", number)
-    call("manager", "PUT", f"{release}/pin", {}, 201)
+    source, release = declare("main", number), declare_pinned("release", number)
 
     def add_input(name):
         call("builder", "POST", f"{release}/inputs", upload(source, name)["label"], 201)
@@ -48,6 +53,15 @@ with server(SWEEP_EVERY="36500d"):
         call("manager", "DELETE", f"{release}/pin", status=204)
     with timed("pin"):
         assert call("manager", "PUT", f"{bundle}/pin", {}, 201)["missing_count"] == 0
+    with timed("read the pin"):
+        assert call("developer", "GET", f"{bundle}/pin")["missing_count"] == 0
+
+    bundled, installer = upload(bundle, "app")["label"], declare_pinned("installer", 1)
+    with timed("a pinned run takes the bundle"):
+        call("builder", "POST", f"{installer}/inputs", bundled, 201)
+    call("manager", "DELETE", f"{installer}/pin", status=204)
+    with timed("a run that isn't pinned takes it"):
+        call("builder", "POST", f"{declare('installer', 2)}/inputs", bundled, 201)
 
     fix = declare("fix", 1)
     unrelated = upload(fix, "app")
@@ -67,3 +81,21 @@ with server(SWEEP_EVERY="1s"), timed("a regular sweep, after a restart"):
     while call("developer", "GET", late["url"] + "/why")["status"] != "expired":
         assert time.monotonic() < deadline, "no sweep expired the file"
     call("developer", "GET", source["url"])
+
+with server(SWEEP_EVERY="36500d"):
+    # Only the 200,000 sources expire.
+    call("manager", "DELETE", "/rules/*", status=204)
+    call("manager", "PUT", f"/rules/{longest('main')}", {"keep_seconds": 1}, 201)
+    call("manager", "DELETE", f"{bundle}/pin", status=204)
+    with timed("sweep the sources"):
+        call("manager", "POST", "/sweep")
+
+    installer = declare_pinned("installer", 3)
+    with timed("a pinned run refuses the bundle"):
+        refused = call("builder", "POST", f"{installer}/inputs", bundled, 409)
+    call("manager", "PUT", f"{installer}/pin", {"allow_missing": True})
+    call("builder", "POST", f"{installer}/inputs", bundled, 201)
+    with timed("read a pin that lacks them all"):
+        shown = call("developer", "GET", f"{installer}/pin")
+    for reply in (refused, shown):
+        assert reply["missing_count"] == 200_000 and len(reply["missing"]) == 100

@@ -57,6 +57,14 @@ with server(SWEEP_EVERY="36500d") as process:
         assert call("developer", "GET", "/branches/main/latest")["run"]["number"] == RUNS - 1
     with timed("pin"):
         call("manager", "PUT", f"{run(RUNS - 1)}/pin", {}, 201)
+    release = "/branches/release/runs/1"
+    call("builder", "PUT", release, PLAN, 201)
+    call("manager", "PUT", f"{release}/pin", {}, 201)
+    with timed("a pinned run takes the whole chain as an input"):
+        call("builder", "POST", f"{release}/inputs", apps[-1], 201)
+    with timed("read its pin"):
+        assert call("developer", "GET", f"{release}/pin")["missing_count"] == 0
+    call("manager", "DELETE", f"{release}/pin", status=204)
     with timed("explain the far end of the chain"):
         assert len(call("developer", "GET", f"{attempt(0)}/files/app/why")["chain"]) == RUNS - 1
 
