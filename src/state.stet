@@ -180,11 +180,12 @@ pub State is saved_state.Stored {
     only_due_expire = keeping.expired_only_when_due(before, after, tx.now)
     tx.guard_rule("an artifact expires only when nothing keeps it", only_due_expire)
 
-    // Nothing that a pinned run made or was built from expires.
+    // Nothing that a pinned run made or was built from expires, not even in the change that brings
+    // it under a pin, or takes that pin away.
     if not tx.skips_proof {
       proved require every label: Label {
         if before.is_stored(label) and not after.is_stored(label) {
-          terms.is_unprotected(before, label)
+          terms.is_unprotected(before, label) and terms.is_unprotected(after, label)
         }
       }
     }
