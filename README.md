@@ -92,6 +92,9 @@ new attempt as `running`, so that the set waits for them all. A run that already
 
 These hold for every route and job:
 - Nothing that a pinned run made or was built from expires, through a chain of inputs of any length.
+  That includes the change that brings it under the pin, whether by a new pin or a new input.
+- While a run's own pin has `allow_missing: false`, it takes no new input that was built from anything
+  that has expired, however indirectly.
 - An artifact expires only under the rule that wins for its branch, once its run has been idle for
   that rule's `keep_seconds`, and never while it's in one of the newest `keep_sets` sets. The record
   of the expiry has that rule and the true times.
@@ -109,15 +112,18 @@ send back their answers, is only tested.
 - The latest run is the branch's highest-numbered one that has a set. Since sets are never removed,
   an older run never displaces it.
 - A plan that passes its checks, a planned job's new file or result, and a stored input are accepted
-  and saved, unless they contradict what's there. The checks on a plan are only tested, except that a
-  plan which passes requires no name twice for a platform.
+  and saved, unless they contradict what's there, or the run's own pin rules the input out as above. The
+  checks on a plan are only tested, except that a plan which passes requires no name twice for a platform.
 - An artifact is due exactly when no pin or rule keeps it, and a sweep's batch expires each of its
   candidates that's due. That the sweep looks at every artifact is only tested.
 - An explanation has the right status and rule. Each of its reasons is true, details and all, and
   none is left out. Its `chain` is made of recorded inputs, and leads from `pinned_run` through
   `used_by` to the artifact. That it's a shortest one, and the words of the `summary`, are only tested.
-- A pin finds every expired artifact that its run made or was built from, and no other. That it's then
-  refused without `allow_missing`, and lists the first 100, is only tested.
+- Saving or reading a pin finds every expired artifact that its run made or was built from, and no
+  other. That a pin is then refused without `allow_missing`, and is saved with the `allow_missing` that
+  was sent, is only tested.
+- The check of an input finds every expired artifact that the input was built from, and no other. That
+  a reply counts what was found and lists the first 100 is only tested, for a pin too.
 
 The claims on expiry and explanations are stated in src/terms.stet, apart from the code that they
 judge. The proofs stop here:

@@ -3,6 +3,7 @@ import error
 import server/attachments { File }
 import ./keeping
 import ./labels { AttemptNumber, JobId, Label, RunId }
+import ./lineage
 import ./plans { Plan }
 import ./sets
 import ./state { Artifact, Kind, Outcome, State }
@@ -158,6 +159,10 @@ pub fn add_input(edit state: State, run: RunId, input: Label, now: Moment) -> Ne
       and (is_repeat or ((old state).is_stored(input) and not breaks_pin)))
   claim if succeeds { state.inputs.has((run, input)) }
   claim if succeeds { (result is :repeat) == is_repeat }
+  claim if succeeds and not is_repeat and terms.must_be_whole(state, run) {
+    terms.has_every_source(state, input.run)
+  }
+
   claim if fails { identical(state, old state) }
 
   state.check_declared(run)
@@ -169,5 +174,6 @@ pub fn add_input(edit state: State, run: RunId, input: Label, now: Moment) -> Ne
   }
 
   state.inputs.insert((run, input), now)
+  proof lineage.input_keeps_its_sources(old state, state, run, input)
   :first
 }

@@ -250,6 +250,17 @@ pub State is saved_state.Stored {
       tx.keeps_rule("a new input is a stored artifact, for a declared run", inputs_are_real)
     proved require kept_real
 
+    // A pinned run takes no new input whose sources have expired, unless a manager allowed that.
+    if not tx.skips_proof {
+      proved require every run: RunId, input: Label {
+        if inputs.has((run, input))
+            and not before.inputs.has((run, input))
+            and (terms.must_be_whole(before, run) or terms.must_be_whole(after, run)) {
+          terms.has_every_source(after, input.run)
+        }
+      }
+    }
+
     is_build_unchanged = runs.all_changes(before.runs, (_, _, _) => false)
       and activity.all_changes(before.activity, (_, _, _) => false)
       and attempts.all_changes(before.attempts, (_, _, _) => false)
