@@ -58,12 +58,15 @@ pub fn expire_due(edit state: State, candidates: [Label], now: Moment) -> Int {
   survey = Survey.of(before, now)
   var expired = 0
   for done, label in candidates {
+    // Each candidate so far that was due has expired.
     invariant every i in 0..done {
       if terms.is_due(before, candidates[i], now) { not state.is_stored(candidates[i]) }
     }
 
-    // The loop only expires what was due in `before`, and touches no other table.
+    // The loop only expires what was due in `before`.
     invariant every other: Label { is_same_or_expired(before, state, other, now) }
+
+    // It touches no other table, so the pins protect afterward just what they did before.
     invariant identical(state, State { ..before, artifacts: state.artifacts })
 
     expiry = survey.expiry(before, label) else continue
