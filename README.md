@@ -15,6 +15,23 @@ Each of those settings is a comma-separated list of `name:token` pairs. It liste
 `PORT` (127.0.0.1:8080), keeps its data in the folder `DATA` (data), and sweeps every `SWEEP_EVERY`
 (1h).
 
+## Backups
+
+The service makes no backups, so losing its disk loses every artifact, pinned or not. To make one:
+
+1. Stop the server with SIGTERM, and wait until it has exited.
+2. Copy the whole `DATA` folder: the `state.*` files, which hold the records, and `blobs/`, which holds
+   the artifacts. Follow any links to other disks (`MORE_DATA`), as `cp -aL data backup` does.
+3. Start the server again.
+
+It isn't safe to copy the folder while the server runs, even with no builds going on. A sweep or the
+store's own upkeep may change it meanwhile, and the copy's records wouldn't match its files.
+
+To restore, start the server with `DATA` naming a copy of the backup, and never mix files from two
+backups. Whatever was saved since is lost, including pins, and a sweep may run as soon as it starts. The
+tokens aren't in `DATA`, so keep those too. Take a backup before an upgrade, since an older build may
+refuse newer data, such as a pin that has `allow_missing`.
+
 ## An example
 
     url=127.0.0.1:8080
@@ -144,7 +161,8 @@ The rest is tested: the other replies, the schedule of sweeps, that a download h
 uploaded, and that only the right tokens work and none is sent, logged or saved. The tests compare the
 server with a plain model on random histories, which have several plans, reruns, pins, changing rules,
 crashes, a full disk and a clock that goes both ways. They race pins, inputs, uploads and rules against sweeps, and
-crash the server or fail its disk during uploads and sweeps. test/ runs the built server.
+crash the server or fail its disk during uploads and sweeps. test/ runs the built server, including on a
+backup, and on data from before pins remembered `allow_missing`.
 
 slow/scale.py measures it with 50,000 runs, each built from the one before, and the last one pinned.
 On four cores that took 200 MB of memory, 0.2 s to explain an artifact, and 11 s to sweep 50,000. Each
@@ -152,4 +170,7 @@ explanation, and each batch of a sweep, follows the pinned runs' inputs afresh, 
 that number. The records stay in memory, even for expired artifacts.
 
 slow/pinned_inputs.py pins 200,000 inputs with the longest names, where an explanation took 0.8 s. Each
-explanation in progress holds its own copy of those inputs, so leave memory for several.
+explanation in progress holds its own copy of those inputs, so leave memory for several. It took
+about 2 s there to save a pin, to read one, or to check a pinned run's input that was built from them
+all. Each such input is checked afresh, and other writes wait for that, as they do for a pin. Nothing is
+followed for an input if its run isn't pinned, or its pin has `allow_missing: true`.

@@ -1,7 +1,10 @@
 #!/usr/bin/env python3
-"""A large file goes through real sockets and the disk, outlasts a kill, and is then swept away."""
+"""A large file goes through real sockets and the disk, outlasts a kill, and is then swept away.
+A backup that was made as README.md says still has it.
+"""
 import hashlib
 import os
+import shutil
 import sys
 import time
 
@@ -26,6 +29,12 @@ with server():
     call("builder", "PUT", f"{ATTEMPT}/files/app?kind=package", contents, 201)
     call("builder", "PUT", ATTEMPT, {"outcome": "passed"}, 201)
 
+with server() as process:
+    call("developer", "GET", f"{RUN}/set")
+    process.terminate()
+    process.wait()
+shutil.copytree("data", "backup")
+
 with server(SWEEP_EVERY="1s"):
     [app] = call("developer", "GET", "/branches/release%2F1.0/latest")["artifacts"]
     assert app["sha256"] == hashlib.sha256(contents).hexdigest()
@@ -43,3 +52,6 @@ with server(SWEEP_EVERY="1s"):
     while is_on_disk():
         assert time.monotonic() < deadline, "the file is still on the disk"
         time.sleep(0.2)
+
+with server(DATA="backup"):
+    assert send("developer", "GET", app["url"]).read() == contents
