@@ -1,22 +1,27 @@
 # Notes
 
 ## Open questions about the spec
-- **Does an explanation show the pin?** It's taken not to. Its `pinned` reason has only `by` and `note`,
-  and not `allow_missing`, which has no bearing on why a file is kept.
+- **Should declaring a run show `blocked_by`?** It's taken not to. `GET RUN` has it, but the reply to
+  `PUT RUN`, which is otherwise the same, doesn't, even for a repeat.
 
 ## Rules that must always hold
 1. A set comes from one run, and has exactly one file for each required name and platform.
 2. A run has a set as soon as its jobs have passed, with only files from attempts that passed. After
    a rerun of the failed jobs, it has their new files and the other jobs' earlier ones.
-3. A slow older run never displaces a newer one as latest.
+3. A slow older run never displaces a newer one as latest, unless the newer one is blocked.
 4. Nothing that a pinned run made or was built from expires, however indirectly it was used, and not
    even in the change that protects it.
 5. A file expires only when its branch's rule says so, and I can always find out why it was kept or
    expired.
 6. What I download is what was uploaded. A file, a result or a set never changes once it's saved.
-7. Only build machines record builds, and only release managers pin runs or change the rules.
+7. Only build machines record builds, and only release managers pin, withdraw or reinstate runs, or
+   change the rules.
 8. A pinned run never takes a new input whose sources have already expired, unless a manager allowed
    that. This holds even when the input races a sweep.
+9. Latest is never a blocked set, and no run takes a new input from a blocked run, even when that races
+   the withdrawal. A run is blocked while it's withdrawn, or was built from any artifact of a withdrawn
+   run, however indirectly, and even if that has expired.
+10. Withdrawing a run never makes any file expire sooner.
 
 ## Other rules
 - A run's number, which the CI system gives it, is all that makes it newer than another. A CI system
@@ -24,9 +29,20 @@
 - Each run says what's required when it's declared. It lists its jobs, each with a platform and the
   names of the files that it has to make.
 - Until a run has a set, each job's highest attempt decides, so a later failure cancels an earlier
-  pass. Once it has a set, later attempts are stored, but neither change nor withdraw that.
-- The latest set expires only under a rule that says `keep_sets: 0`. The branch then has no latest
-  set, and an older run doesn't take its place.
+  pass. Once it has a set, later attempts are stored, but neither change the set nor block it.
+- Latest is the highest-numbered run that has a set and isn't blocked. If that set has expired, it's
+  410, and an older run doesn't take its place. That happens under `keep_sets: 0`, or when a withdrawal
+  falls back on a set that had already expired.
+- A rule keeps a set, blocked or not, while fewer than `keep_sets` newer sets of its branch are
+  unblocked. So reinstating a run can make older sets due at once.
+- A blocked run still takes uploads, results and inputs, gets its set, and can be pinned. Its set and
+  files can be fetched by their own addresses, and pins protect what they would anyway.
+- A new input that's a blocked run's artifact gets 409 `blocked`, whichever run asks, even that run
+  itself. A repeat (200), an unknown input (404) and an expired one (410) come first, and
+  `already_expired` comes after.
+- Withdrawing a withdrawn run again replaces the withdrawal's reason, name and time. Reinstating it
+  leaves no record of it, and the run stays blocked if it was built from another withdrawn run.
+- A run is never its own dependent, even in a cycle.
 - "Built from" is recorded for a run, and not for each file. So a file counts as built from all of its
   run's inputs, even those recorded after it was uploaded.
 - A pin is refused if something that it would cover has expired, unless the manager says
@@ -47,14 +63,15 @@
   covers only those that were used.
 - An artifact that has expired can't become an input, or be uploaded again under the same label.
   Repeating an input that was already recorded gets 200, even if it has expired since.
-- Only a new upload or result restarts a run's idle time. A repeat, an input or a download doesn't.
+- Only a new upload or result restarts a run's idle time. A repeat, an input, a download,
+  withdrawing or reinstating doesn't.
 - An upload starts its attempt. A result may come before the attempt's files, and logs may follow it.
 - If a job's output expires before its run has a set, that job has to be run again.
 - A branch's own rule wins over any prefix, and a longer prefix over a shorter one. A changed rule
   applies to the artifacts that are already there.
 - An artifact that's due can still be downloaded, used or pinned until a sweep expires it.
-- When the disk or memory is full, builds get 507. Sweeps, pins and rules still work, from the
-  store's small reserve.
+- When the disk or memory is full, builds get 507. Sweeps, pins, rules, withdrawing and reinstating
+  still work, from the store's small reserve.
 - Pinning a pinned run again replaces the pin's note, name, time and `allow_missing`, which is
   `false` if it's left out.
 - A run has to require at least one file. It may have 1,000 jobs and 5,000 required files, 1,000
