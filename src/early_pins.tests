@@ -1,42 +1,7 @@
 // Releases that are pinned before they're built. The steps go in order, on one server.
-import json
 import server/scenarios { Reply, kill, start, wait }
-import ./clients { builder, developer, finish, manager, put_file, run_sweep, why, with_server }
-
-const plan = `{"commit":"abc","jobs":[{"name":"build","platform":"linux","outputs":["app"]}]}`
-
-data Run is json.Json { branch: Text, number: Int }
-
-fn Run.new(branch: Str, number: Int) -> Run { Run { branch, number } }
-fn Run.path(self) -> Text { "/branches/{@branch}/runs/{@number}" }
-fn Run.attempt(self) -> Text { "{@path()}/jobs/build/linux/attempts/1" }
-fn Run.app(self) -> Text { "{@attempt()}/files/app" }
-
-fn Run.app_label(self) -> Text {
-  json.object()
-    .put("run", self)
-    .put("job", "build")
-    .put("platform", "linux")
-    .put("attempt", 1)
-    .put("name", "app")
-    .finish()
-}
-
-fn Run.pin(self, body: Str) -> Reply { manager().put("{@path()}/pin", body) }
-fn Run.get_pin(self) -> Reply { developer().get("{@path()}/pin") }
-
-fn Run.take_app_of(self, maker: Run) -> Reply {
-  builder().post("{@path()}/inputs", maker.app_label())
-}
-
-fn Run.declare(self) { expect builder().put(@path(), plan).status() == 201 }
-
-fn Run.pass(self, built_from: [Run] = []) {
-  @declare()
-  for maker in built_from { expect @take_app_of(maker).status() == 201 }
-  expect put_file(@app(), @path()).status() == 201
-  expect finish(@attempt(), "passed").status() == 201
-}
+import ./clients { developer, manager, put_file, run_sweep, why, with_server }
+import ./one_job { Run }
 
 const lib1 = Run("lib", 1)
 const lib2 = Run("lib", 2)

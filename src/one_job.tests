@@ -1,0 +1,39 @@
+// Runs on any branch, for scenes. Each has one job, with the output "app".
+import json
+import server/scenarios { Reply }
+import ./clients { builder, developer, finish, manager, put_file }
+
+const plan = `{"commit":"abc","jobs":[{"name":"build","platform":"linux","outputs":["app"]}]}`
+
+pub data Run is json.Json { branch: Text, number: Int }
+
+pub fn Run.new(branch: Str, number: Int) -> Run { Run { branch, number } }
+pub fn Run.path(self) -> Text { "/branches/{@branch}/runs/{@number}" }
+pub fn Run.attempt(self) -> Text { "{@path()}/jobs/build/linux/attempts/1" }
+pub fn Run.app(self) -> Text { "{@attempt()}/files/app" }
+
+pub fn Run.app_label(self) -> Text {
+  json.object()
+    .put("run", self)
+    .put("job", "build")
+    .put("platform", "linux")
+    .put("attempt", 1)
+    .put("name", "app")
+    .finish()
+}
+
+pub fn Run.pin(self, body: Str) -> Reply { manager().put("{@path()}/pin", body) }
+pub fn Run.get_pin(self) -> Reply { developer().get("{@path()}/pin") }
+
+pub fn Run.take_app_of(self, maker: Run) -> Reply {
+  builder().post("{@path()}/inputs", maker.app_label())
+}
+
+pub fn Run.declare(self) { expect builder().put(@path(), plan).status() == 201 }
+
+pub fn Run.pass(self, built_from: [Run] = []) {
+  @declare()
+  for maker in built_from { expect @take_app_of(maker).status() == 201 }
+  expect put_file(@app(), @path()).status() == 201
+  expect finish(@attempt(), "passed").status() == 201
+}
