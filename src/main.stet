@@ -11,6 +11,7 @@ import server/http
 import server/saved_state
 import ./access { Keyring }
 import ./api/artifacts
+import ./api/dependents
 import ./api/explanations
 import ./api/inputs
 import ./api/pins
@@ -26,6 +27,7 @@ fn add_routes(edit router: http.Router<Text>, sweep_every: Duration) {
   artifacts.add_routes(edit router)
   sets.add_routes(edit router)
   inputs.add_routes(edit router)
+  dependents.add_routes(edit router)
   pins.add_routes(edit router)
   rules.add_routes(edit router)
   explanations.add_routes(edit router)

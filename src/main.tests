@@ -166,7 +166,7 @@ fn set_up_team(branch: Str) -> Customer {
 
   expect finish("{run}/jobs/build/mac/attempts/2", "failed").status() == 201
   expect manager().put("{run}/pin", `{}`).status() == 201
-  expect developer().get("{run}/pin").status() == 200
+  for path in ["{run}/pin", "{run}/dependents"] { expect developer().get(path).status() == 200 }
   set_rule(branch, days: 1, sets: 0)
 
   Customer {

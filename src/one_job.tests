@@ -37,3 +37,14 @@ pub fn Run.pass(self, built_from: [Run] = []) {
   expect put_file(@app(), @path()).status() == 201
   expect finish(@attempt(), "passed").status() == 201
 }
+
+pub fn Run.dependents(self, query: Str = "") -> Reply {
+  developer().get("{@path()}/dependents{query}")
+}
+
+data Item { run: Run }
+data Page is json.Json { items: List<Item> }
+
+pub fn listed_runs(reply: Reply) -> List<Run> {
+  json.decode<Page>(reply.body).items.map(item => item.run)
+}

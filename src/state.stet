@@ -40,6 +40,13 @@ pub ArtifactIndexes is store.Indexes<Label, Artifact> {
   }
 }
 
+// Finds inputs by the run that made them.
+pub data InputIndexes { maker: store.Index<RunId> }
+
+pub InputIndexes is store.Indexes<(RunId, Label), Moment> {
+  fn add_keys(edit self, key: (RunId, Label), _at: Moment) { @maker.add(key.1.run) }
+}
+
 pub data PassingSet { members: List<Label>, completed_at: Moment }
 
 pub type Note = Text where it.size <= 1_000
@@ -55,7 +62,7 @@ pub type State {
   pub sets: store.Table<(Branch, RunNumber), PassingSet> = store.Table(),
 
   // What each run was directly built from, and when it said so.
-  pub inputs: store.Table<(RunId, Label), Moment> = store.Table(),
+  pub inputs: store.Table<(RunId, Label), Moment, store.InMemory, InputIndexes> = store.Table(),
   pub pins: store.Table<RunId, Pin> = store.Table(),
   pub retention: store.Table<Pattern, Retention> = store.Table(),
 }
