@@ -85,9 +85,10 @@ is `ATTEMPT/files/NAME`. Send a slash in a branch or a pattern as `%2F`.
 | Anyone with a token | `GET FILE/why` | Says whether it's `kept`, `due` for the next sweep or `expired`, with every reason, and the `chain` of inputs from a pinned run |
 | Anyone with a token | `GET RUN` | Each job's highest attempt and status |
 | Anyone with a token | `GET RUN/pin` | The run's `pin`, and what it lacks now: `missing_count`, and the first 100 in `missing` |
-| Anyone with a token | `GET /branches/BRANCH/runs`, `RUN/artifacts`, `RUN/inputs`, `/pins`, `/rules` | Lists `items`, up to `?limit=`. If there's a `next`, pass it as `?from=` |
+| Anyone with a token | `GET /branches/BRANCH/runs`, `RUN/artifacts`, `RUN/inputs`, `/pins`, `/rules`, `/withdrawals` | Lists `items`, up to `?limit=`. If there's a `next`, pass it as `?from=` |
 | Anyone with a token | `GET RUN/dependents` | Lists, in the same way, every other run that was built from its artifacts, however indirectly, with `commit` and `is_pinned` |
 | Manager | `PUT RUN/pin`, `DELETE RUN/pin` | Pins the run, with an optional `note` and `allow_missing`, or unpins it |
+| Manager | `PUT RUN/withdrawal`, `DELETE RUN/withdrawal` | Withdraws the run, with a `reason`, or reinstates it |
 | Manager | `PUT /rules/PATTERN`, `DELETE /rules/PATTERN` | Sets or removes the rule for a branch, or for a prefix such as `fix/*` or `*` |
 | Manager | `POST /sweep` | Sweeps now |
 | Anyone | `GET /healthz` | Says that it's up |

@@ -19,6 +19,7 @@ import ./api/rules
 import ./api/runs
 import ./api/sets
 import ./api/sweeps
+import ./api/withdrawals
 import ./state { database }
 import ./sweep
 
@@ -29,6 +30,7 @@ fn add_routes(edit router: http.Router<Text>, sweep_every: Duration) {
   inputs.add_routes(edit router)
   dependents.add_routes(edit router)
   pins.add_routes(edit router)
+  withdrawals.add_routes(edit router)
   rules.add_routes(edit router)
   explanations.add_routes(edit router)
   sweeps.add_routes(edit router)

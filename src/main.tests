@@ -169,12 +169,17 @@ fn set_up_team(branch: Str) -> Customer {
   for path in ["{run}/pin", "{run}/dependents"] { expect developer().get(path).status() == 200 }
   set_rule(branch, days: 1, sets: 0)
 
+  bad_run = "/branches/{branch}/runs/2"
+  expect builder().put(bad_run, two_platforms).status() == 201
+  expect manager().put("{bad_run}/withdrawal", `{"reason":"bad"}`).status() == 201
+
+  managed = "/branches/:branch*/runs/:run/pin /branches/:branch*/runs/:run/withdrawal"
   Customer {
     people: [manager(), builder(), developer()],
     refused: [
       (developer(), "POST PUT DELETE /*"),
-      (builder(), "POST PUT DELETE /rules/* /sweep /branches/:branch*/runs/:run/pin"),
-      (manager(), "POST PUT DELETE /branches/* except /branches/:branch*/runs/:run/pin"),
+      (builder(), "POST PUT DELETE /rules/* /sweep {managed}"),
+      (manager(), "POST PUT DELETE /branches/* except {managed}"),
     ],
   }
 }

@@ -25,6 +25,12 @@ pub fn Run.app_label(self) -> Text {
 pub fn Run.pin(self, body: Str) -> Reply { manager().put("{@path()}/pin", body) }
 pub fn Run.get_pin(self) -> Reply { developer().get("{@path()}/pin") }
 
+pub fn Run.withdraw(self, reason: Str = "bad") -> Reply {
+  manager().put("{@path()}/withdrawal", json.object().put("reason", reason).finish())
+}
+
+pub fn Run.reinstate(self) -> Reply { manager().delete("{@path()}/withdrawal") }
+
 pub fn Run.take_app_of(self, maker: Run) -> Reply {
   builder().post("{@path()}/inputs", maker.app_label())
 }

@@ -54,6 +54,10 @@ pub type Note = Text where it.size <= 1_000
 // The default is for pins that were saved without `allow_missing`, whose builds mustn't be stopped.
 pub data Pin { by: Text, at: Moment, note: Note, allow_missing: Bool = true }
 
+pub type WithdrawalReason = Text where 1 <= it.size <= 1_000
+
+pub data Withdrawal { by: Text, at: Moment, reason: WithdrawalReason }
+
 pub type State {
   pub runs: store.Table<RunId, Plan> = store.Table(),
   pub activity: store.Table<RunId, Moment> = store.Table(),  // each run's last upload or result
@@ -65,6 +69,7 @@ pub type State {
   pub inputs: store.Table<(RunId, Label), Moment, store.InMemory, InputIndexes> = store.Table(),
   pub pins: store.Table<RunId, Pin> = store.Table(),
   pub retention: store.Table<Pattern, Retention> = store.Table(),
+  pub withdrawals: store.Table<RunId, Withdrawal> = store.Table(),
 }
 
 pub State is store.Tables
@@ -128,7 +133,8 @@ pub State is saved_state.Stored {
   }
 
   fn rules(before: State, after: State, edit tx: Tx) {
-    State { runs, activity, attempts, artifacts, sets, inputs, pins, retention } = after
+    State { runs, activity, attempts, artifacts, sets, inputs, pins, retention, withdrawals } =
+      after
 
     plans_are_final = runs.all_old_rows(before.runs, _ => false)
     kept_plans = tx.keeps_rule("a run's plan never changes", plans_are_final)
@@ -284,6 +290,11 @@ pub State is saved_state.Stored {
     tx.guard_rule(
       "only a release manager decides what's kept",
       tx.role == manager_role or is_policy_unchanged,
+    )
+
+    tx.guard_rule(
+      "only a release manager withdraws or reinstates a run",
+      tx.role == manager_role or withdrawals.all_changes(before.withdrawals, (_, _, _) => false),
     )
   }
 }

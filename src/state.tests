@@ -2,6 +2,7 @@
 // notice if a rule were weakened.
 import server/attachments { fake_file }
 import ./access { developer_role }
+import ./blocking
 import ./builds
 import ./plans { Job }
 import ./sweep
@@ -12,13 +13,14 @@ const plan = Plan {
 }
 
 const now = Moment.epoch() + 1h
+const withdrawal = Withdrawal { by: "rita", at: Moment.epoch(), reason: "bad" }
 
 fn run(number: Size) -> RunId { RunId { branch: "main", number } }
 fn job(number: Size) -> JobId { JobId { run: run(number), name: "build", platform: "linux" } }
 fn app(number: Size) -> Label { job(number).label(1, "app") }
 
 // Runs 1 to 3 have passed, and are all past their rule's time. Run 3 is pinned, and was built from
-// run 2. Run 4 has only been declared.
+// run 2. Run 4 has only been declared, and is withdrawn.
 fn history() -> State {
   var state = State {}
   for number in 1..=4 { _ = builds.declare(edit state, run(number), plan) }
@@ -29,6 +31,7 @@ fn history() -> State {
 
   _ = builds.add_input(edit state, run(3), app(2), Moment.epoch())
   state.pins.insert(run(3), Pin { by: "rita", at: Moment.epoch(), note: "", allow_missing: false })
+  blocking.withdraw(edit state, run(4), withdrawal)
   state.retention.insert("*", Retention { keep_seconds: 1, keep_sets: 0 })
   state
 }
@@ -138,6 +141,18 @@ test "each role changes only its own tables" {
   expect broken(state => state.pins.remove(run(3))) == "only a release manager decides what's kept"
   expect broken(state => state.retention.remove("*"))
     == "only a release manager decides what's kept"
+}
+
+test "nobody but a release manager withdraws or reinstates a run" {
+  role = each(developer_role, builder_role, manager_role)
+  expected = if role == manager_role {
+    ""
+  } else {
+    "only a release manager withdraws or reinstates a run"
+  }
+
+  expect broken_by(role, state => blocking.withdraw(edit state, run(1), withdrawal)) == expected
+  expect broken_by(role, state => blocking.reinstate(edit state, run(4))) == expected
 }
 
 test "nobody but a build machine touches any of a build's tables" {
