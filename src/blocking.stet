@@ -1,14 +1,60 @@
-// Withdraws and reinstates runs.
+// Withdraws and reinstates runs, and keeps track of which runs that blocks. No new input is taken
+// from a blocked run, so nothing else changes which those are.
 import error
+import server/rules
+import ./dependents
 import ./labels { RunId }
-import ./state { State, Withdrawal }
+import ./lineage
+import ./state { database, State, Withdrawal }
 
 pub fn withdraw(edit state: State, run: RunId, withdrawal: Withdrawal) {
   state.check_declared(run)
   state.withdrawals.put(run, withdrawal)
+  spread(edit state, [run])
 }
 
 pub fn reinstate(edit state: State, run: RunId) {
   if not state.withdrawals.has(run) { fail error.not_found("This run isn't withdrawn.") }
   state.withdrawals.remove(run)
+
+  // Runs in a cycle would keep each other blocked, so free them all, and then see which of them
+  // another withdrawal reaches.
+  affected = dependents.of(state, run).keys() + [run]
+  for other in affected { state.blocked.remove(other) }
+  still_blocked = affected.filter(other => is_directly_blocked(state, other))
+  spread(edit state, still_blocked)
+}
+
+fn is_directly_blocked(state: State, run: RunId) -> Bool {
+  state.withdrawals.has(run)
+    or state.inputs.all().under(run).keys().any(key => state.blocked.has(key.1.run))
+}
+
+// Blocks these runs and their dependents. It stops at a run that's blocked already.
+fn spread(edit state: State, take from: List<RunId>) {
+  var pending = from
+  while pending.pop() is some(run) {
+    if state.blocked.has(run) { continue }
+    state.blocked.insert(run, ())
+    pending.append(dependents.users_of(state, run))
+  }
+}
+
+// Fills the table that isn't saved, before the server takes requests. One change can only edit so
+// many rows, so each withdrawal gets its own.
+pub fn restore() {
+  for run in database.state().withdrawals.all().keys() {
+    database.change(rules.no_caller(), (state, tx) => {
+      tx.allow_when_full()
+      if state.withdrawals.has(run) { spread(edit state, [run]) }
+    })
+  }
+}
+
+// The withdrawn runs that block this one, in order. Only a blocked run's inputs are followed.
+pub fn blockers(state: State, run: RunId) -> List<RunId> {
+  if not state.blocked.has(run) { return [] }
+  var sources = Set.of([run])
+  for input, _ in lineage.trace_from(state, [run]).inputs { sources.add(input.run) }
+  sources.keys().filter(source => state.withdrawals.has(source)).sorted()
 }

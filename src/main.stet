@@ -20,6 +20,7 @@ import ./api/runs
 import ./api/sets
 import ./api/sweeps
 import ./api/withdrawals
+import ./blocking
 import ./state { database }
 import ./sweep
 
@@ -58,6 +59,7 @@ pub fn main() {
   // Check the settings first, since opening the data may upgrade it, and that can't be undone.
   http_config.validate(host)
   with saved_state.Store = database.open(store_options) {
+    blocking.restore()
     cores.each(config.core_count(port), _ => {
       http.serve(
         host,

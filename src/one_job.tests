@@ -54,3 +54,9 @@ data Page is json.Json { items: List<Item> }
 pub fn listed_runs(reply: Reply) -> List<Run> {
   json.decode<Page>(reply.body).items.map(item => item.run)
 }
+
+data Blocked is json.Json { blocked_by: List<Run> }
+
+pub fn blocked_by(reply: Reply) -> List<Run> { json.decode<Blocked>(reply.body).blocked_by }
+
+pub fn Run.blockers(self) -> List<Run> { blocked_by(developer().get(@path())) }

@@ -70,6 +70,10 @@ pub type State {
   pub pins: store.Table<RunId, Pin> = store.Table(),
   pub retention: store.Table<Pattern, Retention> = store.Table(),
   pub withdrawals: store.Table<RunId, Withdrawal> = store.Table(),
+
+  // blocking.stet works this out from the withdrawals, so that a request needn't. It isn't saved,
+  // since a full disk has room for a withdrawal, but not for all that it blocks.
+  pub blocked: store.Table<RunId, (), store.Unsaved> = store.Table(),
 }
 
 pub State is store.Tables
@@ -133,8 +137,18 @@ pub State is saved_state.Stored {
   }
 
   fn rules(before: State, after: State, edit tx: Tx) {
-    State { runs, activity, attempts, artifacts, sets, inputs, pins, retention, withdrawals } =
-      after
+    State {
+      runs,
+      activity,
+      attempts,
+      artifacts,
+      sets,
+      inputs,
+      pins,
+      retention,
+      withdrawals,
+      blocked: _,
+    } = after
 
     plans_are_final = runs.all_old_rows(before.runs, _ => false)
     kept_plans = tx.keeps_rule("a run's plan never changes", plans_are_final)

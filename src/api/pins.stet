@@ -6,7 +6,7 @@ import server/verbs { Verbs }
 import ../access { Manager }
 import ../keeping
 import ../labels { Label, RunId, RunNumber }
-import ../state { database, Note, Pin }
+import ../state { database, Note, Pin, State }
 import ./paging { Listing, Wanted }
 import ./paths
 import ./tracing
@@ -31,13 +31,19 @@ fn pin_view(run: RunId, saved: Pin) -> PinView {
 data SentPin is Json { note: Note = "", allow_missing: Bool = false }
 
 // `missing` has the first few of the artifacts that expired before the pin could protect them.
-data Pinned is Json { pin: PinView, missing_count: Size, missing: List<Label> }
+data Pinned is Json {
+  pin: PinView,
+  missing_count: Size,
+  missing: List<Label>,
+  blocked_by: List<RunId>,
+}
 
-fn Pinned.of(run: RunId, saved: Pin, expired: [Label]) -> Pinned {
+fn Pinned.of(state: State, run: RunId, saved: Pin, expired: [Label]) -> Pinned {
   Pinned {
     pin: pin_view(run, saved),
     missing_count: expired.size,
     missing: views.first_missing(expired),
+    blocked_by: views.blocked_by(state, run),
   }
 }
 
@@ -61,7 +67,7 @@ fn pin(
     status: u16 = if state.pins.has(id) { 200 } else { 201 }
     saved = Pin { by: tx.user_id, at: tx.now, note: sent.note, allow_missing: sent.allow_missing }
     state.pins.put(id, saved)
-    http.json_of(status, Pinned.of(id, saved, expired))
+    http.json_of(status, Pinned.of(state, id, saved, expired))
   })
 }
 
@@ -72,7 +78,7 @@ fn show(_: SignedIn<Text>, request: Request, branch: WithSlashes, run: RunNumber
   id = paths.run(branch, run)
   database.read(request, state => {
     saved = state.pins.get(id) else fail not_pinned()
-    Pinned.of(id, saved, keeping.already_expired(state, id))
+    Pinned.of(state, id, saved, keeping.already_expired(state, id))
   })
 }
 

@@ -10,6 +10,8 @@ import ../progress { JobStatus }
 import ../state { database, Outcome, State }
 import ./paging { Listing, Wanted }
 import ./paths
+import ./tracing
+import ./views
 
 // The largest plan has 7,000 names of 255 bytes, and JSON may escape each byte as six.
 const max_plan_bytes = 12_000_000
@@ -20,7 +22,7 @@ pub fn add_routes(edit router: http.Router<Text>) {
   })
 
   router.read("GET /branches/:branch*/runs", list)
-  router.read("GET /branches/:branch*/runs/:run", show)
+  router.with(tracing.options, group => group.read("GET /branches/:branch*/runs/:run", show))
   router.write("PUT /branches/:branch*/runs/:run/jobs/:job*/:platform*/attempts/:attempt", report)
 }
 
@@ -41,7 +43,13 @@ fn declare(
   })
 }
 
-data RunSummary is Json { run: RunId, commit: Commit, has_set: Bool, is_pinned: Bool }
+data RunSummary is Json {
+  run: RunId,
+  commit: Commit,
+  has_set: Bool,
+  is_pinned: Bool,
+  is_blocked: Bool,
+}
 
 // Lists a branch's runs, newest first.
 fn list(
@@ -58,6 +66,7 @@ fn list(
       commit: plan.commit,
       has_set: state.sets.has(run.key()),
       is_pinned: state.pins.has(run),
+      is_blocked: state.blocked.has(run),
     })
 
     Listing { items: page.items, next: page.next }
@@ -66,7 +75,10 @@ fn list(
 
 fn show(_: SignedIn<Text>, request: Request, branch: WithSlashes, run: RunNumber) -> RunView {
   id = paths.run(branch, run)
-  database.read(request, state => run_view(state, id))
+  database.read(request, state => RunView {
+    ..run_view(state, id),
+    blocked_by: views.blocked_by(state, id),
+  })
 }
 
 data Report is Json { outcome: Outcome }
@@ -95,7 +107,15 @@ data JobView {
   status: JobStatus,
 }
 
-data RunView is Json { run: RunId, commit: Commit, has_set: Bool, jobs: List<JobView> }
+data RunView is Json {
+  run: RunId,
+  commit: Commit,
+  has_set: Bool,
+  jobs: List<JobView>,
+
+  // Finding these can take long, so the reply to a declaration leaves them out.
+  blocked_by: List<RunId>? = none,
+}
 
 fn run_view(state: State, run: RunId) -> RunView {
   plan = state.plan_of(run)

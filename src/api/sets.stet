@@ -8,11 +8,12 @@ import ../plans { Commit }
 import ../sets as passing_sets
 import ../state { database, State }
 import ./paths
+import ./tracing
 import ./views { ArtifactView }
 
 pub fn add_routes(edit router: http.Router<Text>) {
   router.read("GET /branches/:branch*/latest", show_latest)
-  router.read("GET /branches/:branch*/runs/:run/set", show)
+  router.with(tracing.options, group => group.read("GET /branches/:branch*/runs/:run/set", show))
 }
 
 data SetView is Json {
@@ -20,6 +21,7 @@ data SetView is Json {
   commit: Commit,
   completed_at: Moment,
   artifacts: List<ArtifactView>,
+  blocked_by: List<RunId>,
 }
 
 fn show_latest(_: SignedIn<Text>, request: Request, branch: WithSlashes) -> SetView {
@@ -44,5 +46,6 @@ fn set_view(state: State, run: RunId) -> SetView {
     fail error.new(410, "The set of run {run.number} has expired.", code: "expired")
   }
 
-  SetView { run, commit, completed_at: set.completed_at, artifacts }
+  blocked_by = views.blocked_by(state, run)
+  SetView { run, commit, completed_at: set.completed_at, artifacts, blocked_by }
 }

@@ -1,7 +1,8 @@
 // The parts of replies that several routes share.
 import json { Json }
 import server/http { Response }
-import ../labels { Label }
+import ../blocking
+import ../labels { Label, RunId }
 import ../state { Kind, State }
 import ./paths
 
@@ -26,6 +27,12 @@ pub fn artifact(state: State, label: Label) -> ArtifactView {
     uploaded_at: found.uploaded_at,
     expired_at: if found.contents is :expired(expiry) { expiry.at } else { none },
   }
+}
+
+const max_blockers_listed = 100
+
+pub fn blocked_by(state: State, run: RunId) -> List<RunId> {
+  copy blocking.blockers(state, run).first_items(max_blockers_listed)
 }
 
 const max_missing_listed = 100

@@ -8,10 +8,14 @@ import ../labels { RunId, RunNumber }
 import ../state { database, Withdrawal, WithdrawalReason }
 import ./paging { Listing, Wanted }
 import ./paths
+import ./tracing
 
 pub fn add_routes(edit router: http.Router<Text>) {
-  router.write("PUT /branches/:branch*/runs/:run/withdrawal", withdraw)
-  router.write("DELETE /branches/:branch*/runs/:run/withdrawal", reinstate)
+  router.with(tracing.options, group => {
+    group.write("PUT /branches/:branch*/runs/:run/withdrawal", withdraw)
+    group.write("DELETE /branches/:branch*/runs/:run/withdrawal", reinstate)
+  })
+
   router.read("GET /withdrawals", list)
 }
 

@@ -1,0 +1,90 @@
+import server/scenarios { day, kill, move_clock, start }
+import ./clients { builder, developer, run_sweep, set_rule, with_full_disk, with_server }
+import ./one_job { Run, blocked_by }
+
+with scenarios
+
+const core1 = Run("core", 1)
+const web1 = Run("web", 1)
+const ship1 = Run("ship", 1)
+
+fn pass_chain() {
+  core1.pass()
+  web1.pass(built_from: [core1])
+  ship1.pass(built_from: [web1])
+}
+
+test "a withdrawal blocks what was built from the run, and not what it was built from" {
+  with_server(() => {
+    pass_chain()
+    expect web1.withdraw().status() == 201
+    expect core1.blockers().is_empty() and web1.blockers() == [web1] and ship1.blockers() == [web1]
+    for (branch, shown) in [("core", "false"), ("web", "true"), ("ship", "true")] {
+      expect developer().get("/branches/{branch}/runs").json_at("items.0.is_blocked") == shown
+    }
+
+    expect blocked_by(developer().get("{ship1.path()}/set")) == [web1]
+    expect blocked_by(ship1.pin(`{}`)) == [web1] and blocked_by(ship1.get_pin()) == [web1]
+    expect developer().get(ship1.app()).body == ship1.path()
+
+    expect web1.reinstate().status() == 204
+    expect ship1.blockers().is_empty() and blocked_by(ship1.get_pin()).is_empty()
+  })
+}
+
+test "a run stays blocked until each withdrawal that reaches it is gone" {
+  with_server(() => {
+    pass_chain()
+    for run in [web1, core1] { expect run.withdraw().status() == 201 }
+    expect ship1.blockers() == [core1, web1]
+
+    (first, second) = each((core1, web1), (web1, core1))
+    expect first.reinstate().status() == 204
+    expect web1.blockers() == [second] and ship1.blockers() == [second]
+    expect second.reinstate().status() == 204
+    expect [core1, web1, ship1].all(run => run.blockers().is_empty())
+  })
+}
+
+test "a cycle doesn't keep itself blocked" {
+  with_server(() => {
+    pass_chain()
+    for maker in [web1, ship1] { expect web1.take_app_of(maker).status() == 201 }
+    for run in [ship1, core1] { expect run.withdraw().status() == 201 }
+    expect web1.blockers() == [core1, ship1] and ship1.blockers() == [core1, ship1]
+    expect ship1.reinstate().status() == 204 and ship1.blockers() == [core1]
+    expect core1.reinstate().status() == 204
+    expect developer().get("/branches/web/runs").json_at("items.0.is_blocked") == "false"
+  })
+}
+
+test "an expired artifact blocks too" {
+  with_server(() => {
+    pass_chain()
+    set_rule("*", days: 1, sets: 0)
+    move_clock(day * 2)
+    expect run_sweep() == 3 and core1.withdraw().status() == 201 and ship1.blockers() == [core1]
+  })
+}
+
+test "blocked_by has the first 100, in order" {
+  with_server(() => {
+    runs = List.filled_by(101, number => Run("core", number))
+    for run in runs { run.pass() }
+    web1.pass(built_from: runs.reversed())
+    for run in runs + [web1] { expect run.withdraw().status() == 201 }
+    expect web1.blockers() == runs[..100]
+  })
+}
+
+test "blocks are the same after a restart, even on a full disk" {
+  with_server(() => {
+    pass_chain()
+    with_full_disk(() => {
+      expect web1.withdraw().status() == 201
+      kill()
+      start([])
+      expect core1.blockers().is_empty() and ship1.blockers() == [web1]
+    })
+  })
+}
