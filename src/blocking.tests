@@ -1,3 +1,4 @@
+import tasks
 import server/scenarios { day, kill, move_clock, start }
 import ./clients { builder, developer, run_sweep, set_rule, with_full_disk, with_server }
 import ./one_job { Run, blocked_by }
@@ -86,5 +87,37 @@ test "blocks are the same after a restart, even on a full disk" {
       start([])
       expect core1.blockers().is_empty() and ship1.blockers() == [web1]
     })
+  })
+}
+
+test "no run takes a new input from a blocked run, but a blocked run takes others" {
+  with_server(() => {
+    pass_chain()
+    expect web1.withdraw().status() == 201
+    for (user, maker) in [(core1, web1), (core1, ship1), (web1, web1), (web1, ship1)] {
+      refused = user.take_app_of(maker)
+      expect refused.status() == 409 and refused.text_at("error") == "blocked"
+      expect blocked_by(refused) == [web1]
+    }
+
+    expect developer().get("{core1.path()}/inputs").int_at("items.size") == 0
+    expect ship1.take_app_of(web1).status() == 200 and ship1.take_app_of(core1).status() == 201
+    unknown = web1.app_label().replace(`"app"`, `"other"`)
+    expect builder().post("{core1.path()}/inputs", unknown).status() == 404
+  })
+}
+
+test "an input that races a withdrawal is refused, or else its run is blocked too" {
+  with_server(() => {
+    core1.pass()
+    web1.pass(built_from: [core1])
+    ship1.pass()
+    (added, withdrawn) = simulate(
+      only: [],
+      () => tasks.all(() => ship1.take_app_of(web1).status(), () => core1.withdraw().status()),
+    )
+
+    inputs = developer().get("{ship1.path()}/inputs").int_at("items.size")
+    expect (withdrawn, added, inputs, ship1.blockers().size) is (201, 201, 1, 1) | (201, 409, 0, 0)
   })
 }

@@ -146,17 +146,18 @@ fn note_progress(edit state: State, job: JobId, attempt: AttemptNumber, now: Mom
   }
 }
 
-pub data SourcesExpired { expired: List<Label> }
+pub type InputRefusal = blocked | sources_expired(List<Label>)
 
-// Fails if the input has expired, since the run can't download it. If only what the input was built
-// from has, it's up to the run's own pin.
+// Fails if the input has expired, since the run can't download it, or if its run is blocked. If
+// only what the input was built from has expired, it's up to the run's own pin.
 pub fn add_input(edit state: State, run: RunId, input: Label, now: Moment) -> News {
   spec is_repeat = (old state).inputs.has((run, input))
+  spec is_blocked = (old state).blocked.has(input.run)
   spec breaks_pin =
     terms.must_be_whole(old state, run) and not terms.has_every_source(old state, input.run)
   claim succeeds
     == ((old state).runs.has(run)
-      and (is_repeat or ((old state).is_stored(input) and not breaks_pin)))
+      and (is_repeat or ((old state).is_stored(input) and not is_blocked and not breaks_pin)))
   claim if succeeds { state.inputs.has((run, input)) }
   claim if succeeds { (result is :repeat) == is_repeat }
   claim if succeeds and not is_repeat and terms.must_be_whole(state, run) {
@@ -168,9 +169,10 @@ pub fn add_input(edit state: State, run: RunId, input: Label, now: Moment) -> Ne
   state.check_declared(run)
   if state.inputs.has((run, input)) { return :repeat }
   _ = state.artifact_at(input).file()
+  if state.blocked.has(input.run) { fail InputRefusal.blocked }
   if state.pins.get(run) is some(pin) and not pin.allow_missing {
     expired = keeping.expired_sources(state, input.run)
-    if not expired.is_empty() { fail SourcesExpired { expired } }
+    if not expired.is_empty() { fail InputRefusal.sources_expired(expired) }
   }
 
   state.inputs.insert((run, input), now)

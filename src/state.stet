@@ -147,7 +147,7 @@ pub State is saved_state.Stored {
       pins,
       retention,
       withdrawals,
-      blocked: _,
+      blocked,
     } = after
 
     plans_are_final = runs.all_old_rows(before.runs, _ => false)
@@ -276,6 +276,13 @@ pub State is saved_state.Stored {
     kept_real =
       tx.keeps_rule("a new input is a stored artifact, for a declared run", inputs_are_real)
     proved require kept_real
+
+    inputs_are_unblocked = inputs.all_changes(before.inputs, ((_, input), _, _) => {
+      not before.blocked.has(input.run) and not blocked.has(input.run)
+    })
+
+    kept_unblocked = tx.keeps_rule("a new input isn't from a blocked run", inputs_are_unblocked)
+    proved require kept_unblocked
 
     // A pinned run takes no new input whose sources have expired, unless a manager allowed that.
     if not tx.skips_proof {

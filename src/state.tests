@@ -95,6 +95,20 @@ test "an input has to be stored, and its run declared" {
   }) == is_real
 }
 
+test "a new input isn't from a run that's blocked before or after the change" {
+  is_unblocked = "a new input isn't from a blocked run"
+  expect broken(state => {
+    upload(edit state, app(4), now)
+    state.inputs.insert((run(1), app(4)), now)
+    blocking.reinstate(edit state, run(4))
+  }) == is_unblocked
+
+  expect broken(state => {
+    state.inputs.insert((run(1), app(3)), now)
+    blocking.withdraw(edit state, run(2), withdrawal)
+  }) == is_unblocked
+}
+
 test "a run's activity is as late as each upload and result" {
   moves_on = "a run's activity only moves forward, to now"
   expect broken(state => state.activity.put(run(1), now)) == ""

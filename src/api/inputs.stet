@@ -1,10 +1,11 @@
 // The routes for recording what a run was built from.
+import json { Json }
 import server/http { Request, Response, SignedIn, WithSlashes }
 import server/verbs { Verbs }
 import ../access { Builder }
 import ../builds
-import ../labels { Label, RunNumber }
-import ../state { database }
+import ../labels { Label, RunId, RunNumber }
+import ../state { database, State }
 import ./paging { Listing, Wanted }
 import ./paths
 import ./tracing
@@ -28,13 +29,28 @@ fn add(
 ) -> Response {
   id = paths.run(branch, run)
   database.write(request, by.caller, (state, tx) => {
-    news = builds.add_input(edit state, id, input, tx.now) catch builds.SourcesExpired(e) {
-      message = "This run is pinned, and some of what this input was built from has expired. To accept it, a manager can pin the run again with allow_missing."
-      return views.too_late(message, e.expired)
+    news = builds.add_input(edit state, id, input, tx.now) catch builds.InputRefusal(why) {
+      return refuse(state, input, why)
     }
 
     http.json_of(news.status, views.artifact(state, input))
   })
+}
+
+data Blocked is Json { error: Text, message: Text, blocked_by: List<RunId> }
+
+fn refuse(state: State, input: Label, why: builds.InputRefusal) -> Response {
+  match why {
+    :blocked => http.json(409, json.encode(Blocked {
+      error: "blocked",
+      message: "The run that made this input is withdrawn, or was built from a run that is.",
+      blocked_by: views.blocked_by(state, input.run),
+    }))
+    :sources_expired(expired) => {
+      message = "This run is pinned, and some of what this input was built from has expired. To accept it, a manager can pin the run again with allow_missing."
+      views.too_late(message, expired)
+    }
+  }
 }
 
 fn list(
