@@ -20,7 +20,11 @@ pub fn reinstate(edit state: State, run: RunId) {
   // Runs in a cycle would keep each other blocked, so free them all, and then see which of them
   // another withdrawal reaches.
   affected = dependents.of(state, run).keys() + [run]
-  for other in affected { state.blocked.remove(other) }
+  for other in affected {
+    state.blocked.remove(other)
+    note_set(edit state, other)
+  }
+
   still_blocked = affected.filter(other => is_directly_blocked(state, other))
   spread(edit state, still_blocked)
 }
@@ -36,17 +40,36 @@ fn spread(edit state: State, take from: List<RunId>) {
   while pending.pop() is some(run) {
     if state.blocked.has(run) { continue }
     state.blocked.insert(run, ())
+    state.unblocked_sets.remove(run.key())
     pending.append(dependents.users_of(state, run))
   }
 }
 
-// Fills the table that isn't saved, before the server takes requests. One change can only edit so
-// many rows, so each withdrawal gets its own.
+// Call this when a run gets its set, or stops being blocked.
+pub fn note_set(edit state: State, run: RunId) {
+  if state.sets.has(run.key()) and not state.blocked.has(run) {
+    state.unblocked_sets.put(run.key(), ())
+  }
+}
+
+const sets_per_change = 10_000
+
+// Fills the tables that aren't saved, before the server takes requests. One change can only edit so
+// many rows, so this makes several.
 pub fn restore() {
-  for run in database.state().withdrawals.all().keys() {
+  saved = database.state()
+  for run in saved.withdrawals.all().keys() {
     database.change(rules.no_caller(), (state, tx) => {
       tx.allow_when_full()
       if state.withdrawals.has(run) { spread(edit state, [run]) }
+    })
+  }
+
+  keys = saved.sets.all().keys()
+  for batch in keys.chunks(sets_per_change) {
+    database.change(rules.no_caller(), (state, tx) => {
+      tx.allow_when_full()
+      for (branch, number) in batch { note_set(edit state, RunId { branch, number }) }
     })
   }
 }

@@ -1,11 +1,12 @@
 import tasks
 import server/scenarios { day, kill, move_clock, start }
-import ./clients { builder, developer, run_sweep, set_rule, with_full_disk, with_server }
-import ./one_job { Run, blocked_by }
+import ./clients { builder, developer, run_sweep, set_rule, why, with_full_disk, with_server }
+import ./one_job { Run, blocked_by, latest_and_skipped, latest_of, listed_runs }
 
 with scenarios
 
 const core1 = Run("core", 1)
+const core2 = Run("core", 2)
 const web1 = Run("web", 1)
 const ship1 = Run("ship", 1)
 
@@ -86,6 +87,7 @@ test "blocks are the same after a restart, even on a full disk" {
       kill()
       start([])
       expect core1.blockers().is_empty() and ship1.blockers() == [web1]
+      expect latest_and_skipped("core") == (1, 0) and latest_of("ship").status() == 404
     })
   })
 }
@@ -119,5 +121,71 @@ test "an input that races a withdrawal is refused, or else its run is blocked to
 
     inputs = developer().get("{ship1.path()}/inputs").int_at("items.size")
     expect (withdrawn, added, inputs, ship1.blockers().size) is (201, 201, 1, 1) | (201, 409, 0, 0)
+  })
+}
+
+test "latest skips blocked sets, and counts only those" {
+  with_server(() => {
+    pass_chain()
+    Run("web", 0).pass()
+    Run("web", 2).declare()
+    Run("web", 3).pass(built_from: [web1])
+    expect latest_and_skipped("web") == (3, 0)
+    expect core1.withdraw().status() == 201
+    expect latest_and_skipped("web") == (0, 2) and latest_of("core").status() == 404
+    expect core1.reinstate().status() == 204 and latest_and_skipped("web") == (3, 0)
+  })
+}
+
+test "blocked sets are kept, but don't push out older ones" {
+  with_server(() => {
+    set_rule("core", days: 1, sets: 2)
+    runs = List.filled_by(5, number => Run("core", number))
+    for run in runs { run.pass() }
+    for number in [0, 2, 4] { expect runs[number].withdraw().status() == 201 }
+    move_clock(day * 2)
+
+    whys = runs[1..].map(run => developer().get("{run.app()}/why"))
+    expect whys.map(said => said.int_at("reasons.0.newer_sets")) == [1, 1, 0, 0]
+    expect whys.map(said => said.text_at("summary").contains("latest"))
+      == [false, false, true, false]
+    expect run_sweep() == 1 and why(runs[0].app()) == "expired: "
+  })
+}
+
+test "a withdrawal that races a sweep either saves the set that it falls back on, or comes after" {
+  with_server(() => {
+    set_rule("core", days: 1, sets: 1)
+    for run in [core1, core2] { run.pass() }
+    move_clock(day * 2)
+    (_, expired) = simulate(only: [], () => tasks.all(() => core2.withdraw(), () => run_sweep()))
+    expect (expired, latest_of("core").status()) is (0, 200) | (1, 410)
+    expect why(core2.app()) == "kept: newest_sets"
+  })
+}
+
+test "a run that passes as its source is withdrawn doesn't become latest" {
+  with_server(() => {
+    core1.pass()
+    web1.declare()
+    expect web1.take_app_of(core1).status() == 201
+    _ = simulate(only: [], () => tasks.all(() => web1.build(), () => core1.withdraw()))
+    expect latest_of("web").status() == 404
+    expect core1.reinstate().status() == 204 and latest_and_skipped("web") == (1, 0)
+  })
+}
+
+test "whatever fails, the blocks agree with the withdrawals that were saved" {
+  set_time_limit(120s)
+  with_server(() => {
+    pass_chain()
+    was_withdrawn = each(false, true)
+    if was_withdrawn { expect web1.withdraw().status() == 201 }
+    reply = simulate(() => if was_withdrawn { web1.reinstate() } else { web1.withdraw() })
+
+    withdrawn = listed_runs(developer().get("/withdrawals"))
+    if reply.end is :status(201 | 204) { expect withdrawn.is_empty() == was_withdrawn }
+    expect ship1.blockers() == withdrawn and latest_and_skipped("core") == (1, 0)
+    expect latest_of("ship").status() == if withdrawn.is_empty() { 200 } else { 404 }
   })
 }

@@ -146,7 +146,7 @@ pub fn Survey.expiry(self, state: State, label: Label) -> Expiry? {
   claim if result is some(expiry)
       and expiry.rule.keep_sets > 0
       and sets.latest(state, label.run.branch) == label.run.number {
-    state.sets.row(label.run.key()) is some(set) and not set.members.has(label)
+    not (state.sets.row(label.run.key()) is some(set) and set.members.has(label))
   }
 
   if not state.is_stored(label) or not @reasons(state, label).is_empty() { return none }

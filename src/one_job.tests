@@ -40,6 +40,10 @@ pub fn Run.declare(self) { expect builder().put(@path(), plan).status() == 201 }
 pub fn Run.pass(self, built_from: [Run] = []) {
   @declare()
   for maker in built_from { expect @take_app_of(maker).status() == 201 }
+  @build()
+}
+
+pub fn Run.build(self) {
   expect put_file(@app(), @path()).status() == 201
   expect finish(@attempt(), "passed").status() == 201
 }
@@ -60,3 +64,12 @@ data Blocked is json.Json { blocked_by: List<Run> }
 pub fn blocked_by(reply: Reply) -> List<Run> { json.decode<Blocked>(reply.body).blocked_by }
 
 pub fn Run.blockers(self) -> List<Run> { blocked_by(developer().get(@path())) }
+
+pub fn latest_of(branch: Str) -> Reply { developer().get("/branches/{branch}/latest") }
+
+// The number of the branch's latest run, and how many sets it skipped.
+pub fn latest_and_skipped(branch: Str) -> (Int, Int) {
+  reply = latest_of(branch)
+  expect blocked_by(reply).is_empty()
+  (reply.int_at("run.number"), reply.int_at("skipped_sets"))
+}

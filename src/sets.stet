@@ -1,4 +1,5 @@
 // Puts a run's passing set together, and finds each branch's latest.
+import ./blocking
 import ./labels { Branch, JobId, Label, RunId, RunNumber }
 import ./plans { Plan, Slot }
 import ./progress
@@ -85,28 +86,30 @@ pub fn complete_if_passing(edit state: State, run: RunId, now: Moment) {
   if state.sets.has(run.key()) { return }
   members = assemble(state, run, state.plan_of(run)) else return
   state.sets.insert(run.key(), PassingSet { members, completed_at: now })
+  blocking.note_set(edit state, run)
 }
 
-// The branch's highest-numbered run that has a set. When each run finished plays no part.
+// The branch's highest-numbered run that has a set and isn't blocked. When each run finished plays
+// no part.
 pub fn latest(state: State, branch: Branch) -> RunNumber? {
-  claim if result is some(number) { state.sets.has((branch, number)) }
+  claim if result is some(number) { state.unblocked_sets.has((branch, number)) }
   claim every other: RunNumber {
-    if state.sets.has((branch, other)) { result is some(number) and other <= number }
+    if state.unblocked_sets.has((branch, other)) { result is some(number) and other <= number }
   }
 
-  newest = state.sets.all().under(branch).reversed().limit(1).keys()
+  newest = state.unblocked_sets.all().under(branch).reversed().limit(1).keys()
   (try newest.first()).1
 }
 
-// How many newer runs of the same branch have a set.
+// How many newer runs of the same branch have a set and aren't blocked.
 pub fn count_newer(state: State, run: RunId) -> Size {
   claim result == terms.newer_sets(state, run)
   claim if latest(state, run.branch) == run.number { result == 0 }
 
-  newer = state.sets.all().under(run.branch).after(run.key())
+  newer = state.unblocked_sets.all().under(run.branch).after(run.key())
   prove every key: (Branch, RunNumber) {
     if newer.plan.rows.get(key) is not none {
-      state.sets.has(key) and key.0 == run.branch and key.1 > run.number
+      state.unblocked_sets.has(key) and key.0 == run.branch and key.1 > run.number
     }
   }
 
@@ -115,4 +118,9 @@ pub fn count_newer(state: State, run: RunId) -> Size {
   }
 
   newer.count()
+}
+
+// How many newer runs of the same branch have a set, blocked or not.
+pub fn count_all_newer(state: State, run: RunId) -> Size {
+  state.sets.all().under(run.branch).after(run.key()).count()
 }

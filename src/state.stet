@@ -71,9 +71,11 @@ pub type State {
   pub retention: store.Table<Pattern, Retention> = store.Table(),
   pub withdrawals: store.Table<RunId, Withdrawal> = store.Table(),
 
-  // blocking.stet works this out from the withdrawals, so that a request needn't. It isn't saved,
-  // since a full disk has room for a withdrawal, but not for all that it blocks.
+  // These follow from the tables above, and blocking.stet keeps them so that a request needn't work
+  // them out. They aren't saved, since a full disk has room for a withdrawal, but not for all that
+  // it blocks.
   pub blocked: store.Table<RunId, (), store.Unsaved> = store.Table(),
+  pub unblocked_sets: store.Table<(Branch, RunNumber), (), store.Unsaved> = store.Table(),
 }
 
 pub State is store.Tables
@@ -148,6 +150,7 @@ pub State is saved_state.Stored {
       retention,
       withdrawals,
       blocked,
+      unblocked_sets: _,
     } = after
 
     plans_are_final = runs.all_old_rows(before.runs, _ => false)

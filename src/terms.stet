@@ -41,9 +41,11 @@ pub spec fn is_rule_of(state: State, found: BranchRule?, branch: Branch) -> Bool
   if found is some(rule) { governs(state, rule, branch) } else { not has_rule(state, branch) }
 }
 
-// How many higher-numbered runs of the same branch have a set. The store counts up to 2^50.
+// How many higher-numbered runs of the same branch have a set and aren't blocked. The store counts
+// up to 2^50.
 pub spec fn newer_sets(state: State, run: RunId) -> Int {
-  newer = state.sets.contents().filter((key, _) => key.0 == run.branch and key.1 > run.number)
+  newer =
+    state.unblocked_sets.contents().filter((key, _) => key.0 == run.branch and key.1 > run.number)
   min(newer.size(), 1 << 50)
 }
 

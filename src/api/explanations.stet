@@ -130,10 +130,12 @@ fn explain(state: State, survey: Survey, label: Label) -> Explanation {
     return Explanation { artifact, status: :due, summary, reasons, rule }
   }
 
-  Explanation { artifact, status: :kept, summary: reasons.map(sentence).join(" "), reasons, rule }
+  is_blocked = state.blocked.has(label.run)
+  summary = reasons.map(reason => sentence(reason, is_blocked)).join(" ")
+  Explanation { artifact, status: :kept, summary, reasons, rule }
 }
 
-fn sentence(reason: Reason) -> Text {
+fn sentence(reason: Reason, is_blocked: Bool) -> Text {
   match reason {
     :pinned(pin) => "Its run was pinned by {pin.by}."
     :built_into_pin(use) if use.used_by == use.pinned_run =>
@@ -141,6 +143,7 @@ fn sentence(reason: Reason) -> Text {
     :built_into_pin(use) =>
       "The pinned {run_name(use.pinned_run)} was built from it, by way of {run_name(use.used_by)}."
     :no_rule => "No rule covers its branch."
+    :newest_sets(_) if is_blocked => "It's in a blocked set that its branch's rule keeps."
     :newest_sets(set) if set.newer_sets == 0 => "It's in its branch's latest passing set."
     :newest_sets(_) => "It's in one of the passing sets that its branch's rule keeps."
     :recent(recent) => "Its branch's rule keeps its run's artifacts until {recent.until}."

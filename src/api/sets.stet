@@ -22,14 +22,16 @@ data SetView is Json {
   completed_at: Moment,
   artifacts: List<ArtifactView>,
   blocked_by: List<RunId>,
+  skipped_sets: Size? = none,  // only for the latest
 }
 
 fn show_latest(_: SignedIn<Text>, request: Request, branch: WithSlashes) -> SetView {
   name = paths.branch(branch)
   database.read(request, state => {
     number = passing_sets.latest(state, name)
-      else fail error.not_found("No run of this branch has passed.")
-    set_view(state, RunId { branch: name, number })
+      else fail error.not_found("No run of this branch has passed and isn't blocked.")
+    run = RunId { branch: name, number }
+    SetView { ..set_view(state, run), skipped_sets: passing_sets.count_all_newer(state, run) }
   })
 }
 
