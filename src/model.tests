@@ -59,6 +59,7 @@ type Model {
   inputs: List<(Run, File)> = [],
   pins: Map<Run, Pin> = Map(),
   rules: Map<Text, Rule> = Map(),
+  withdrawn: Set<Run> = Set(),
 }
 
 fn Model.is_planned(self, attempt: Attempt) -> Bool {
@@ -108,6 +109,33 @@ fn Model.sources_of(self, roots: [Run]) -> Map<File, Int> {
   sources
 }
 
+fn in_order(runs: [Run]) -> List<Run> { runs.sorted_by(run => (run.branch[..], run.number)) }
+
+fn Model.was_built_from(self, run: Run, maker: Run) -> Bool {
+  @sources_of([run]).keys().any(file => file.run == maker)
+}
+
+fn Model.blocked_by(self, run: Run) -> List<Run> {
+  in_order(@withdrawn.keys().filter(bad => bad == run or @was_built_from(run, bad)))
+}
+
+fn Model.is_blocked(self, run: Run) -> Bool { not @blocked_by(run).is_empty() }
+
+data Blocked is Json { blocked_by: List<Run> }
+
+fn Model.check_blocked_by(self, reply: Reply, run: Run) {
+  expect json.decode<Blocked>(reply.body).blocked_by == @blocked_by(run)
+}
+
+fn Model.newer_with_sets(self, run: Run) -> List<Run> {
+  @sets.keys().filter(other => other.branch == run.branch and other.number > run.number)
+}
+
+fn Model.latest(self, branch: Str) -> Run? {
+  runs = @sets.keys().filter(run => run.branch == branch and not @is_blocked(run))
+  runs.max_by(run => run.number)
+}
+
 fn Model.rule_of(self, branch: Str) -> Rule? {
   if @rules.get(branch) is some(own) { return own }
   for size in reverse 0..branch.size + 1 {
@@ -132,6 +160,7 @@ data Listed { label: File }
 data Why is Json {
   artifact: Listed,
   status: Text,
+  summary: Text,
   reasons: List<Reason>,
   rule: Rule?,
   chain: List<File>?,
@@ -150,9 +179,9 @@ fn Model.reasons(self, file: File) -> List<Reason> {
   if @sources_of(@pins.keys()).has(file) { reasons.push(Reason { reason: "built_into_pin" }) }
   rule = @rule_of(file.run.branch) else return reasons + [Reason { reason: "no_rule" }]
 
-  runs = @sets.keys().filter(run => run.branch == file.run.branch).sorted_by(run => -run.number)
-  for newer_sets, run in runs.first_items(rule.keep_sets) {
-    if @sets[run].has(file) { reasons.push(Reason { reason: "newest_sets", newer_sets }) }
+  newer_sets = @newer_with_sets(file.run).count(run => not @is_blocked(run))
+  if newer_sets < rule.keep_sets and @sets.get(file.run) is some(set) and set.has(file) {
+    reasons.push(Reason { reason: "newest_sets", newer_sets })
   }
 
   last_day = @active_on[file.run] + rule.keep_seconds / 86_400
@@ -180,6 +209,8 @@ fn Model.check_why(self, why: Why) {
   })
 
   expect reasons == @reasons(file)
+  is_kept_as_set = reasons.any(said => said.reason == "newest_sets")
+  expect why.summary.contains("latest") == (is_kept_as_set and @latest(file.run.branch) == file.run)
 }
 
 fn Model.check_chain(self, why: Why) {
@@ -270,6 +301,8 @@ fn Model.add_input(edit self, run: Run, file: File) {
     200
   } else if @expired.has(file) {
     410
+  } else if @is_blocked(file.run) {
+    409
   } else if @pins.get(run)?.allow_missing == false and not gone.is_empty() {
     409
   } else {
@@ -278,7 +311,14 @@ fn Model.add_input(edit self, run: Run, file: File) {
 
   reply = builder().post("{run.path()}/inputs", json.encode(file))
   expect reply.status() == expected
-  if expected == 409 { check_missing(reply, gone) }
+  if expected == 409 {
+    if @is_blocked(file.run) {
+      @check_blocked_by(reply, file.run)
+    } else {
+      check_missing(reply, gone)
+    }
+  }
+
   if expected == 201 { @inputs.push((run, file)) }
 }
 
@@ -308,7 +348,9 @@ fn Model.pin(edit self, run: Run, note: Str, allow_missing: Bool) {
   reply = manager().put("{run.path()}/pin", sent)
   expect reply.status() == expected
   check_missing(reply, gone)
-  if expected != 409 { @pins[run] = Pin { note, allow_missing } }
+  if expected == 409 { return }
+  @check_blocked_by(reply, run)
+  @pins[run] = Pin { note, allow_missing }
 }
 
 data PinShown is Json { pin: Pin }
@@ -319,11 +361,41 @@ fn Model.check_pin(self, run: Run) {
   pin = @pins.get(run) else return
   expect json.decode<PinShown>(reply.body).pin == pin
   check_missing(reply, @missing_from(run))
+  @check_blocked_by(reply, run)
 }
 
 fn Model.unpin(edit self, run: Run) {
   expected = if @pins.swap_remove(run) is none { 404 } else { 204 }
   expect manager().delete("{run.path()}/pin").status() == expected
+}
+
+fn Model.withdraw(edit self, run: Run) {
+  expected = if @withdrawn.has(run) { 200 } else { 201 }
+  expect manager().put("{run.path()}/withdrawal", `{"reason":"bad"}`).status() == expected
+  @withdrawn.add(run)
+}
+
+fn Model.reinstate(edit self, run: Run) {
+  expected = if @withdrawn.has(run) { 204 } else { 404 }
+  expect manager().delete("{run.path()}/withdrawal").status() == expected
+  _ = @withdrawn.swap_remove(run)
+}
+
+data Item { run: Run, is_pinned: Bool?, is_blocked: Bool? }
+data Items is Json { items: List<Item> }
+
+fn items_at(path: Str) -> List<Item> { json.decode<Items>(developer().get(path).body).items }
+
+fn Model.check_lists(self, run: Run) {
+  expect items_at("/withdrawals").map(item => item.run) == in_order(@withdrawn.keys())
+  users = @plans.keys().filter(other => other != run and @was_built_from(other, run))
+  expect items_at("{run.path()}/dependents").map(item => (item.run, item.is_pinned))
+    == in_order(users).map(user => (user, some(@pins.has(user))))
+  for branch in branches {
+    for item in items_at("/branches/{branch}/runs") {
+      expect item.is_blocked == @is_blocked(item.run)
+    }
+  }
 }
 
 fn Model.put_rule(edit self, pattern: Str, days: Int, sets: Int) {
@@ -345,32 +417,36 @@ fn Model.sweep(edit self) {
   }
 }
 
-fn Model.check_set(self, path: Str, run: Run?) {
-  reply = developer().get(path)
+fn Model.check_set(self, reply: Reply, run: Run?) {
   match if run is some(known) { @sets.get(known) } else { none } {
     none => expect reply.status() == 404
     some(set) if set.any(file => @expired.has(file)) => expect reply.status() == 410
     some(set) => {
       expect reply.int_at("artifacts.size") == set.size
       for i, file in set { expect reply.text_at("artifacts.{i}.url") == file.path() }
+      @check_blocked_by(reply, set[0].run)
     }
   }
 }
 
 data JobShown { attempt: Int?, status: Text }
-data RunShown is Json { has_set: Bool, jobs: List<JobShown> }
+data RunShown is Json { has_set: Bool, jobs: List<JobShown>, blocked_by: List<Run> }
 
 fn Model.check_run(self, run: Run) {
-  newest = @sets.keys().filter(other => other.branch == run.branch).max_by(other => other.number)
-  @check_set("/branches/{run.branch}/latest", newest)
-  @check_set("{run.path()}/set", run)
+  latest = developer().get("/branches/{run.branch}/latest")
+  @check_set(latest, @latest(run.branch))
+  if latest.status() == 200 and @latest(run.branch) is some(found) {
+    expect latest.int_at("skipped_sets") == @newer_with_sets(found).size
+  }
+
+  @check_set(developer().get("{run.path()}/set"), run)
   jobs = @plans[run].jobs.map(job => JobShown {
     attempt: @last_attempt(run, job)?.number,
     status: @status(run, job),
   })
 
   expect json.decode<RunShown>(developer().get(run.path()).body)
-    == RunShown { has_set: @sets.has(run), jobs }
+    == RunShown { has_set: @sets.has(run), jobs, blocked_by: @blocked_by(run) }
 }
 
 fn pick<T: Copy>(edit rng: random.Rng, choices: [T]) -> T { choices[rng.below(choices.size)] }
@@ -383,6 +459,15 @@ fn Model.manage(edit self, edit rng: random.Rng, run: Run) {
     5..=7 => @put_rule(pick(edit rng, patterns), days: 1 + rng.below(2), sets: rng.below(3))
     8 => @remove_rule(pick(edit rng, @rules.keys() + ["*"]))
     else => @sweep()
+  }
+}
+
+// This comes on top of a step's other work, and leaves most runs unblocked most of the time.
+fn Model.withdraw_or_reinstate(edit self, edit rng: random.Rng, run: Run) {
+  if rng.below(4) > @withdrawn.size {
+    @withdraw(run)
+  } else {
+    @reinstate(pick(edit rng, @withdrawn.keys() + [run]))
   }
 }
 
@@ -415,8 +500,15 @@ fn Model.take_step(edit self, edit rng: random.Rng) {
     }
   }
 
+  match rng.below(20) {
+    0..=3 => @withdraw_or_reinstate(edit rng, run)
+    4 => with_full_disk(() => @withdraw_or_reinstate(edit rng, run))
+    else => {}
+  }
+
   @check_run(run)
   @check_pin(run)
+  @check_lists(run)
 }
 
 test "the server agrees with a plain model" (seed: u64) with scenarios {
