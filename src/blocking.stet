@@ -1,11 +1,10 @@
 // Withdraws and reinstates runs, and keeps track of which runs that blocks. No new input is taken
 // from a blocked run, so nothing else changes which those are.
 import error
-import server/rules
 import ./dependents
 import ./labels { RunId }
 import ./lineage
-import ./state { database, State, Withdrawal }
+import ./state { State, Withdrawal }
 
 pub fn withdraw(edit state: State, run: RunId, withdrawal: Withdrawal) {
   state.check_declared(run)
@@ -52,26 +51,12 @@ pub fn note_set(edit state: State, run: RunId) {
   }
 }
 
-const sets_per_change = 10_000
-
-// Fills the tables that aren't saved, before the server takes requests. One change can only edit so
-// many rows, so this makes several.
-pub fn restore() {
-  saved = database.state()
-  for run in saved.withdrawals.all().keys() {
-    database.change(rules.no_caller(), (state, tx) => {
-      tx.allow_when_full()
-      if state.withdrawals.has(run) { spread(edit state, [run]) }
-    })
-  }
-
-  keys = saved.sets.all().keys()
-  for batch in keys.chunks(sets_per_change) {
-    database.change(rules.no_caller(), (state, tx) => {
-      tx.allow_when_full()
-      for (branch, number) in batch { note_set(edit state, RunId { branch, number }) }
-    })
-  }
+// Fills the tables that aren't saved. The server does this before it takes any request.
+pub fn rebuild(edit state: State) {
+  state.blocked.clear()
+  state.unblocked_sets.clear()
+  for key in state.sets.all().keys() { state.unblocked_sets.put(key, ()) }
+  spread(edit state, state.withdrawals.all().keys())
 }
 
 // The withdrawn runs that block this one, in order. Only a blocked run's inputs are followed.

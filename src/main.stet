@@ -8,6 +8,7 @@ import system
 import server/attachments
 import server/config
 import server/http
+import server/rules as store_rules
 import server/saved_state
 import ./access { Keyring }
 import ./api/artifacts
@@ -39,9 +40,12 @@ fn add_routes(edit router: http.Router<Text>, sweep_every: Duration) {
   router.health("/healthz", () => true)
 }
 
-// Only the disk limits the total size of the files.
 const store_options = saved_state.Options {
+  // Only the disk limits the total size of the files.
   files: attachments.Options { max_bytes_per_owner: system.no_limit },
+
+  // Unsaved rows count toward this, and one change may have to block every run.
+  max_change_bytes: system.no_limit,
 }
 
 pub fn main() {
@@ -59,7 +63,11 @@ pub fn main() {
   // Check the settings first, since opening the data may upgrade it, and that can't be undone.
   http_config.validate(host)
   with saved_state.Store = database.open(store_options) {
-    blocking.restore()
+    database.change(store_rules.no_caller(), (state, tx) => {
+      tx.allow_when_full()
+      blocking.rebuild(edit state)
+    })
+
     cores.each(config.core_count(port), _ => {
       http.serve(
         host,

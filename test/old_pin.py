@@ -1,5 +1,6 @@
 #!/usr/bin/env python3
 """A pin that was saved before pins remembered allow_missing counts as allowing it.
+That data has nothing withdrawn, and its inputs count once something is.
 
 old_pin.tar.gz is a data folder that commit 71fda8a wrote, less the store's reserve of disk space.
 In it, main 1 was built from lib 1's app, which has expired, and rel 1 is pinned with only a note.
@@ -22,3 +23,9 @@ with server(SWEEP_EVERY="36500d"):
     call("builder", "POST", "/branches/rel/runs/1/inputs", app["label"], 201)
     [missing] = call("developer", "GET", "/branches/rel/runs/1/pin")["missing"]
     assert missing["run"] == {"branch": "lib", "number": 1}
+
+    assert call("developer", "GET", "/withdrawals")["items"] == []
+    dependents = call("developer", "GET", "/branches/lib/runs/1/dependents")["items"]
+    assert [item["run"]["branch"] for item in dependents] == ["main", "rel"]
+    call("manager", "PUT", "/branches/lib/runs/1/withdrawal", {"reason": "bad"}, 201)
+    call("developer", "GET", "/branches/main/latest", status=404)

@@ -13,7 +13,8 @@ import ./tracing
 import ./views
 
 pub fn add_routes(edit router: http.Router<Text>) {
-  router.with(tracing.options, group => {
+  // A blocked run's inputs are followed for what's missing, and again for what blocks it.
+  router.with(tracing.for_passes(2), group => {
     group.write("PUT /branches/:branch*/runs/:run/pin", pin)
     group.read("GET /branches/:branch*/runs/:run/pin", show)
   })

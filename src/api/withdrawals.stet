@@ -11,7 +11,9 @@ import ./paths
 import ./tracing
 
 pub fn add_routes(edit router: http.Router<Text>) {
-  router.with(tracing.options, group => {
+  // Reinstating takes the most. It finds the dependents, frees them, checks them and blocks some
+  // again, and each of those can cost as much as two passes that only read.
+  router.with(tracing.for_passes(8), group => {
     group.write("PUT /branches/:branch*/runs/:run/withdrawal", withdraw)
     group.write("DELETE /branches/:branch*/runs/:run/withdrawal", reinstate)
   })
