@@ -1,20 +1,47 @@
 // Follows inputs the other way from lineage.stet: from a run to those that were built from it.
-import ./labels { RunId }
+import ./labels { Label, RunId }
+import ./lineage
 import ./state { State }
+import ./terms
 
 // The runs that took one of this run's artifacts as an input. A run comes once for each.
 pub fn users_of(state: State, maker: RunId) -> List<RunId> {
+  claim every user: RunId, input: Label {
+    if input.run == maker and state.inputs.has((user, input)) { result.has(user) }
+  }
+
+  claim every user in result {
+    any input: Label { input.run == maker and state.inputs.has((user, input)) }
+  }
+
   state.inputs.all_with_key(it => it.maker, maker).keys().map(key => key.0)
 }
 
 // Every other run that was built from this one's artifacts, however indirectly.
 pub fn of(state: State, source: RunId) -> Set<RunId> {
+  claim every run: RunId {
+    result.has(run) == (run != source and terms.is_dependent(state, run, source))
+  }
+
+  proof lineage.sources_pass_on(state)
   var found = Set<RunId>(), pending = users_of(state, source)
   while pending.pop() is some(run) {
+    invariant every other: RunId {
+      if found.has(other) { other != source and terms.is_dependent(state, other, source) }
+    }
+
+    invariant every other in pending { terms.is_dependent(state, other, source) }
+    invariant every user: RunId, input: Label {
+      if state.inputs.has((user, input)) and (input.run == source or found.has(input.run)) {
+        user == source or found.has(user) or pending.has(user)
+      }
+    }
+
     if run == source or found.has(run) { continue }
     found.add(run)
     pending.append(users_of(state, run))
   }
 
+  proof lineage.reaches_every_dependent(state, run => run == source or found.has(run))
   found
 }

@@ -70,3 +70,74 @@ proof fn had_a_way(
     shows_source(before, input.run, Way { between: [] }, label)
   }
 }
+
+// A run was built from each of its inputs, and from all that those were built from.
+pub proof fn sources_pass_on(state: State) {
+  claim every user: RunId, input: Label {
+    if state.inputs.has((user, input)) { is_source(state, user, input) }
+  } by {
+    shows_source(state, user, Way { between: [] }, input)
+  }
+
+  claim every user: RunId, input: Label, label: Label {
+    if state.inputs.has((user, input)) and is_source(state, input.run, label) {
+      is_source(state, user, label)
+    }
+  }
+
+  prove every user: RunId, input: Label, way: Way, label: Label {
+    if state.inputs.has((user, input)) and was_built_from(state, input.run, way.between, label) {
+      is_source(state, user, label)
+    }
+  } by {
+    passes_on(state, user, input, way.between, label)
+  }
+}
+
+proof fn passes_on(state: State, user: RunId, input: Label, between: [Label], label: Label) {
+  require state.inputs.has((user, input)), was_built_from(state, input.run, between, label)
+  claim is_source(state, user, label)
+
+  if between.last() is some(last) {
+    passes_on(state, user, input, between[..between.size - 1], last)
+    extends(state, user, last, label)
+  } else {
+    shows_source(state, user, Way { between: [] }, input)
+    extends(state, user, input, label)
+  }
+}
+
+pub spec fn has_its_users(state: State, is_member: fn(RunId) -> Bool) -> Bool {
+  every user: RunId, input: Label {
+    if state.inputs.has((user, input)) and is_member(input.run) { is_member(user) }
+  }
+}
+
+// A group that has each run that used a member's artifacts has all that were built from them.
+pub proof fn reaches_every_dependent(state: State, is_member: fn(RunId) -> Bool) {
+  require has_its_users(state, is_member)
+  claim every root: RunId, label: Label {
+    if is_source(state, root, label) and is_member(label.run) { is_member(root) }
+  }
+
+  prove every root: RunId, way: Way, label: Label {
+    if was_built_from(state, root, way.between, label) and is_member(label.run) { is_member(root) }
+  } by {
+    reaches_root(state, is_member, root, way.between, label)
+  }
+}
+
+proof fn reaches_root(
+  state: State,
+  is_member: fn(RunId) -> Bool,
+  root: RunId,
+  between: [Label],
+  label: Label,
+) {
+  require has_its_users(state, is_member)
+  claim if was_built_from(state, root, between, label) and is_member(label.run) { is_member(root) }
+
+  if between.last() is some(last) {
+    reaches_root(state, is_member, root, between[..between.size - 1], last)
+  }
+}

@@ -41,6 +41,11 @@ pub spec fn is_rule_of(state: State, found: BranchRule?, branch: Branch) -> Bool
   if found is some(rule) { governs(state, rule, branch) } else { not has_rule(state, branch) }
 }
 
+// Whether the run was built from any artifact of `source`, however indirectly.
+pub spec fn is_dependent(state: State, run: RunId, source: RunId) -> Bool {
+  any label: Label { label.run == source and lineage.is_source(state, run, label) }
+}
+
 // How many higher-numbered runs of the same branch have a set and aren't blocked. The store counts
 // up to 2^50.
 pub spec fn newer_sets(state: State, run: RunId) -> Int {
