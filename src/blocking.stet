@@ -1,47 +1,114 @@
 // Withdraws and reinstates runs, and keeps track of which runs that blocks. No new input is taken
 // from a blocked run, so nothing else changes which those are.
+part blocking_lemmas
+
 import error
 import ./dependents
-import ./labels { RunId }
+import ./labels { Branch, Label, RunId, RunNumber }
 import ./lineage
 import ./state { State, Withdrawal }
+import ./terms
 
 pub fn withdraw(edit state: State, run: RunId, withdrawal: Withdrawal) {
+  claim succeeds == (old state).runs.has(run)
+  claim if succeeds { state.withdrawals.row(run) == withdrawal }
+  claim state.withdrawals.differs_only_at((old state).withdrawals, run)
+  claim changes_only_blocks(old state, state)
+  claim if terms.has_true_blocks(old state) { terms.has_true_blocks(state) }
+
   state.check_declared(run)
+  proof true_blocks_are_settled(state)
   state.withdrawals.put(run, withdrawal)
   spread(edit state, [run])
 }
 
 pub fn reinstate(edit state: State, run: RunId) {
+  claim succeeds == (old state).withdrawals.has(run)
+  claim not state.withdrawals.has(run)
+  claim state.withdrawals.differs_only_at((old state).withdrawals, run)
+  claim changes_only_blocks(old state, state)
+  claim if terms.has_true_blocks(old state) { terms.has_true_blocks(state) }
+
   if not state.withdrawals.has(run) { fail error.not_found("This run isn't withdrawn.") }
+  proof true_blocks_are_settled(state)
   state.withdrawals.remove(run)
 
   // Runs in a cycle would keep each other blocked, so free them all, and then see which of them
   // another withdrawal reaches.
   affected = dependents.of(state, run).keys() + [run]
-  for other in affected {
-    state.blocked.remove(other)
-    note_set(edit state, other)
+  free(edit state, affected)
+  still_blocked = affected.filter(other => is_directly_blocked(state, other))
+  prove if terms.has_true_blocks(old state) { is_settled_but_for(state, still_blocked) } by {
+    prove every other: RunId {
+      if state.blocked.has(other) { terms.is_blocked(state, other) }
+    }
+
+    users_are_blocked(state)
+    prove every other in still_blocked { terms.is_blocked(state, other) }
   }
 
-  still_blocked = affected.filter(other => is_directly_blocked(state, other))
   spread(edit state, still_blocked)
 }
 
+fn free(edit state: State, runs: [RunId]) {
+  claim every run: RunId {
+    state.blocked.has(run) == ((old state).blocked.has(run) and not runs.has(run))
+  }
+
+  claim if lists_unblocked_sets(old state) { lists_unblocked_sets(state) }
+  claim changes_only_blocks(old state, state)
+    and identical(state.withdrawals, (old state).withdrawals)
+
+  for done, run in runs {
+    invariant every other: RunId {
+      state.blocked.has(other) == ((old state).blocked.has(other) and not runs[..done].has(other))
+    }
+
+    invariant if lists_unblocked_sets(old state) { lists_unblocked_sets(state) }
+
+    state.blocked.remove(run)
+    note_set(edit state, run)
+  }
+}
+
 fn is_directly_blocked(state: State, run: RunId) -> Bool {
+  claim result
+    == (state.withdrawals.has(run) or any input: Label {
+      state.inputs.has((run, input)) and state.blocked.has(input.run)
+    })
+
   state.withdrawals.has(run)
     or state.inputs.all().under(run).keys().any(key => state.blocked.has(key.1.run))
 }
 
 // Blocks these runs and their dependents. It stops at a run that's blocked already.
 fn spread(edit state: State, take from: List<RunId>) {
+  claim if is_settled_but_for(old state, old from) { terms.has_true_blocks(state) }
+  claim every key: (Branch, RunNumber) {
+    if state.unblocked_sets.has(key) { (old state).unblocked_sets.has(key) }
+  }
+
+  claim changes_only_blocks(old state, state)
+    and identical(state.withdrawals, (old state).withdrawals)
+
   var pending = from
   while pending.pop() is some(run) {
+    invariant if is_settled_but_for(old state, old from) { is_settled_but_for(state, pending) }
+
     if state.blocked.has(run) { continue }
     state.blocked.insert(run, ())
     state.unblocked_sets.remove(run.key())
-    pending.append(dependents.users_of(state, run))
+    users = dependents.users_of(state, run)
+    prove if terms.is_blocked(state, run) {
+      every user in users { terms.is_blocked(state, user) }
+    } by {
+      users_are_blocked(state)
+    }
+
+    pending.append(users)
   }
+
+  proof settled_blocks_are_true(state)
 }
 
 // Call this when a run gets its set, or stops being blocked.
@@ -53,16 +120,47 @@ pub fn note_set(edit state: State, run: RunId) {
 
 // Fills the tables that aren't saved. The server does this before it takes any request.
 pub fn rebuild(edit state: State) {
+  claim terms.has_true_blocks(state)
+  claim changes_only_blocks(old state, state)
+    and identical(state.withdrawals, (old state).withdrawals)
+
   state.blocked.clear()
   state.unblocked_sets.clear()
-  for key in state.sets.all().keys() { state.unblocked_sets.put(key, ()) }
+  keys = state.sets.all().keys()
+  for done, key in keys {
+    invariant every other: (Branch, RunNumber) {
+      state.unblocked_sets.has(other) == keys[..done].has(other)
+    }
+
+    state.unblocked_sets.put(key, ())
+  }
+
   spread(edit state, state.withdrawals.all().keys())
 }
 
 // The withdrawn runs that block this one, in order. Only a blocked run's inputs are followed.
 pub fn blockers(state: State, run: RunId) -> List<RunId> {
+  claim if terms.has_true_blocks(state) {
+    every other: RunId { result.has(other) == terms.blocks(state, other, run) }
+  }
+
+  claim result.all_distinct(other => other) and result.is_sorted()
+
   if not state.blocked.has(run) { return [] }
   var sources = Set.of([run])
-  for input, _ in lineage.trace_from(state, [run]).inputs { sources.add(input.run) }
+  inputs = lineage.trace_from(state, [run]).inputs.keys()
+  prove every label: Label { inputs.has(label) == lineage.is_source(state, run, label) }
+  for done, input in inputs {
+    invariant every other: RunId {
+      sources.has(other) == (other == run or any i in 0..done { inputs[i].run == other })
+    }
+
+    sources.add(input.run)
+  }
+
+  prove every other: RunId {
+    sources.has(other) == (other == run or terms.is_dependent(state, run, other))
+  }
+
   sources.keys().filter(source => state.withdrawals.has(source)).sorted()
 }

@@ -1,6 +1,7 @@
 // Records what build machines report. Each report can safely be sent again.
 import error
 import server/attachments { File }
+import ./blocking
 import ./keeping
 import ./labels { AttemptNumber, JobId, Label, RunId }
 import ./lineage
@@ -164,6 +165,7 @@ pub fn add_input(edit state: State, run: RunId, input: Label, now: Moment) -> Ne
     terms.has_every_source(state, input.run)
   }
 
+  claim if terms.has_true_blocks(old state) { terms.has_true_blocks(state) }
   claim if fails { identical(state, old state) }
 
   state.check_declared(run)
@@ -177,5 +179,6 @@ pub fn add_input(edit state: State, run: RunId, input: Label, now: Moment) -> Ne
 
   state.inputs.insert((run, input), now)
   proof lineage.input_keeps_its_sources(old state, state, run, input)
+  proof blocking.input_keeps_blocks(old state, state, run, input)
   :first
 }

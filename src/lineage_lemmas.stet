@@ -141,3 +141,33 @@ proof fn reaches_root(
     reaches_root(state, is_member, root, between[..between.size - 1], last)
   }
 }
+
+// More inputs take no source away.
+pub proof fn no_source_is_lost(before: State, after: State) {
+  require has_inputs_of(after, before)
+  claim every root: RunId, label: Label {
+    if is_source(before, root, label) { is_source(after, root, label) }
+  }
+
+  prove every root: RunId, way: Way, label: Label {
+    if was_built_from(before, root, way.between, label) { is_source(after, root, label) }
+  } by {
+    keeps_way(before, after, root, way.between, label)
+    shows_source(after, root, way, label)
+  }
+}
+
+pub spec fn has_inputs_of(after: State, before: State) -> Bool {
+  every key: (RunId, Label) {
+    if before.inputs.has(key) { after.inputs.has(key) }
+  }
+}
+
+proof fn keeps_way(before: State, after: State, root: RunId, between: [Label], label: Label) {
+  require has_inputs_of(after, before), was_built_from(before, root, between, label)
+  claim was_built_from(after, root, between, label)
+
+  if between.last() is some(last) {
+    keeps_way(before, after, root, between[..between.size - 1], last)
+  }
+}

@@ -97,6 +97,19 @@ pub fn latest(state: State, branch: Branch) -> RunNumber? {
     if state.unblocked_sets.has((branch, other)) { result is some(number) and other <= number }
   }
 
+  // It's never a blocked set, and passes over only those that are.
+  claim if terms.has_true_blocks(state) and result is some(number) {
+    state.sets.has((branch, number)) and not terms.is_blocked(state, RunId { branch, number })
+  }
+
+  claim every other: RunNumber {
+    if terms.has_true_blocks(state)
+        and state.sets.has((branch, other))
+        and not terms.is_blocked(state, RunId { branch, number: other }) {
+      result is some(number) and other <= number
+    }
+  }
+
   newest = state.unblocked_sets.all().under(branch).reversed().limit(1).keys()
   (try newest.first()).1
 }

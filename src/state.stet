@@ -287,6 +287,18 @@ pub State is saved_state.Stored {
     kept_unblocked = tx.keeps_rule("a new input isn't from a blocked run", inputs_are_unblocked)
     proved require kept_unblocked
 
+    // What's listed as blocked is just what the withdrawals block, so no new input comes from that.
+    if not tx.skips_proof {
+      proved require if terms.has_true_blocks(before) { terms.has_true_blocks(after) }
+      proved require every run: RunId, input: Label {
+        if terms.has_true_blocks(before)
+            and inputs.has((run, input))
+            and not before.inputs.has((run, input)) {
+          not terms.is_blocked(before, input.run) and not terms.is_blocked(after, input.run)
+        }
+      }
+    }
+
     // A pinned run takes no new input whose sources have expired, unless a manager allowed that.
     if not tx.skips_proof {
       proved require every run: RunId, input: Label {

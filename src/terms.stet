@@ -1,8 +1,9 @@
-// What NOTES.md and README.md say about keeping artifacts, as terms for claims. These read only the
-// tables. Don't call the code that they judge from here, or one slip would change both.
+// What NOTES.md and README.md say about keeping artifacts and blocking runs, as terms for claims.
+// These read only the tables. Don't call the code that they judge from here, or one slip would
+// change both.
 import ./branch_rules { BranchRule, Pattern }
 import ./keeping { Reason }
-import ./labels { Branch, Label, RunId }
+import ./labels { Branch, Label, RunId, RunNumber }
 import ./lineage { Use }
 import ./state { Expiry, State }
 
@@ -44,6 +45,27 @@ pub spec fn is_rule_of(state: State, found: BranchRule?, branch: Branch) -> Bool
 // Whether the run was built from any artifact of `source`, however indirectly.
 pub spec fn is_dependent(state: State, run: RunId, source: RunId) -> Bool {
   any label: Label { label.run == source and lineage.is_source(state, run, label) }
+}
+
+// Whether `bad` is withdrawn, and is this run or one that it was built from.
+pub spec fn blocks(state: State, bad: RunId, run: RunId) -> Bool {
+  state.withdrawals.has(bad) and (bad == run or is_dependent(state, run, bad))
+}
+
+pub spec fn is_blocked(state: State, run: RunId) -> Bool {
+  state.withdrawals.has(run) or any label: Label {
+    state.withdrawals.has(label.run) and lineage.is_source(state, run, label)
+  }
+}
+
+// Whether the two unsaved tables hold just what their names say. They do once the server has
+// started, and `State.rules` says that every change keeps it so.
+pub spec fn has_true_blocks(state: State) -> Bool {
+  (every run: RunId { state.blocked.has(run) == is_blocked(state, run) })
+    and every branch: Branch, number: RunNumber {
+      state.unblocked_sets.has((branch, number))
+        == (state.sets.has((branch, number)) and not is_blocked(state, RunId { branch, number }))
+    }
 }
 
 // How many higher-numbered runs of the same branch have a set and aren't blocked. The store counts
