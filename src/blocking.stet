@@ -16,10 +16,20 @@ pub fn withdraw(edit state: State, run: RunId, withdrawal: Withdrawal) {
   claim changes_only_blocks(old state, state)
   claim if terms.has_true_blocks(old state) { terms.has_true_blocks(state) }
 
+  // It never makes a file expire sooner.
+  claim every label: Label, now: Moment {
+    if terms.is_due(state, label, now) { terms.is_due(old state, label, now) }
+  }
+
   state.check_declared(run)
   proof true_blocks_are_settled(state)
   state.withdrawals.put(run, withdrawal)
   spread(edit state, [run])
+  prove every other: RunId {
+    terms.newer_sets(state, other) <= terms.newer_sets(old state, other)
+  } by {
+    has_no_more_newer_sets(old state, state, other)
+  }
 }
 
 pub fn reinstate(edit state: State, run: RunId) {
