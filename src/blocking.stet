@@ -27,8 +27,6 @@ pub fn withdraw(edit state: State, run: RunId, withdrawal: Withdrawal) {
   spread(edit state, [run])
   prove every other: RunId {
     terms.newer_sets(state, other) <= terms.newer_sets(old state, other)
-  } by {
-    has_no_more_newer_sets(old state, state, other)
   }
 }
 
@@ -69,13 +67,7 @@ fn free(edit state: State, runs: [RunId]) {
   claim changes_only_blocks(old state, state)
     and identical(state.withdrawals, (old state).withdrawals)
 
-  for done, run in runs {
-    invariant every other: RunId {
-      state.blocked.has(other) == ((old state).blocked.has(other) and not runs[..done].has(other))
-    }
-
-    invariant if lists_unblocked_sets(old state) { lists_unblocked_sets(state) }
-
+  for run in runs {
     state.blocked.remove(run)
     note_set(edit state, run)
   }

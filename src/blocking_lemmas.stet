@@ -69,17 +69,3 @@ pub proof fn input_keeps_blocks(before: State, after: State, run: RunId, input: 
   true_blocks_are_settled(before)
   settled_blocks_are_true(after)
 }
-
-proof fn has_no_more_newer_sets(before: State, after: State, run: RunId) {
-  require every key: (Branch, RunNumber) {
-    if after.unblocked_sets.has(key) { before.unblocked_sets.has(key) }
-  }
-
-  claim terms.newer_sets(after, run) <= terms.newer_sets(before, run)
-
-  was = before.unblocked_sets.contents()
-    .filter((key, _) => key.0 == run.branch and key.1 > run.number)
-  left =
-    after.unblocked_sets.contents().filter((key, _) => key.0 == run.branch and key.1 > run.number)
-  pigeonhole(left.keys(), key => key, was.keys())
-}

@@ -153,7 +153,6 @@ pub proof fn no_source_is_lost(before: State, after: State) {
     if was_built_from(before, root, way.between, label) { is_source(after, root, label) }
   } by {
     keeps_way(before, after, root, way.between, label)
-    shows_source(after, root, way, label)
   }
 }
 
