@@ -63,6 +63,21 @@ with server(SWEEP_EVERY="36500d"):
     with timed("a run that isn't pinned takes it"):
         call("builder", "POST", f"{declare('installer', 2)}/inputs", bundled, 201)
 
+    bad, installer = f"/branches/{longest('main')}/runs/1", declare("installer", 4)
+    with timed("list a source's dependents"):
+        assert len(call("developer", "GET", f"{bad}/dependents")["items"]) == 4
+    with timed("withdraw it"):
+        withdrawn = call("manager", "PUT", f"{bad}/withdrawal", {"reason": "bad"}, 201)["run"]
+    for what, request in {
+        "read the blocked bundle": ("developer", "GET", bundle),
+        "pin it again": ("manager", "PUT", f"{bundle}/pin", {}),
+        "refuse it as an input": ("builder", "POST", f"{installer}/inputs", bundled, 409),
+    }.items():
+        with timed(what):
+            assert call(*request)["blocked_by"] == [withdrawn]
+    with timed("reinstate the source"):
+        call("manager", "DELETE", f"{bad}/withdrawal", status=204)
+
     fix = declare("fix", 1)
     unrelated = upload(fix, "app")
     call("manager", "PUT", "/rules/*", {"keep_seconds": 1}, 201)
