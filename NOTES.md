@@ -71,7 +71,8 @@
   applies to the artifacts that are already there.
 - An artifact that's due can still be downloaded, used or pinned until a sweep expires it.
 - When the disk or memory is full, builds get 507. Sweeps, pins, rules, withdrawing and reinstating
-  still work, from the store's small reserve.
+  still work, from the store's small reserve. With about 80% of its memory limit in use, the server
+  won't start, since it can't work out which runs are blocked.
 - Pinning a pinned run again replaces the pin's note, name, time and `allow_missing`, which is
   `false` if it's left out.
 - A run has to require at least one file. It may have 1,000 jobs and 5,000 required files, 1,000

@@ -30,7 +30,11 @@ store's own upkeep may change it meanwhile, and the copy's records wouldn't matc
 To restore, start the server with `DATA` naming a copy of the backup, and never mix files from two
 backups. Whatever was saved since is lost, including pins, and a sweep may run as soon as it starts. The
 tokens aren't in `DATA`, so keep those too. Take a backup before an upgrade, since an older build may
-refuse newer data, such as a pin that has `allow_missing`.
+refuse newer data, such as a withdrawal.
+
+Builds are refused once the records take 75% of the memory limit (`STET_MEMORY`, or else the machine's),
+and from about 80% the server won't start. So if it's nearly full, raise the limit before an upgrade.
+Tracking dependents and blocks added up to 15% in the measurements below.
 
 ## An example
 
@@ -80,28 +84,41 @@ is `ATTEMPT/files/NAME`. Send a slash in a branch or a pattern as `%2F`.
 | Builder | `POST RUN/inputs` | Records that the run is built from the artifact with this `label`. Send it before downloading that |
 | Builder | `PUT FILE?kind=` | Uploads a `package`, a `report` or a `log`. It needn't be a required one |
 | Builder | `PUT ATTEMPT` | Reports an `outcome`: `running`, `passed` or `failed` |
-| Anyone with a token | `GET /branches/BRANCH/latest`, `GET RUN/set` | The latest passing set, or one run's |
+| Anyone with a token | `GET /branches/BRANCH/latest`, `GET RUN/set` | The latest passing set that isn't blocked, or one run's |
 | Anyone with a token | `GET FILE` | Downloads it |
 | Anyone with a token | `GET FILE/why` | Says whether it's `kept`, `due` for the next sweep or `expired`, with every reason, and the `chain` of inputs from a pinned run |
-| Anyone with a token | `GET RUN` | Each job's highest attempt and status |
+| Anyone with a token | `GET RUN` | Each job's highest attempt and status, and the run's `blocked_by` |
 | Anyone with a token | `GET RUN/pin` | The run's `pin`, and what it lacks now: `missing_count`, and the first 100 in `missing` |
 | Anyone with a token | `GET /branches/BRANCH/runs`, `RUN/artifacts`, `RUN/inputs`, `/pins`, `/rules`, `/withdrawals` | Lists `items`, up to `?limit=`. If there's a `next`, pass it as `?from=` |
 | Anyone with a token | `GET RUN/dependents` | Lists, in the same way, every other run that was built from its artifacts, however indirectly, with `commit` and `is_pinned` |
 | Manager | `PUT RUN/pin`, `DELETE RUN/pin` | Pins the run, with an optional `note` and `allow_missing`, or unpins it |
-| Manager | `PUT RUN/withdrawal`, `DELETE RUN/withdrawal` | Withdraws the run, with a `reason`, or reinstates it |
+| Manager | `PUT RUN/withdrawal`, `DELETE RUN/withdrawal` | Withdraws the run, with a `reason` of 1 to 1,000 bytes, or reinstates it |
 | Manager | `PUT /rules/PATTERN`, `DELETE /rules/PATTERN` | Sets or removes the rule for a branch, or for a prefix such as `fix/*` or `*` |
 | Manager | `POST /sweep` | Sweeps now |
 | Anyone | `GET /healthz` | Says that it's up |
 
 A rule keeps all of a run's artifacts for `keep_seconds` after its last upload or result, and the
-files of the branch's newest `keep_sets` sets (1 by default) for good. Without a rule, nothing
-expires.
+files of the branch's newest `keep_sets` sets (1 by default) for good. Blocked sets don't count toward
+that number: a set, blocked or not, is kept while fewer than `keep_sets` newer ones are unblocked, which
+is an explanation's `newer_sets`. Without a rule, nothing expires.
 
 Pin a release as soon as it's declared. A pin gets 409 `already_expired` if something that the run made
 or was built from has expired, and from then on so does a new input that was built from something that
 has. Both replies have a `missing_count`, and the first 100 labels in `missing`. Rebuild that input, or
 pin the run with `allow_missing` to go on without them. Only a run's own pin checks its inputs, so read
 `GET RUN/pin` before you ship.
+
+If a build turns out to be bad, see who used it, and withdraw it:
+
+    dev $run/dependents
+    manager -X PUT $run/withdrawal --json '{"reason": "leaks a key"}'
+
+It's then blocked, and so is every run that was built from it, however indirectly, until it's reinstated.
+Latest goes back to the highest-numbered set that isn't blocked, and `skipped_sets` says how many it
+passed over. That's 404 if there's none, and 410 if that set has expired. A new input from a blocked run
+gets 409 `blocked`. That reply, `GET RUN`, a set and a pin's reply have `blocked_by`, the first 100
+withdrawn runs that block the run, and a branch's list of runs has `is_blocked`. A blocked run can still
+be built and pinned, and its set and files can be fetched by their own addresses.
 
 A builder can safely repeat any request, and gets 200 in place of 201. One that contradicts what's
 saved gets 409, and whatever has expired gets 410. To rerun jobs that had passed, first report each
@@ -115,24 +132,32 @@ These hold for every route and job:
 - While a run's own pin has `allow_missing: false`, it takes no new input that was built from anything
   that has expired, however indirectly.
 - An artifact expires only under the rule that wins for its branch, once its run has been idle for
-  that rule's `keep_seconds`, and never while it's in one of the newest `keep_sets` sets. The record
-  of the expiry has that rule and the true times.
+  that rule's `keep_seconds`, and never while it's in a set that has fewer than `keep_sets` newer
+  unblocked ones. The record of the expiry has that rule and the true times.
 - A run's last activity is as late as each of its uploads and results, and never goes back, even if
   the clock does. So no file expires less than `keep_seconds` after its own upload.
 - A run has a set as soon as each job's highest attempt has passed and has its outputs, and no sooner.
   It has exactly one file for each required name and platform, all from those attempts of that one
   run, and no others.
-- A new input is a stored artifact, and is recorded for a declared run.
+- A new input is a stored artifact of a run that isn't blocked, and is recorded for a declared run.
+- The runs that count as blocked are exactly those that are withdrawn, or were built from a withdrawn
+  run, however indirectly.
 - A run's plan, its set, its recorded inputs and an attempt's result are never changed or removed.
   Nor is an artifact's record, except to mark it expired.
 
 These are proved of the functions that decide them. That the routes pass those what was asked, and
 send back their answers, is only tested.
-- The latest run is the branch's highest-numbered one that has a set. Since sets are never removed,
-  an older run never displaces it.
+- The latest run is the branch's highest-numbered one that has a set and isn't blocked. Since sets are
+  never removed, an older run displaces it only if it becomes blocked. `skipped_sets` is only tested.
+- Any declared run can be withdrawn, and any withdrawn one reinstated. Neither changes a run's idle time,
+  a pin or another withdrawal. Withdrawing never makes a file due at a time when it wouldn't have been.
+- A run's dependents are exactly the other runs that were built from it, and its blockers are exactly
+  the withdrawn runs that block it, in order. Paging the first, and cutting the second to 100, are only
+  tested.
 - A plan that passes its checks, a planned job's new file or result, and a stored input are accepted
-  and saved, unless they contradict what's there, or the run's own pin rules the input out as above. The
-  checks on a plan are only tested, except that a plan which passes requires no name twice for a platform.
+  and saved, unless they contradict what's there, or the input is from a blocked run, or the run's own
+  pin rules it out as above. The checks on a plan are only tested, except that a plan which passes
+  requires no name twice for a platform.
 - An artifact is due exactly when no pin or rule keeps it, and a sweep's batch expires each of its
   candidates that's due. That the sweep looks at every artifact is only tested.
 - An explanation has the right status and rule. Each of its reasons is true, details and all, and
@@ -144,7 +169,7 @@ send back their answers, is only tested.
 - The check of an input finds every expired artifact that the input was built from, and no other. That
   a reply counts what was found and lists the first 100 is only tested, for a pin too.
 
-The claims on expiry and explanations are stated in src/terms.stet, apart from the code that they
+The claims on expiry, blocking and explanations are stated in src/terms.stet, apart from the code that they
 judge. The proofs stop here:
 - They take the store's word for its tables, and for deleting a file only once no row holds it.
 - They're about calls that return, so they don't rule out a panic or a time limit. A change that meets
@@ -152,19 +177,22 @@ judge. The proofs stop here:
 - Time is the machine's clock. One that jumps ahead makes artifacts due early.
 - That no passing run lacks a set, and that no file expires too soon after its own upload, are proved
   from an empty store on. Nothing checks them of data that some other program wrote.
+- Which runs and sets are blocked isn't saved, but is worked out at each start. That's proved to give the
+  right answer for any data. That the server does it before it takes requests is only tested.
 
 ## What's only checked at run time, or tested
 
 Every change is checked before it's saved: only a builder records builds, and only a manager changes
-pins and rules. It's also checked that what expires is due, but that check asks the same function as the
+pins, rules and withdrawals. It's also checked that what expires is due, but that check asks the same function as the
 sweep, so it's the proofs above that would find a mistake there.
 
 The rest is tested: the other replies, the schedule of sweeps, that a download has the bytes that were
 uploaded, and that only the right tokens work and none is sent, logged or saved. The tests compare the
-server with a plain model on random histories, which have several plans, reruns, pins, changing rules,
-crashes, a full disk and a clock that goes both ways. They race pins, inputs, uploads and rules against sweeps, and
-crash the server or fail its disk during uploads and sweeps. test/ runs the built server, including on a
-backup, and on data from before pins remembered `allow_missing`.
+server with a plain model on random histories, which have several plans, reruns, pins, withdrawals,
+changing rules, crashes, a full disk and a clock that goes both ways. They race pins, inputs, uploads,
+rules and withdrawals against sweeps, and inputs and results against withdrawals. They crash the server
+or fail its disk during uploads, sweeps, withdrawing and reinstating. test/ runs the built server,
+including on a backup, and on data from before withdrawals, and before pins remembered `allow_missing`.
 
 slow/scale.py measures it with 50,000 runs, each built from the one before, and the last one pinned.
 On four cores that took 200 MB of memory, 0.2 s to explain an artifact, and 11 s to sweep 50,000. Each
@@ -176,3 +204,9 @@ explanation in progress holds its own copy of those inputs, so leave memory for 
 about 2 s there to save a pin, to read one, or to check a pinned run's input that was built from them
 all. Each such input is checked afresh, and other writes wait for that, as they do for a pin. Nothing is
 followed for an input if its run isn't pinned, or its pin has `allow_missing: true`.
+
+slow/withdrawals.py withdraws a run in a cycle of 50,000. That took 0.4 s, and reinstating it up to 1.2 s,
+while other writes waited. Each page of its dependents took 0.2 s, and so did a blocked run's `blocked_by`,
+since both are followed afresh. With the 200,000 inputs above, `blocked_by` took 0.8 s. Whether a run is
+blocked is only a lookup, so 50,000 withdrawals didn't slow another branch's latest or inputs, and a sweep
+follows none of them.
