@@ -1,8 +1,10 @@
 # Notes
 
 ## Open questions about the spec
-- **Should declaring a run show `blocked_by`?** It's taken not to. `GET RUN` has it, but the reply to
-  `PUT RUN`, which is otherwise the same, doesn't, even for a repeat.
+- **Is a run built from a file that it copies?** The ticket for copies doesn't say. It's taken to be, so
+  the source becomes one of the run's inputs, and rules 4, 8 and 9 cover it. Otherwise a withdrawn
+  package could still be another branch's latest. The price is that a copy can get 409 as an input can,
+  and that pinning a run whose copy's source has already expired takes `allow_missing`.
 
 ## Rules that must always hold
 1. A set comes from one run, and has exactly one file for each required name and platform.
@@ -13,15 +15,17 @@
    even in the change that protects it.
 5. A file expires only when its branch's rule says so, and I can always find out why it was kept or
    expired.
-6. What I download is what was uploaded. A file, a result or a set never changes once it's saved.
-7. Only build machines record builds, and only release managers pin, withdraw or reinstate runs, or
-   change the rules.
+6. What I download is what was uploaded, and a copy has exactly its source's bytes for as long as the
+   copy is kept. A file, a result or a set never changes once it's saved.
+7. Only build machines record builds or copy files, and only release managers pin, withdraw or reinstate
+   runs, or change the rules.
 8. A pinned run never takes a new input whose sources have already expired, unless a manager allowed
    that. This holds even when the input races a sweep.
 9. Latest is never a blocked set, and no run takes a new input from a blocked run, even when that races
    the withdrawal. A run is blocked while it's withdrawn, or was built from any artifact of a withdrawn
    run, however indirectly, and even if that has expired.
 10. Withdrawing a run never makes any file expire sooner.
+11. A refused copy saves nothing.
 
 ## Other rules
 - A run's number, which the CI system gives it, is all that makes it newer than another. A CI system
@@ -42,6 +46,7 @@
   `already_expired` comes after.
 - Withdrawing a withdrawn run again replaces the withdrawal's reason, name and time. Reinstating it
   leaves no record of it, and the run stays blocked if it was built from another withdrawn run.
+- `GET RUN` has `blocked_by`, but the reply to `PUT RUN` doesn't, even for a repeat.
 - A run is never its own dependent, even in a cycle.
 - "Built from" is recorded for a run, and not for each file. So a file counts as built from all of its
   run's inputs, even those recorded after it was uploaded.
@@ -63,9 +68,19 @@
   covers only those that were used.
 - An artifact that has expired can't become an input, or be uploaded again under the same label.
   Repeating an input that was already recorded gets 200, even if it has expired since.
-- Only a new upload or result restarts a run's idle time. A repeat, an input, a download,
-  withdrawing or reinstating doesn't.
-- An upload starts its attempt. A result may come before the attempt's files, and logs may follow it.
+- A copy is an artifact of its own run, under its own branch's rule, and counts as uploaded when it was
+  copied. It and its source each outlast the other's expiry.
+- A copy's answers come in this order: 404 for an unknown run, job or source. Then, if the file is
+  already there, 410 if it has expired, 200 if it has the source's bytes and kind, and otherwise 409
+  `artifact_differs`. Then 410 for an expired source, and last an input's 409 `blocked` and
+  `already_expired`.
+- A new copy from another run records its source as an input. A copy within one run, or one that gets
+  200, records none. So those are never refused as an input would be, and nor is a copy of a file that's
+  already one of the run's inputs.
+- Only a new upload, copy or result restarts a run's idle time. A repeat, an input, a download, being
+  copied from, withdrawing or reinstating doesn't.
+- An upload or a copy starts its attempt. A result may come before the attempt's files, and logs may
+  follow it.
 - If a job's output expires before its run has a set, that job has to be run again.
 - A branch's own rule wins over any prefix, and a longer prefix over a shorter one. A changed rule
   applies to the artifacts that are already there.
@@ -76,7 +91,8 @@
 - Pinning a pinned run again replaces the pin's note, name, time and `allow_missing`, which is
   `false` if it's left out.
 - A run has to require at least one file. It may have 1,000 jobs and 5,000 required files, 1,000
-  attempts at each job, and 100,000 stored files in all. A file may be 4 GiB.
+  attempts at each job, and 100,000 stored files in all, counting the copies that it has, and not those
+  that other runs made of its files. A file may be 4 GiB.
 - Names are case-sensitive, and up to 255 bytes. A branch has no spaces or stars, and a job, a
   platform or a file has no slashes or backslashes. A plan can't use a name such as `..` or `..;x`,
   which a URL can't carry.
