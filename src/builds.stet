@@ -88,10 +88,7 @@ pub fn add_artifact(edit state: State, label: Label, kind: Kind, file: File, now
   }
 
   check_job(state, label.job_id())
-  if state.artifacts.get(label) is some(earlier) {
-    if earlier.file().sha256 == file.sha256 and earlier.kind == kind { return :repeat }
-    fail error.conflict("This attempt has another file by that name.", code: "artifact_differs")
-  }
+  if is_already_stored(state, label, kind, file.sha256) { return :repeat }
 
   artifact = Artifact {
     kind,
@@ -106,6 +103,23 @@ pub fn add_artifact(edit state: State, label: Label, kind: Kind, file: File, now
   if not state.attempts.has(attempt) { state.attempts.insert(attempt, :running) }
   note_progress(edit state, label.job_id(), label.attempt, now)
   :first
+}
+
+// Fails if the label is taken by another file, or by one that has expired.
+fn is_already_stored(state: State, label: Label, kind: Kind, sha256: Str) -> Bool {
+  earlier = state.artifacts.get(label) else return false
+  if earlier.file().sha256 == sha256 and earlier.kind == kind { return true }
+  fail error.conflict("This attempt has another file by that name.", code: "artifact_differs")
+}
+
+// The two rows share one file, which the store keeps for as long as either holds it.
+pub fn copy_artifact(edit state: State, label: Label, from: Label, now: Moment) -> News {
+  check_job(state, label.job_id())
+  source = state.artifact_at(from)
+
+  // The source's record outlives its file, so a repeat is known even after that has expired.
+  if is_already_stored(state, label, source.kind, source.sha256) { return :repeat }
+  add_artifact(edit state, label, source.kind, source.file(), now)
 }
 
 // A result may arrive before the attempt's files do.

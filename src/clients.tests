@@ -47,6 +47,11 @@ pub fn put_file(path: Str, contents: Str, kind: Str = "package") -> Reply {
   builder().call_with_bytes("PUT", "{path}?kind={kind}", contents)
 }
 
+// `label` is the source's, as JSON.
+pub fn copy_file(path: Str, label: Str, by: TestClient = builder()) -> Reply {
+  by.put("{path}/copy", "\{\"from\":{label}}")
+}
+
 pub fn finish(attempt: Str, outcome: Str) -> Reply {
   builder().put(attempt, json.object().put("outcome", outcome).finish())
 }

@@ -4,8 +4,8 @@ import server/access_test { Customer }
 import server/request_search
 import server/scenarios { Reply, day, move_clock }
 import ./clients {
-  add_input, app_label, app_path, attempt_path, builder, declare_run, developer, finish, manager,
-  pass_run, pin_run, put_file, run_sweep, set_rule, two_platforms, why, with_server,
+  add_input, app_label, app_path, attempt_path, builder, copy_file, declare_run, developer, finish,
+  manager, pass_run, pin_run, put_file, run_sweep, set_rule, two_platforms, why, with_server,
 }
 
 with scenarios
@@ -158,6 +158,7 @@ fn set_up_team(branch: Str) -> Customer {
     attempt = "{run}/jobs/build/{platform}/attempts/1"
     saved = put_file("{attempt}/files/app", "contents")
     expect builder().post("{run}/inputs", saved.json_at("label")).status() == 201
+    expect copy_file("{attempt}/files/app.old", saved.json_at("label")).status() == 201
     expect finish(attempt, "passed").status() == 201
     for path in ["{attempt}/files/app", "{attempt}/files/app/why"] {
       expect developer().get(path).status() == 200

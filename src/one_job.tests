@@ -1,7 +1,7 @@
 // Runs on any branch, for scenes. Each has one job, with the output "app".
 import json
 import server/scenarios { Reply }
-import ./clients { builder, developer, finish, manager, put_file }
+import ./clients { builder, copy_file, developer, finish, manager, put_file }
 
 const plan = `{"commit":"abc","jobs":[{"name":"build","platform":"linux","outputs":["app"]}]}`
 
@@ -34,6 +34,8 @@ pub fn Run.reinstate(self) -> Reply { manager().delete("{@path()}/withdrawal") }
 pub fn Run.take_app_of(self, maker: Run) -> Reply {
   builder().post("{@path()}/inputs", maker.app_label())
 }
+
+pub fn Run.copy_app_of(self, maker: Run) -> Reply { copy_file(@app(), maker.app_label()) }
 
 pub fn Run.declare(self) { expect builder().put(@path(), plan).status() == 201 }
 

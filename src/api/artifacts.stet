@@ -1,6 +1,7 @@
-// The routes for uploading and downloading artifacts.
+// The routes for uploading, copying and downloading artifacts.
+import json { Json }
 import server/attachments
-import server/http { Request, SignedIn, WithSlashes }
+import server/http { Request, Response, SignedIn, WithSlashes }
 import server/rules
 import server/verbs { Verbs }
 import ../access { Builder }
@@ -20,6 +21,12 @@ pub fn add_routes(edit router: http.Router<Text>) {
       upload,
     )
   })
+
+  // allow(mass-assignment): a Label only names an artifact, and the sender gives all of it.
+  router.write(
+    "PUT /branches/:branch*/runs/:run/jobs/:job*/:platform*/attempts/:attempt/files/:name*/copy",
+    copy_file,
+  )
 
   router.stream(
     "GET /branches/:branch*/runs/:run/jobs/:job*/:platform*/attempts/:attempt/files/:name*",
@@ -62,6 +69,26 @@ fn upload(
       http.json_of(news.status, views.artifact(state, label))
     },
   )
+}
+
+data CopyRequest is Json { from: Label }
+
+fn copy_file(
+  by: Builder,
+  request: Request,
+  branch: WithSlashes,
+  run: RunNumber,
+  job: WithSlashes,
+  platform: WithSlashes,
+  attempt: AttemptNumber,
+  name: WithSlashes,
+  sent: CopyRequest,
+) -> Response {
+  label = paths.job(branch, run, job, platform).label(attempt, paths.name(name))
+  database.write(request, by.caller, (state, tx) => {
+    news = builds.copy_artifact(edit state, label, sent.from, tx.now)
+    http.json_of(news.status, views.artifact(state, label))
+  })
 }
 
 fn download(
