@@ -119,7 +119,11 @@ pub fn copy_artifact(edit state: State, label: Label, from: Label, now: Moment) 
 
   // The source's record outlives its file, so a repeat is known even after that has expired.
   if is_already_stored(state, label, source.kind, source.sha256) { return :repeat }
-  add_artifact(edit state, label, source.kind, source.file(), now)
+  file = source.file()
+
+  // A run is built from what it copies, so pins and withdrawals have to follow the copy too.
+  if from.run != label.run { _ = add_input(edit state, label.run, from, now) }
+  add_artifact(edit state, label, source.kind, file, now)
 }
 
 // A result may arrive before the attempt's files do.

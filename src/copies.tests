@@ -1,13 +1,16 @@
 import server/scenarios {
   becomes_true, count_files_containing, day, move_clock, power_loss, start, wait,
 }
-import ./clients { copy_file, developer, put_file, run_sweep, set_rule, why, with_server }
-import ./one_job { Run }
+import ./clients {
+  copy_file, developer, finish, put_file, run_sweep, set_rule, why, with_full_disk, with_server,
+}
+import ./one_job { Run, blocked_by, latest_of, listed_runs }
 
 with scenarios
 
 const nightly = Run("nightly", 1)
 const stable = Run("stable", 1)
+const core = Run("core", 1)
 
 fn upload_nightly() {
   for run in [nightly, stable] { run.declare() }
@@ -77,5 +80,111 @@ test "an unknown source gets 404 whatever is there, and a file can be copied ont
     expect run_sweep() == 1
     expect nightly.copy_app_of(stable).status() == 404
     expect nightly.copy_app_of(nightly).status() == 410
+  })
+}
+
+// All that a copy into this run could change.
+fn records_of(run: Run) -> List<Text> {
+  ["", "/artifacts", "/inputs"].map(part => developer().get(run.path() + part).body)
+}
+
+fn input_count(run: Run) -> Int { developer().get("{run.path()}/inputs").int_at("items.size") }
+
+test "a pin protects what its run copied, and what that was built from" {
+  with_server(() => {
+    set_rule("*", days: 1, sets: 0)
+    core.pass()
+    nightly.pass(built_from: [core])
+    stable.declare()
+    expect stable.copy_app_of(nightly).status() == 201 and stable.pin(`{}`).status() == 201
+    expect developer().get("{stable.path()}/inputs").json_at("items.0.label") == nightly.app_label()
+    move_clock(day * 2)
+    expect run_sweep() == 0
+    expect [core, nightly].all(run => why(run.app()) == "kept: built_into_pin")
+  })
+}
+
+test "withdrawing a run blocks those that copied its files" {
+  with_server(() => {
+    upload_nightly()
+    expect stable.copy_app_of(nightly).status() == 201
+    expect finish(stable.attempt(), "passed").status() == 201
+    expect listed_runs(nightly.dependents()) == [stable]
+    expect nightly.withdraw().status() == 201
+    expect stable.blockers() == [nightly] and latest_of("stable").status() == 404
+
+    // Neither of these is a new input.
+    expect stable.copy_app_of(nightly).status() == 200
+    expect copy_file("{stable.app()}.old", nightly.app_label()).status() == 201
+    expect nightly.reinstate().status() == 204 and latest_of("stable").status() == 200
+  })
+}
+
+test "a blocked run's file can't be copied into another run" {
+  with_server(() => {
+    core.pass()
+    nightly.pass(built_from: [core])
+    stable.declare()
+    expect finish(stable.attempt(), "passed").status() == 201
+    bad = each(core, nightly)
+    expect bad.withdraw().status() == 201
+    before = records_of(stable)
+    refused = stable.copy_app_of(nightly)
+    expect refused.status() == 409 and refused.text_at("error") == "blocked"
+    expect blocked_by(refused) == [bad] and records_of(stable) == before
+
+    set_rule("nightly", days: 1, sets: 0)
+    move_clock(day * 2)
+    expect run_sweep() == 1 and stable.copy_app_of(nightly).status() == 410
+  })
+}
+
+test "a pinned run can't copy a file whose sources have expired, unless a manager allows it" {
+  with_server(() => {
+    core.pass()
+    nightly.pass(built_from: [core])
+    set_rule("core", days: 1, sets: 0)
+    move_clock(day * 2)
+    stable.declare()
+    expect run_sweep() == 1 and stable.pin(`{}`).status() == 201
+    before = records_of(stable)
+    refused = stable.copy_app_of(nightly)
+    expect refused.status() == 409 and refused.text_at("error") == "already_expired"
+    expect refused.json_at("missing.0") == core.app_label() and records_of(stable) == before
+    expect stable.pin(`{"allow_missing":true}`).status() == 200
+    expect stable.copy_app_of(nightly).status() == 201
+  })
+}
+
+test "a run whose copy has outlasted its source is pinned only with allow_missing" {
+  with_server(() => {
+    upload_nightly()
+    expect stable.copy_app_of(nightly).status() == 201
+    set_rule("nightly", days: 1, sets: 0)
+    move_clock(day * 2)
+    expect run_sweep() == 1 and stable.pin(`{}`).text_at("error") == "already_expired"
+    expect stable.pin(`{"allow_missing":true}`).status() == 201
+  })
+}
+
+test "a copy within a run, a repeat and a refused copy record no input" {
+  with_server(() => {
+    upload_nightly()
+    (contents, status) = each(("the bytes", 200), ("others", 409))
+    expect put_file(stable.app(), contents).status() == 201
+    expect stable.copy_app_of(nightly).status() == status and input_count(stable) == 0
+
+    expect nightly.withdraw().status() == 201
+    expect copy_file("{nightly.app()}.old", nightly.app_label()).status() == 201
+    expect input_count(nightly) == 0
+  })
+}
+
+test "on a full disk, a copy is refused as an upload is, and saves nothing" {
+  with_server(() => {
+    upload_nightly()
+    before = records_of(stable)
+    with_full_disk(() => { expect stable.copy_app_of(nightly).status() == 507 })
+    expect records_of(stable) == before and stable.copy_app_of(nightly).status() == 201
   })
 }

@@ -8,7 +8,9 @@ import ../access { Builder }
 import ../builds
 import ../labels { AttemptNumber, Label, Name, RunNumber }
 import ../state { database, Kind }
+import ./inputs
 import ./paths
+import ./tracing
 import ./views
 
 const max_artifact_bytes = 4 << 30
@@ -22,11 +24,13 @@ pub fn add_routes(edit router: http.Router<Text>) {
     )
   })
 
-  // allow(mass-assignment): a Label only names an artifact, and the sender gives all of it.
-  router.write(
-    "PUT /branches/:branch*/runs/:run/jobs/:job*/:platform*/attempts/:attempt/files/:name*/copy",
-    copy_file,
-  )
+  router.with(tracing.options, group => {
+    // allow(mass-assignment): a Label only names an artifact, and the sender gives all of it.
+    group.write(
+      "PUT /branches/:branch*/runs/:run/jobs/:job*/:platform*/attempts/:attempt/files/:name*/copy",
+      copy_file,
+    )
+  })
 
   router.stream(
     "GET /branches/:branch*/runs/:run/jobs/:job*/:platform*/attempts/:attempt/files/:name*",
@@ -86,7 +90,15 @@ fn copy_file(
 ) -> Response {
   label = paths.job(branch, run, job, platform).label(attempt, paths.name(name))
   database.write(request, by.caller, (state, tx) => {
-    news = builds.copy_artifact(edit state, label, sent.from, tx.now)
+    news = builds.copy_artifact(
+      edit state,
+      label,
+      sent.from,
+      tx.now,
+    ) catch builds.InputRefusal(why) {
+      return inputs.refuse(state, sent.from, why)
+    }
+
     http.json_of(news.status, views.artifact(state, label))
   })
 }

@@ -39,7 +39,7 @@ fn add(
 
 data Blocked is Json { error: Text, message: Text, blocked_by: List<RunId> }
 
-fn refuse(state: State, input: Label, why: builds.InputRefusal) -> Response {
+pub fn refuse(state: State, input: Label, why: builds.InputRefusal) -> Response {
   match why {
     :blocked => http.json(409, json.encode(Blocked {
       error: "blocked",
