@@ -126,6 +126,15 @@ pub fn copy_artifact(edit state: State, label: Label, from: Label, now: Moment) 
   add_artifact(edit state, label, source.kind, file, now)
 }
 
+const max_stored_files_per_run = 100_000
+
+// Fails if the change in progress has left the run with too many files.
+pub fn check_file_count(state: State, run: RunId) {
+  if state.artifacts.count_by(it => it.stored, run) > max_stored_files_per_run {
+    fail error.new(507, code: "too_many_files")
+  }
+}
+
 // A result may arrive before the attempt's files do.
 pub fn report(
   edit state: State,

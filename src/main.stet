@@ -41,8 +41,12 @@ fn add_routes(edit router: http.Router<Text>, sweep_every: Duration) {
 }
 
 const store_options = saved_state.Options {
-  // Only the disk limits the total size of the files.
-  files: attachments.Options { max_bytes_per_owner: system.no_limit },
+  // Only the disk limits the total size of the files. The store would count a copy against the run
+  // that uploaded its source, so builds.stet limits their number.
+  files: attachments.Options {
+    max_bytes_per_owner: system.no_limit,
+    max_files_per_owner: system.no_limit,
+  },
 
   // Unsaved rows count toward this, and one change may have to block every run.
   max_change_bytes: system.no_limit,

@@ -7,7 +7,7 @@ import server/verbs { Verbs }
 import ../access { Builder }
 import ../builds
 import ../labels { AttemptNumber, Label, Name, RunNumber }
-import ../state { database, Kind }
+import ../state { database, Kind, State }
 import ./inputs
 import ./paths
 import ./tracing
@@ -70,7 +70,7 @@ fn upload(
     },
     (state, tx, file) => {
       news = builds.add_artifact(edit state, label, query.kind, file, tx.now)
-      http.json_of(news.status, views.artifact(state, label))
+      accept(state, label, news)
     },
   )
 }
@@ -99,8 +99,14 @@ fn copy_file(
       return inputs.refuse(state, sent.from, why)
     }
 
-    http.json_of(news.status, views.artifact(state, label))
+    accept(state, label, news)
   })
+}
+
+// Ends an upload's or a copy's change, none of which is saved if this fails.
+fn accept(state: State, label: Label, news: builds.News) -> Response {
+  builds.check_file_count(state, label.run)
+  http.json_of(news.status, views.artifact(state, label))
 }
 
 fn download(
