@@ -1,3 +1,4 @@
+import tasks
 import server/scenarios {
   becomes_true, count_files_containing, day, move_clock, power_loss, start, wait,
 }
@@ -186,5 +187,79 @@ test "on a full disk, a copy is refused as an upload is, and saves nothing" {
     before = records_of(stable)
     with_full_disk(() => { expect stable.copy_app_of(nightly).status() == 507 })
     expect records_of(stable) == before and stable.copy_app_of(nightly).status() == 201
+  })
+}
+
+test "a copy that races its source's expiry either keeps the bytes, or saves nothing" {
+  with_server(() => {
+    upload_nightly()
+    set_rule("nightly", days: 1, sets: 0)
+    move_clock(day * 2)
+    before = records_of(stable)
+    (copied, expired) = simulate(
+      only: [],
+      () => tasks.all(() => stable.copy_app_of(nightly).status(), () => run_sweep()),
+    )
+
+    wait(1m)  // The store deletes a freed file by then.
+    expect expired == 1
+    if copied == 201 {
+      expect developer().get(stable.app()).body == "the bytes"
+    } else {
+      expect copied == 410 and records_of(stable) == before
+      expect count_files_containing("the bytes") == 0
+    }
+  })
+}
+
+test "a copy that races a withdrawal never makes the bad file latest" {
+  with_server(() => {
+    upload_nightly()
+    expect finish(stable.attempt(), "passed").status() == 201
+    (copied, withdrawn) = simulate(
+      only: [],
+      () => tasks.all(
+        () => stable.copy_app_of(nightly).status(),
+        () => nightly.withdraw().status(),
+      ),
+    )
+
+    expect withdrawn == 201 and latest_of("stable").status() == 404
+    expect (copied, developer().get(stable.app()).status()) is (201, 200) | (409, 404)
+  })
+}
+
+test "when a copy and an upload race for one label, the one that's told 201 is kept" {
+  with_server(() => {
+    upload_nightly()
+    (copied, uploaded) = simulate(
+      only: [],
+      () => tasks.all(
+        () => stable.copy_app_of(nightly).status(),
+        () => put_file(stable.app(), "others").status(),
+      ),
+    )
+
+    expect (copied, uploaded, input_count(stable)) is (201, 409, 1) | (409, 201, 0)
+    expect developer().get(stable.app()).body == if copied == 201 { "the bytes" } else { "others" }
+  })
+}
+
+test "whatever fails, a copy is saved whole or not at all, and then outlasts its source" {
+  set_time_limit(120s)
+  with_server(() => {
+    upload_nightly()
+    before = records_of(stable)
+    copied = simulate(() => stable.copy_app_of(nightly))
+    is_saved = developer().get(stable.app()).status() == 200
+    if copied.end is :status(201) { expect is_saved }
+    expect if is_saved { input_count(stable) == 1 } else { records_of(stable) == before }
+    expect stable.copy_app_of(nightly).status() == if is_saved { 200 } else { 201 }
+
+    set_rule("nightly", days: 1, sets: 0)
+    move_clock(day * 2)
+    expect run_sweep() == 1
+    wait(1h)
+    expect developer().get(stable.app()).body == "the bytes"
   })
 }
