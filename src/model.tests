@@ -4,7 +4,8 @@ import json { Json }
 import random
 import server/scenarios { Reply, day, kill, move_clock, start }
 import ./clients {
-  builder, developer, finish, manager, put_file, run_sweep, set_rule, with_full_disk, with_server,
+  builder, copy_file, developer, finish, manager, put_file, run_sweep, set_rule, with_full_disk,
+  with_server,
 }
 
 data Run is Json { branch: Text, number: Int }
@@ -13,6 +14,7 @@ data Plan is Json { commit: Text, jobs: List<Job> }
 data Attempt { run: Run, job: Text, platform: Text, number: Int }
 data File is Json { run: Run, job: Text, platform: Text, attempt: Int, name: Text }
 data Rule { pattern: Text, keep_seconds: Int, keep_sets: Int }
+data Contents { bytes: Text, kind: Text }
 data Pin { note: Text, allow_missing: Bool }
 
 const branches: List<Text> = ["main", "main2"]
@@ -52,6 +54,7 @@ type Model {
   today: Int = 0,
   plans: Map<Run, Plan> = Map(),
   files: List<File> = [],
+  contents: Map<File, Contents> = Map(),
   expired: Map<File, Rule> = Map(),  // with the rule that each went by
   outcomes: Map<Attempt, Text> = Map(),
   active_on: Map<Run, Int> = Map(),
@@ -251,17 +254,45 @@ fn Model.declare(edit self, run: Run, jobs: List<Job>) {
 }
 
 fn Model.upload(edit self, file: File) {
-  status = put_file(file.path(), file.path()).status()
-  if not @is_planned(file.made_by()) {
-    expect status == 404
-    return
-  }
+  sent = Contents { bytes: file.path(), kind: if file.name == "log" { "log" } else { "package" } }
+  expected = if @is_planned(file.made_by()) { @status_if_taken(file, sent) else 201 } else { 404 }
+  expect put_file(file.path(), sent.bytes, sent.kind).status() == expected
+  if expected == 201 { @save(file, sent) }
+}
 
-  expect status == if @expired.has(file) { 410 } else if @files.has(file) { 200 } else { 201 }
-  if status != 201 { return }
+fn Model.status_if_taken(self, file: File, sent: Contents) -> Int? {
+  held = try @contents.get(file)
+  if @expired.has(file) { 410 } else if held == sent { 200 } else { 409 }
+}
+
+fn Model.save(edit self, file: File, contents: Contents) {
   @files.push(file)
+  @contents[file] = contents
   if not @outcomes.has(file.made_by()) { @outcomes[file.made_by()] = "running" }
   @note_activity(file.run)
+}
+
+fn Model.copy_to(edit self, file: File, source: File) {
+  is_new_input = source.run != file.run and not @inputs.has((file.run, source))
+  expected = if not @is_planned(file.made_by()) or not @files.has(source) {
+    404
+  } else if @status_if_taken(file, @contents[source]) is some(status) {
+    status
+  } else if @expired.has(source) {
+    410
+  } else if is_new_input {
+    @status_of_input(file.run, source)
+  } else {
+    201
+  }
+
+  reply = copy_file(file.path(), json.encode(source))
+  expect reply.status() == expected
+  if expected == 409 and not @files.has(file) { @check_refused_input(reply, source) }
+  if expected != 201 { return }
+  expect reply.text_at("kind") == @contents[source].kind
+  if is_new_input { @inputs.push((file.run, source)) }
+  @save(file, @contents[source])
 }
 
 fn Model.report(edit self, attempt: Attempt, outcome: Str) {
@@ -293,9 +324,12 @@ fn Model.rerun(edit self, edit rng: random.Rng, run: Run) {
   }
 }
 
-fn Model.add_input(edit self, run: Run, file: File) {
-  gone = @sources_of([file.run]).keys().filter(source => @expired.has(source))
-  expected = if not @plans.has(run) or not @files.has(file) {
+fn Model.expired_sources(self, run: Run) -> List<File> {
+  @sources_of([run]).keys().filter(source => @expired.has(source))
+}
+
+fn Model.status_of_input(self, run: Run, file: File) -> Int {
+  if not @plans.has(run) or not @files.has(file) {
     404
   } else if @inputs.has((run, file)) {
     200
@@ -303,22 +337,26 @@ fn Model.add_input(edit self, run: Run, file: File) {
     410
   } else if @is_blocked(file.run) {
     409
-  } else if @pins.get(run)?.allow_missing == false and not gone.is_empty() {
+  } else if @pins.get(run)?.allow_missing == false and not @expired_sources(file.run).is_empty() {
     409
   } else {
     201
   }
+}
 
+fn Model.check_refused_input(self, reply: Reply, file: File) {
+  if @is_blocked(file.run) {
+    @check_blocked_by(reply, file.run)
+  } else {
+    check_missing(reply, @expired_sources(file.run))
+  }
+}
+
+fn Model.add_input(edit self, run: Run, file: File) {
+  expected = @status_of_input(run, file)
   reply = builder().post("{run.path()}/inputs", json.encode(file))
   expect reply.status() == expected
-  if expected == 409 {
-    if @is_blocked(file.run) {
-      @check_blocked_by(reply, file.run)
-    } else {
-      check_missing(reply, gone)
-    }
-  }
-
+  if expected == 409 { @check_refused_input(reply, file) }
   if expected == 201 { @inputs.push((run, file)) }
 }
 
@@ -471,6 +509,14 @@ fn Model.withdraw_or_reinstate(edit self, edit rng: random.Rng, run: Run) {
   }
 }
 
+// This too comes on top of a step's other work. It's mostly aimed at a planned job.
+fn Model.copy_something(edit self, edit rng: random.Rng, file: File) {
+  planned = pick(edit rng, @plans[file.run].jobs).attempt(file.run, file.attempt).file(file.name)
+  source = pick(edit rng, @files + [file])
+  target = pick(edit rng, [planned, planned, planned, file, pick(edit rng, @files + [file])])
+  @copy_to(target, source)
+}
+
 fn Model.take_step(edit self, edit rng: random.Rng) {
   run = Run { branch: pick(edit rng, branches), number: rng.below(runs_per_branch) }
   attempt = pick(edit rng, [linux, mac, lint]).attempt(run, 1 + rng.below(3))
@@ -503,6 +549,7 @@ fn Model.take_step(edit self, edit rng: random.Rng) {
   match rng.below(20) {
     0..=3 => @withdraw_or_reinstate(edit rng, run)
     4 => with_full_disk(() => @withdraw_or_reinstate(edit rng, run))
+    5..=8 => @copy_something(edit rng, file)
     else => {}
   }
 
@@ -519,7 +566,11 @@ test "the server agrees with a plain model" (seed: u64) with scenarios {
     model.check_explanations()
     for file in model.files {
       reply = developer().get(file.path())
-      expect if model.expired.has(file) { reply.status() == 410 } else { reply.body == file.path() }
+      expect if model.expired.has(file) {
+        reply.status() == 410
+      } else {
+        reply.body == model.contents[file].bytes
+      }
     }
   })
 }
