@@ -34,7 +34,7 @@ spec fn is_settled_but_for(state: State, pending: [RunId]) -> Bool {
     }
 }
 
-proof fn users_are_blocked(state: State) {
+pub proof fn users_are_blocked(state: State) {
   claim every user: RunId, input: Label {
     if state.inputs.has((user, input)) and terms.is_blocked(state, input.run) {
       terms.is_blocked(state, user)

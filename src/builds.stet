@@ -114,6 +114,45 @@ fn is_already_stored(state: State, label: Label, kind: Kind, sha256: Str) -> Boo
 
 // The two rows share one file, which the store keeps for as long as either holds it.
 pub fn copy_artifact(edit state: State, label: Label, from: Label, now: Moment) -> News {
+  spec is_new = not (old state).artifacts.has(label)
+  spec is_same = (old state).artifacts.row(from) is some(original)
+    and (old state).artifacts.row(label) is some(was)
+    and was.kind == original.kind
+    and was.contents is :stored(held)
+    and held.sha256 == original.sha256
+  spec may_use = from.run == label.run
+    or (old state).inputs.has((label.run, from))
+    or (not (old state).blocked.has(from.run)
+      and (not terms.must_be_whole(old state, label.run)
+        or terms.has_every_source(old state, from.run)))
+  claim succeeds
+    == (is_in_plan(old state, label.job_id())
+      and (is_same or (is_new and (old state).is_stored(from) and may_use)))
+  claim if succeeds { (result is :first) == is_new }
+  claim if fails or not is_new { identical(state, old state) }
+
+  // A new copy holds its source's very file.
+  claim if succeeds and is_new {
+    (old state).artifacts.row(from) is some(original)
+      and state.artifacts.row(label) is some(saved)
+      and saved.contents == original.contents
+      and saved.kind == original.kind
+      and saved.uploaded_at == now
+  }
+
+  claim state.artifacts.differs_only_at((old state).artifacts, label)
+  claim state.activity.differs_only_at((old state).activity, label.run)
+
+  // Copying is no way around a pin or a withdrawal.
+  claim if succeeds and is_new and from.run != label.run { state.inputs.has((label.run, from)) }
+  claim if succeeds and is_new and state.pins.has(label.run) {
+    not terms.is_unprotected(state, from)
+  }
+
+  claim if succeeds and is_new and terms.is_blocked(state, from.run) {
+    terms.is_blocked(state, label.run)
+  }
+
   check_job(state, label.job_id())
   source = state.artifact_at(from)
 
@@ -123,7 +162,10 @@ pub fn copy_artifact(edit state: State, label: Label, from: Label, now: Moment) 
 
   // A run is built from what it copies, so pins and withdrawals have to follow the copy too.
   if from.run != label.run { _ = add_input(edit state, label.run, from, now) }
-  add_artifact(edit state, label, source.kind, file, now)
+  news = add_artifact(edit state, label, source.kind, file, now)
+  proof lineage.sources_pass_on(state)
+  proof blocking.users_are_blocked(state)
+  news
 }
 
 const max_stored_files_per_run = 100_000
