@@ -27,9 +27,12 @@ def declare_pinned(branch, number):
     return run
 
 
+def file(run, name):
+    return f"{run}/jobs/{JOB['name']}/{JOB['platform']}/attempts/1/files/{longest(name)}"
+
+
 def upload(run, name):
-    attempt = f"{run}/jobs/{JOB['name']}/{JOB['platform']}/attempts/1"
-    return call("builder", "PUT", f"{attempt}/files/{longest(name)}?kind=package", b"", 201)
+    return call("builder", "PUT", f"{file(run, name)}?kind=package", b"", 201)
 
 
 def build_release(number):
@@ -72,11 +75,19 @@ with server(SWEEP_EVERY="36500d"):
         "read the blocked bundle": ("developer", "GET", bundle),
         "pin it again": ("manager", "PUT", f"{bundle}/pin", {}),
         "refuse it as an input": ("builder", "POST", f"{installer}/inputs", bundled, 409),
+        "refuse to copy it": ("builder", "PUT", f"{file(installer, 0)}/copy", {"from": bundled}, 409),
     }.items():
         with timed(what):
             assert call(*request)["blocked_by"] == [withdrawn]
     with timed("reinstate the source"):
         call("manager", "DELETE", f"{bad}/withdrawal", status=204)
+
+    # The copy is pinned only for now, and its own rule keeps it out of the sweeps below.
+    mirror = declare_pinned("mirror", 1)
+    with timed("a pinned run copies the bundle"):
+        call("builder", "PUT", f"{file(mirror, 0)}/copy", {"from": bundled}, 201)
+    call("manager", "DELETE", f"{mirror}/pin", status=204)
+    call("manager", "PUT", f"/rules/{longest('mirror')}", {"keep_seconds": 86_400}, 201)
 
     fix = declare("fix", 1)
     unrelated = upload(fix, "app")
@@ -108,9 +119,11 @@ with server(SWEEP_EVERY="36500d"):
     installer = declare_pinned("installer", 3)
     with timed("a pinned run refuses the bundle"):
         refused = call("builder", "POST", f"{installer}/inputs", bundled, 409)
+    with timed("it refuses to copy it too"):
+        uncopied = call("builder", "PUT", f"{file(installer, 0)}/copy", {"from": bundled}, 409)
     call("manager", "PUT", f"{installer}/pin", {"allow_missing": True})
     call("builder", "POST", f"{installer}/inputs", bundled, 201)
     with timed("read a pin that lacks them all"):
         shown = call("developer", "GET", f"{installer}/pin")
-    for reply in (refused, shown):
+    for reply in (refused, uncopied, shown):
         assert reply["missing_count"] == 200_000 and len(reply["missing"]) == 100

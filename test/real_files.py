@@ -1,6 +1,6 @@
 #!/usr/bin/env python3
 """A large file goes through real sockets and the disk, outlasts a kill, and is then swept away.
-A backup that was made as README.md says still has it.
+A backup that was made as README.md says still has it, and a copy of it there outlasts it.
 """
 import hashlib
 import os
@@ -53,5 +53,16 @@ with server(SWEEP_EVERY="1s"):
         assert time.monotonic() < deadline, "the file is still on the disk"
         time.sleep(0.2)
 
-with server(DATA="backup"):
+with server(DATA="backup", SWEEP_EVERY="36500d"):
     assert send("developer", "GET", app["url"]).read() == contents
+
+    # A copy outlasts its source, and a kill.
+    copy = app["url"].replace("release%2F1.0", "stable")
+    call("builder", "PUT", "/branches/stable/runs/1", PLAN, 201)
+    call("builder", "PUT", f"{copy}/copy", {"from": app["label"]}, 201)
+    call("manager", "PUT", "/rules/release%2F*", {"keep_seconds": 1, "keep_sets": 0}, 201)
+    assert call("manager", "POST", "/sweep") == {"expired": 1}
+    time.sleep(2)
+
+with server(DATA="backup"):
+    assert send("developer", "GET", copy).read() == contents
