@@ -60,7 +60,18 @@ The latest set has Linux's attempt 1 and the Mac's attempt 2, each with a `url` 
     dev $url/branches/main/latest
     dev $run/jobs/build/mac/attempts/2/files/app
 
-A release is built from one of those files, and pinned. That file then outlives main's rule.
+Stable ships the Mac's file just as it is. Copying it sends no bytes, and stores no more of them.
+
+    stable=$url/branches/stable/runs/1
+    ci -X PUT $stable --json '{"commit": "4f2a9c1", "jobs": [
+      {"name": "ship", "platform": "mac", "outputs": ["app"]}]}'
+    ci -X PUT $stable/jobs/ship/mac/attempts/1/files/app/copy --json '{"from": {
+      "run": {"branch": "main", "number": 7},
+      "job": "build", "platform": "mac", "attempt": 2, "name": "app"}}'
+    ci -X PUT $stable/jobs/ship/mac/attempts/1 --json '{"outcome": "passed"}'
+
+A release is built from Linux's file, and pinned. That file then outlives main's rule, and so does
+stable's copy of the other.
 
     release=$url/branches/release%2F1.0/runs/1
     ci -X PUT $release --json '{"commit": "4f2a9c1", "jobs": [
@@ -72,6 +83,7 @@ A release is built from one of those files, and pinned. That file then outlives 
     sleep 1; manager -X POST $url/sweep
     dev $run/jobs/build/linux/attempts/1/files/app/why    # kept
     dev $run/jobs/build/mac/attempts/2/files/app/why      # expired
+    dev $stable/jobs/ship/mac/attempts/1/files/app        # mac
 
 ## Routes
 
@@ -83,6 +95,7 @@ is `ATTEMPT/files/NAME`. Send a slash in a branch or a pattern as `%2F`.
 | Builder | `PUT RUN` | Declares the run's `commit` and `jobs`. Each job's `outputs` are required |
 | Builder | `POST RUN/inputs` | Records that the run is built from the artifact with this `label`. Send it before downloading that |
 | Builder | `PUT FILE?kind=` | Uploads a `package`, a `report` or a `log`. It needn't be a required one |
+| Builder | `PUT FILE/copy` | Gives FILE the bytes and kind of the artifact whose `label` is in `from`, and replies as an upload does |
 | Builder | `PUT ATTEMPT` | Reports an `outcome`: `running`, `passed` or `failed` |
 | Anyone with a token | `GET /branches/BRANCH/latest`, `GET RUN/set` | The latest passing set that isn't blocked, or one run's |
 | Anyone with a token | `GET FILE` | Downloads it |
@@ -97,7 +110,7 @@ is `ATTEMPT/files/NAME`. Send a slash in a branch or a pattern as `%2F`.
 | Manager | `POST /sweep` | Sweeps now |
 | Anyone | `GET /healthz` | Says that it's up |
 
-A rule keeps all of a run's artifacts for `keep_seconds` after its last upload or result, and the
+A rule keeps all of a run's artifacts for `keep_seconds` after its last upload, copy or result, and the
 files of the branch's newest `keep_sets` sets (1 by default) for good. Blocked sets don't count toward
 that number: a set, blocked or not, is kept while fewer than `keep_sets` newer ones are unblocked, which
 is an explanation's `newer_sets`. Without a rule, nothing expires.
@@ -119,6 +132,11 @@ passed over. That's 404 if there's none, and 410 if that set has expired. A new 
 gets 409 `blocked`. That reply, `GET RUN`, a set and a pin's reply have `blocked_by`, the first 100
 withdrawn runs that block the run, and a branch's list of runs has `is_blocked`. A blocked run can still
 be built and pinned, and its set and files can be fetched by their own addresses.
+
+A copy is an artifact of its own run, under its own branch's rule, and still downloads after its source
+has expired. A run is built from what it copies, so a new copy from another run also records the source
+as an input. Pinning the copy's run then protects the source, withdrawing the source's run blocks the
+copy's, and the copy gets 409 `blocked` or `already_expired` where that input would.
 
 A builder can safely repeat any request, and gets 200 in place of 201. One that contradicts what's
 saved gets 409, and whatever has expired gets 410. To rerun jobs that had passed, first report each
@@ -157,7 +175,14 @@ send back their answers, is only tested.
 - A plan that passes its checks, a planned job's new file or result, and a stored input are accepted
   and saved, unless they contradict what's there, or the input is from a blocked run, or the run's own
   pin rules it out as above. The checks on a plan are only tested, except that a plan which passes
-  requires no name twice for a platform.
+  requires no name twice for a platform. The routes then refuse an upload or a copy that takes a run past
+  100,000 stored files, which is only tested.
+- A new copy holds the same stored file as its source, with its kind and the time of the copy. It changes
+  no other artifact, and no other run's idle time. A refused or repeated copy changes nothing.
+- A copy into a planned job is accepted exactly when the file there already has the source's hash and
+  kind, or there's none and the source is stored and, if it's another run's, would be accepted as an
+  input. It's then one, so a pin on the copy's run protects it, and a block on its run blocks the copy's.
+  Which status a refusal gets is only tested.
 - An artifact is due exactly when no pin or rule keeps it, and a sweep's batch expires each of its
   candidates that's due. That the sweep looks at every artifact is only tested.
 - An explanation has the right status and rule. Each of its reasons is true, details and all, and
@@ -182,17 +207,18 @@ judge. The proofs stop here:
 
 ## What's only checked at run time, or tested
 
-Every change is checked before it's saved: only a builder records builds, and only a manager changes
-pins, rules and withdrawals. It's also checked that what expires is due, but that check asks the same function as the
-sweep, so it's the proofs above that would find a mistake there.
+Every change is checked before it's saved: only a builder records builds or copies files, and only a
+manager changes pins, rules and withdrawals. It's also checked that what expires is due, but that check
+asks the same function as the sweep, so it's the proofs above that would find a mistake there.
 
 The rest is tested: the other replies, the schedule of sweeps, that a download has the bytes that were
-uploaded, and that only the right tokens work and none is sent, logged or saved. The tests compare the
-server with a plain model on random histories, which have several plans, reruns, pins, withdrawals,
-changing rules, crashes, a full disk and a clock that goes both ways. They race pins, inputs, uploads,
-rules and withdrawals against sweeps, and inputs and results against withdrawals. They crash the server
-or fail its disk during uploads, sweeps, withdrawing and reinstating. test/ runs the built server,
-including on a backup, and on data from before withdrawals, and before pins remembered `allow_missing`.
+uploaded or copied, and that only the right tokens work and none is sent, logged or saved. The tests
+compare the server with a plain model on random histories, which have several plans, reruns, copies,
+pins, withdrawals, changing rules, crashes, a full disk and a clock that goes both ways. They race pins,
+inputs, uploads, copies, rules and withdrawals against sweeps, inputs, copies and results against
+withdrawals, and a copy against an upload. They crash the server or fail its disk during uploads,
+copies, sweeps, withdrawing and reinstating. test/ runs the built server, including on a backup, and on
+data from before withdrawals, and before pins remembered `allow_missing`.
 
 slow/scale.py measures it with 50,000 runs, each built from the one before, and the last one pinned.
 On four cores that took 200 MB of memory, 0.2 s to explain an artifact, and 11 s to sweep 50,000. Each
@@ -210,3 +236,7 @@ while other writes waited. Each page of its dependents took 0.2 s, and so did a 
 since both are followed afresh. With the 200,000 inputs above, `blocked_by` took 0.8 s. Whether a run is
 blocked is only a lookup, so 50,000 withdrawals didn't slow another branch's latest or inputs, and a sweep
 follows none of them.
+
+slow/copies.py copies all 100,000 files of a run, and downloads the copies once their sources have
+expired. A copy's time doesn't depend on its size, and one of 4 GiB took about a millisecond. A pinned
+run's copy is checked as its inputs are, which took up to 2.5 s with the 200,000 inputs above.
