@@ -181,8 +181,8 @@ send back their answers, is only tested.
   no other artifact, and no other run's idle time. A refused or repeated copy changes nothing.
 - A copy into a planned job is accepted exactly when the file there already has the source's hash and
   kind, or there's none and the source is stored and, if it's another run's, would be accepted as an
-  input. It's then one, so a pin on the copy's run protects it, and a block on its run blocks the copy's.
-  Which status a refusal gets is only tested.
+  input. After a new copy, a pin on the copy's run protects the source, and a block on the source's run
+  blocks the copy's. Which status a refusal gets is only tested.
 - An artifact is due exactly when no pin or rule keeps it, and a sweep's batch expires each of its
   candidates that's due. That the sweep looks at every artifact is only tested.
 - An explanation has the right status and rule. Each of its reasons is true, details and all, and
