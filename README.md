@@ -144,6 +144,10 @@ new attempt as `running`, so that the set waits for them all. A run that already
 
 ## What's proved
 
+Here "built from" means by inputs that were recorded, whether by `POST RUN/inputs` or by a new copy from
+another run. A download records none, and nor does a copy that gets 200. "Stored" means that the records
+hold the file and it hasn't expired, and not that its bytes on disk are sound.
+
 These hold for every route and job:
 - Nothing that a pinned run made or was built from expires, through a chain of inputs of any length.
   That includes the change that brings it under the pin, whether by a new pin or a new input.
@@ -170,21 +174,22 @@ send back their answers, is only tested.
 - Any declared run can be withdrawn, and any withdrawn one reinstated. Neither changes a run's idle time,
   a pin or another withdrawal. Withdrawing never makes a file due at a time when it wouldn't have been.
 - A run's dependents are exactly the other runs that were built from it, and its blockers are exactly
-  the withdrawn runs that block it, in order. Paging the first, and cutting the second to 100, are only
-  tested.
-- A plan that passes its checks, a planned job's new file or result, and a stored input are accepted
-  and saved, unless they contradict what's there, or the input is from a blocked run, or the run's own
-  pin rules it out as above. The checks on a plan are only tested, except that a plan which passes
-  requires no name twice for a platform. The routes then refuse an upload or a copy that takes a run past
-  100,000 stored files, which is only tested.
+  the withdrawn runs that block it, in order. Paging the dependents, and cutting `blocked_by` to 100, are
+  only tested.
+- A plan that passes its checks is saved, unless the run already has another. The checks are only tested,
+  except that a plan which passes requires no name twice for a platform.
+- A planned job's new file or result is saved, unless it contradicts what's there.
+- A declared run's new input is accepted exactly when it's stored, its run isn't blocked, and the run's
+  own pin allows it, as above. A repeated input is always accepted.
+- A planned job's new copy is accepted exactly when its source is stored and, if that's another run's,
+  would be accepted as an input. If the file is already there, the copy is accepted exactly when that file
+  hasn't expired, and has the source's hash and kind. A copy that these rules refuse changes nothing, and
+  nor does a repeat. Which status a refusal gets is only tested.
 - A new copy holds the same stored file as its source, with its kind and the time of the copy. It changes
-  no other artifact, and no other run's idle time. A refused or repeated copy changes nothing.
-- A copy into a planned job is accepted exactly when the file there already has the source's hash and
-  kind, or there's none and the source is stored and, if it's another run's, would be accepted as an
-  input. After a new copy, a pin on the copy's run protects the source, and a block on the source's run
-  blocks the copy's. Which status a refusal gets is only tested.
-- An artifact is due exactly when no pin or rule keeps it, and a sweep's batch expires each of its
-  candidates that's due. That the sweep looks at every artifact is only tested.
+  no other artifact, and no other run's idle time. A pin on the copy's run then protects the source, and a
+  block on the source's run blocks the copy's.
+- An artifact is due exactly when its branch has a rule, and neither that rule nor a pin keeps it. A sweep
+  expires each due artifact that it picks. That it picks them all is only tested.
 - An explanation has the right status and rule. Each of its reasons is true, details and all, and
   none is left out. Its `chain` is made of recorded inputs, and leads from `pinned_run` through
   `used_by` to the artifact. That it's a shortest one, and the words of the `summary`, are only tested.
@@ -196,6 +201,8 @@ send back their answers, is only tested.
 
 The claims on expiry, blocking and explanations are stated in src/terms.stet, apart from the code that they
 judge. The proofs stop here:
+- They leave out the limit of 100,000 stored files a run, which can refuse an upload or a copy that the
+  rules above accept. That limit, and that such a refusal saves nothing, are only tested.
 - They take the store's word for its tables, and for deleting a file only once no row holds it.
 - They're about calls that return, so they don't rule out a panic or a time limit. A change that meets
   one saves nothing.
