@@ -74,3 +74,64 @@ I saw each of these. All but the first and the last follow README.md or NOTES.md
    takes an input whose source has expired: 201. Only `GET RUN/pin` on D shows it.
 10. **Sending results before files is slower in a large run.** With 1,000 jobs reported as passed first,
     5,000 copies took 19 s in place of 2.5 s, and 87 s with names of 255 bytes.
+
+## 2027-01-07, of 580e3fe
+
+This looks where the review above didn't. I found two bugs, both against one rule in NOTES.md: "When the
+disk or memory is full, builds get 507. Sweeps, pins, rules, withdrawing and reinstating still work".
+I didn't retry the two bugs above, and the code hasn't changed since.
+
+### What I tried
+All of it was on the built server, on four cores. For the disk and the clock, a wrapper changed what the
+server's system calls returned, so neither was a real one.
+- Full memory, with five kinds of data, and a full disk, each followed by sweeps and a restart.
+- A clock that jumped a year ahead and was put right. Pins and `keep_sets` held, and regular sweeps went on.
+- Sweeps of 300,000 files (21 s), of 40 kept sets of 5,000 files (6 s, or 15 s with 10,000 rules), and of
+  95,000 files beside 100,000 pinned inputs (21 s, with no other write waiting over 0.3 s).
+- The largest set with the longest names in Chinese or in quotes, and a list of 1,000 of the largest plans.
+- Partial, compressed and form uploads, a chunked one cut short, 800 at once, and a reused idempotency key.
+  Ranges, and a download that took 130 s.
+- Cursors from another list, odd run numbers, patterns and JSON, odd token settings, and restoring a backup.
+
+### Bugs
+
+**1. When memory is full, sweeps, pins and withdrawals can fail.** Each input starts an empty server with
+`STET_MEMORY=200M`, and adds nightlies of 200 files until a build gets 507. Names are like
+`libfoo-component-00001.tar.gz`. The right answer each time is that the request works, as NOTES.md says.
+- Sweeps. Copy every fourth nightly's files to a release, and pin that. Memory filled at about 750
+  nightlies and 184 releases. Give nightly a rule with `keep_seconds: 1`, which makes about 113,000 files due.
+  - `POST /sweep` got 500 `unsure` each time, even after a restart, and expired nothing. The regular sweep
+    failed all of its seven tries, which only the log shows. So the server can't free its own memory.
+  - `GET FILE/why` and `GET RUN/artifacts` got 503, even for a file that no pin covers.
+  - With `STET_MEMORY=400M` they were all swept, and the server then ran in 200M again.
+- Pins and withdrawals. Have each nightly copy its files from the one before. Memory filled at run 1057.
+  - Pinning run 1056 got 507, with or without `allow_missing`. So did withdrawing run 0, which was then
+    not withdrawn. Run 0's dependents got 503.
+  - A rule and a sweep did work, and expired 211,200 files. So what a manager couldn't pin can be swept.
+- Sweeps, with no pins or inputs. Use 255 bytes for the branch's and the files' names. Memory filled at run
+  319. With the same rule, `POST /sweep` got 507 three times. It worked after a restart.
+
+**2. When the disk is full, every sweep can fail, though there are large files that it could delete.**
+- Input: give main five passing runs of 8 MiB each, and pin the first. In a run of `feature/old` that has no
+  set, make 5,000 copies of a file that's kept. Have something else take all of the disk's free space. Then
+  `PUT /rules/*` with `keep_seconds: 1`, and `POST /sweep`.
+- Right answer: 200, with 5,003 expired and 24 MiB freed, as NOTES.md says. It does that with 3,000 copies.
+- What it did: it expired 2,500 copies, freed nothing and got 507. Later sweeps got 507 too, and so did
+  builds, while main's files stayed `due`. With 20,000 copies, I restarted it, which didn't help.
+- It needs no copies: with 2,000 small uploads in that run, and names of 255 bytes, every sweep got 507.
+- A manager can get out of the case with copies by giving `feature*` a long rule, sweeping, and removing
+  the rule. Nothing says so. Uploads alone didn't fill the disk this far, since they get 507 sooner.
+
+### For the owner to decide
+I saw each of these. None breaks README.md or NOTES.md, except perhaps the fourth.
+
+1. **`POST /sweep` ignores its query and body.** With `?dry_run=true&branch=a`, it expired the due files of
+   every branch, for good. A rule or a pin with an unknown field gets 400.
+2. **An upload's checksum is ignored.** One with a wrong `Content-MD5` or `Content-Digest` gets 201, and its
+   file can never be replaced. A builder has to compare the reply's `sha256`, and then start a new attempt.
+3. **A large sweep holds up reruns.** After a sweep of 300,000 files, I uploaded to a new attempt in five
+   swept runs. Four waited 20 s and got 503, as did a retry. After a sweep of 95,000, one took 16 s.
+4. **A repeated upload gets 507 when the disk is nearly full,** though its file is stored, and README.md says
+   that a repeat gets 200. A repeated declaration or result does get 200.
+5. **`curl -C -` can't resume a download.** The reply has `accept-ranges: bytes`, but a `Range` works only
+   with `If-Range`, so curl gives up. A file may be 4 GiB.
