@@ -1,10 +1,7 @@
 # Notes
 
 ## Open questions about the spec
-- **Is a run built from a file that it copies?** The ticket for copies doesn't say. It's taken to be, so
-  the source becomes one of the run's inputs, and rules 4, 8 and 9 cover it. Otherwise a withdrawn
-  package could still be another branch's latest. The price is that a copy can get 409 as an input can,
-  and that pinning a run whose copy's source has already expired takes `allow_missing`.
+None.
 
 ## Rules that must always hold
 1. A set comes from one run, and has exactly one file for each required name and platform.
@@ -74,8 +71,9 @@
   already there, 410 if it has expired, 200 if it has the source's bytes and kind, and otherwise 409
   `artifact_differs`. Then 410 for an expired source, and last an input's 409 `blocked` and
   `already_expired`.
-- A new copy from another run records its source as an input. A copy within one run, or one that gets
-  200, records none. So those are never refused as an input would be, and nor is a copy of a file that's
+- A run is built from a file that it copies, even though a pin may then need `allow_missing`. So a new
+  copy from another run records its source as an input. A copy within one run, or one that gets 200,
+  records none. So those are never refused as an input would be, and nor is a copy of a file that's
   already one of the run's inputs.
 - Only a new upload, copy or result restarts a run's idle time. A repeat, an input, a download, being
   copied from, withdrawing or reinstating doesn't.
