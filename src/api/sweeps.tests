@@ -1,3 +1,4 @@
+import json
 import server/scenarios { becomes_true, count_files_containing, day, kill, move_clock, start, wait }
 import ../clients {
   add_input, app_label, app_path, build, builder, declare_run, developer, manager, pass_run,
@@ -26,6 +27,21 @@ test "a sweep deletes what's due, and remembers the rule that it went by" {
     explanation = developer().get(app_path(1) + "/why")
     expect explanation.text_at("rule.pattern") == "ma*"
     expect explanation.text_at("artifact.expired_at").starts_with("2027-03-03")
+  })
+}
+
+test "a sweep takes no body but an empty object" (sample: json.Sample, text: Text) {
+  with_server(() => {
+    set_rule("*", days: 1, sets: 0)
+    pass_run(1)
+    move_clock(day * 2)
+    for body in [json.encode(sample.tree()), text, "[]", "null", " ", `{}{}`, `{"a":null}`] {
+      if body == "" or body.words().list().join("") == `{}` { continue }
+      expect manager().post("/sweep", body).status() == 400
+      expect builder().post("/sweep", body).status() == 403
+    }
+
+    expect manager().post("/sweep", each("", `{}`, "\{ }\n")).int_at("expired") == 2
   })
 }
 
