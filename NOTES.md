@@ -1,7 +1,8 @@
 # Notes
 
 ## Open questions about the spec
-None.
+- **Should a `DELETE` with a body be refused?** The owner asked that only of a sweep, so the body is
+  ignored, and `DELETE RUN/pin` with `{"dry_run": true}` still unpins.
 
 ## Rules that must always hold
 1. A set comes from one run, and has exactly one file for each required name and platform.
@@ -22,7 +23,7 @@ None.
    the withdrawal. A run is blocked while it's withdrawn, or was built from any artifact of a withdrawn
    run, however indirectly, and even if that has expired.
 10. Withdrawing a run never makes any file expire sooner.
-11. A refused copy saves nothing.
+11. A refused copy saves nothing, and nor does any write that's refused for its query or body.
 
 ## Other rules
 - A run's number, which the CI system gives it, is all that makes it newer than another. A CI system

@@ -107,8 +107,12 @@ is `ATTEMPT/files/NAME`. Send a slash in a branch or a pattern as `%2F`.
 | Manager | `PUT RUN/pin`, `DELETE RUN/pin` | Pins the run, with an optional `note` and `allow_missing`, or unpins it |
 | Manager | `PUT RUN/withdrawal`, `DELETE RUN/withdrawal` | Withdraws the run, with a `reason` of 1 to 1,000 bytes, or reinstates it |
 | Manager | `PUT /rules/PATTERN`, `DELETE /rules/PATTERN` | Sets or removes the rule for a branch, or for a prefix such as `fix/*` or `*` |
-| Manager | `POST /sweep` | Sweeps now |
+| Manager | `POST /sweep` | Sweeps every branch now. Its body is empty or `{}`, and any other gets 400 |
 | Anyone | `GET /healthz` | Says that it's up |
+
+There are no dry runs. A write with any query parameter but an upload's `kind` gets 400
+`unknown_parameter`, and changes nothing. 401 and 403 come first. A read ignores a parameter that it
+doesn't know.
 
 A rule keeps all of a run's artifacts for `keep_seconds` after its last upload, copy or result, and the
 files of the branch's newest `keep_sets` sets (1 by default) for good. Blocked sets don't count toward

@@ -1,6 +1,8 @@
-// Who may do what. Anyone with a token may read. A route that writes takes a Builder or a Manager.
+// Who may do what. Anyone with a token may read. A route that writes takes a Builder, an Uploader
+// or a Manager, each of which also refuses a query that the route wouldn't heed.
 import error
 import settings
+import url
 import server/auth
 import server/config { Tokens }
 import server/http { SignedIn }
@@ -41,14 +43,40 @@ pub fn Keyring.sign_in(self, request: http.SignInRequest) -> auth.SignIn<Text> {
   auth.by_proof(auth.verify_token(token, @developers), developer_role)
 }
 
+data Asked { request: http.Request }
+
+// A caller who sends a parameter such as `dry_run` is counting on it, so a write can't ignore one.
+fn Asked.check_query(self, taken: [Str]) {
+  query = @request.target().cut('?').1 else return
+  if not url.parse_query(query).all(param => taken.has(param.name)) {
+    fail error.bad_request("This route doesn't take that query.", code: "unknown_parameter")
+  }
+}
+
 pub check Builder { pub readonly caller: SignedIn<Text> }
+
+fn Builder.of(take by: SignedIn<Text>, asked: Asked, parameters: [Str]) -> Builder {
+  if by.role != builder_role { fail error.forbidden("Only a build machine may do this.") }
+  asked.check_query(parameters)
+  Builder { caller: by }
+}
 
 pub Builder is verbs.Caller<Text> {
   checks = ["builder"]
 
-  fn admit(take by: SignedIn<Text>, _given: (), edit _tx: NoDatabase) -> Builder {
-    if by.role != builder_role { fail error.forbidden("Only a build machine may do this.") }
-    Builder { caller: by }
+  fn admit(take by: SignedIn<Text>, asked: Asked, edit _tx: NoDatabase) -> Builder {
+    Builder.of(by, asked, [])
+  }
+}
+
+// A builder who may also send a `kind`.
+pub check Uploader { pub readonly builder: Builder }
+
+pub Uploader is verbs.Caller<Text> {
+  checks = ["builder"]
+
+  fn admit(take by: SignedIn<Text>, asked: Asked, edit _tx: NoDatabase) -> Uploader {
+    Uploader { builder: Builder.of(by, asked, ["kind"]) }
   }
 }
 
@@ -57,8 +85,9 @@ pub check Manager { pub readonly caller: SignedIn<Text> }
 pub Manager is verbs.Caller<Text> {
   checks = ["manager"]
 
-  fn admit(take by: SignedIn<Text>, _given: (), edit _tx: NoDatabase) -> Manager {
+  fn admit(take by: SignedIn<Text>, asked: Asked, edit _tx: NoDatabase) -> Manager {
     if by.role != manager_role { fail error.forbidden("Only a release manager may do this.") }
+    asked.check_query([])
     Manager { caller: by }
   }
 }

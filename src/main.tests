@@ -169,6 +169,7 @@ fn set_up_team(branch: Str) -> Customer {
   expect manager().put("{run}/pin", `{}`).status() == 201
   for path in ["{run}/pin", "{run}/dependents"] { expect developer().get(path).status() == 200 }
   set_rule(branch, days: 1, sets: 0)
+  expect manager().post("/sweep", `{}`).status() == 200
 
   bad_run = "/branches/{branch}/runs/2"
   expect builder().put(bad_run, two_platforms).status() == 201

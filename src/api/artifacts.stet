@@ -4,7 +4,7 @@ import server/attachments
 import server/http { Request, Response, SignedIn, WithSlashes }
 import server/rules
 import server/verbs { Verbs }
-import ../access { Builder }
+import ../access { Builder, Uploader }
 import ../builds
 import ../labels { AttemptNumber, Label, Name, RunNumber }
 import ../state { database, Kind, State }
@@ -41,7 +41,7 @@ pub fn add_routes(edit router: http.Router<Text>) {
 data UploadQuery is http.Query { kind: Kind }
 
 fn upload(
-  by: Builder,
+  by: Uploader,
   edit out: http.Stream,
   request: Request,
   branch: WithSlashes,
@@ -55,7 +55,7 @@ fn upload(
   label = paths.job(branch, run, job, platform).label(attempt, paths.name(name))
   attachments.receive(
     request,
-    rules.caller(by.caller),
+    rules.caller(by.builder.caller),
     database.upload_folder(),
     max_artifact_bytes,
     edit out,

@@ -1,4 +1,5 @@
 // The route for sweeping at once.
+import error
 import json { Json }
 import server/http
 import server/verbs { Verbs }
@@ -13,6 +14,15 @@ pub fn add_routes(edit router: http.Router<Text>) {
   )
 }
 
+data NoOptions is Json {}
 data Swept is Json { expired: Int }
 
-fn sweep_now(_: Manager) -> Swept { Swept { expired: sweep.run() } }
+fn sweep_now(_: Manager, body: http.Body) -> Swept {
+  if not body.bytes.is_empty() {
+    _ = json.decode_strict<NoOptions>(body.bytes) catch _ {
+      fail error.bad_request("A sweep has no options, so its body can only be an empty object.")
+    }
+  }
+
+  Swept { expired: sweep.run() }
+}
