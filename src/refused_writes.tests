@@ -1,11 +1,16 @@
 // Writes that have to be refused, and change nothing. The steps go in order, on one server.
-import server/scenarios { wait }
-import ./clients { builder, developer, manager, put_file, why, with_server }
+import server/scenarios { Reply, wait }
+import ./clients { builder, developer, manager, put_file, put_with_digest, why, with_server }
 import ./one_job { Run }
 
 const trial1 = Run("trial", 1)
 const trial2 = Run("trial", 2)
 const sums1 = Run("sums", 1)
+
+const of_good = "sha-256=:dw5gdiTWiSZcpsRIhNCAfZsFTSPEc8EGxyvp3gi3N2w=:"
+const of_bad = "sha-256=:LwXUtonScMr7AihfNfRIZvfcii02ij+dESQ3PuqzH7E=:"
+
+fn refusal(reply: Reply) -> Text { "{reply.status()} {reply.text_at("error")}" }
 
 fn there_is_no_dry_run() {
   for run in [trial1, trial2] { run.pass() }
@@ -31,6 +36,8 @@ fn a_refused_file_leaves_no_trace() {
   from = "\{\"from\":{trial2.app_label()}}"
   expect builder().put("{sums1.app()}/copy?kind=log", from).status() == 400
   expect put_file(sums1.app(), "good", "package&dry_run=true").status() == 400
+  expect refusal(put_with_digest(sums1.app(), "bad", of_good)) == "400 digest_differs"
+  expect put_with_digest(sums1.app(), "good", "sha-256=nonsense").status() == 400
 
   for list in ["artifacts", "inputs"] {
     expect developer().get("{sums1.path()}/{list}").int_at("items.size") == 0
@@ -39,9 +46,24 @@ fn a_refused_file_leaves_no_trace() {
   expect developer().get(sums1.path()).text_at("jobs.0.status") == "waiting"
 }
 
+fn a_digest_is_checked_even_on_a_repeat() {
+  for status in [201, 200] {
+    expect put_with_digest(sums1.app(), "good", of_good).status() == status
+  }
+
+  expect put_file(sums1.app(), "good").status() == 200
+  expect refusal(put_with_digest(sums1.app(), "good", of_bad)) == "400 digest_differs"
+  expect refusal(put_with_digest(sums1.app(), "bad", of_bad)) == "409 artifact_differs"
+
+  extra = "{sums1.attempt()}/files/extra"
+  expect refusal(put_with_digest(extra, "bad", "sha-512=:AAAA:, {of_good}")) == "400 digest_differs"
+  expect put_with_digest(extra, "bad", "sha-512=:AAAA:").status() == 201
+}
+
 test "a write that asks for what can't be done is refused" with scenarios {
   with_server(() => {
     there_is_no_dry_run()
     a_refused_file_leaves_no_trace()
+    a_digest_is_checked_even_on_a_repeat()
   })
 }
