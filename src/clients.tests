@@ -47,13 +47,9 @@ pub fn put_file(path: Str, contents: Str, kind: Str = "package") -> Reply {
   builder().call_with_bytes("PUT", "{path}?kind={kind}", contents)
 }
 
-pub fn put_with_digest(
-  path: Str,
-  contents: [u8],
-  digest: Str,
-  by: TestClient = builder(),
-) -> Reply {
-  by.with_header("content-digest", digest).call_with_bytes("PUT", "{path}?kind=package", contents)
+pub fn put_with_digest(path: Str, contents: Str, digest: Str) -> Reply {
+  sender = builder().with_header("content-digest", digest)
+  sender.call_with_bytes("PUT", "{path}?kind=package", contents)
 }
 
 // `label` is the source's, as JSON.

@@ -3,7 +3,9 @@ import json
 import random
 import sha256
 import tasks
-import server/scenarios { anonymous, power_loss, start }
+import server/scenarios {
+  StoredRow, anonymous, becomes_true, count_files_containing, power_loss, start, stored_rows,
+}
 import ../clients {
   attempt_path, builder, declare_run, developer, finish, manager, two_platforms, put_file, why,
   with_server,
@@ -110,5 +112,73 @@ test "a run that's accepted can pass and be downloaded, whatever its names" (see
       url = developer().get("{run}/set").text_at("artifacts.0.url")
       expect developer().get(url).body == name and why(url) == "kept: no_rule"
     }
+  })
+}
+
+type Entry = right | right_with_parameter | wrong | malformed | other_algorithm
+type Entries = List<Entry> where 1 <= it.size <= 4
+
+fn Entry.text_for(self, body: [u8], edit rng: random.Rng) -> Text {
+  var hash = sha256.sha256(body)
+  right = codec.base64(hash)
+  hash[rng.below(32)] ^= u8(1 << rng.below(8))
+  choices: List<Text> = match self {
+    :right => ["sha-256=:{right}:", "sha-256=:{right.trim_suffix("=")}:", "SHA-256=:{right}:"]
+    :right_with_parameter => ["sha-256=:{right}:;by=ci"]
+    :wrong => ["sha-256=:{codec.base64(hash)}:", "SHA-256=:{codec.base64(hash)}:;a", "sha-256=::"]
+    :malformed => [
+      "",
+      "=",
+      "={right}",
+      "=:{right}",
+      "=:{right}:x",
+      "=:!{right}:",
+      " :{right}:",
+    ].map(rest => "sha-256" + rest)
+    :other_algorithm => ["sha-512=:AAAA:", "md5=nonsense", "sha-2560=:AAAA:", "id-sha-256=:AAAA:"]
+  }
+
+  choices[rng.below(choices.size)]
+}
+
+fn build_rows() -> List<StoredRow> {
+  stored_rows("artifacts") + stored_rows("attempts") + stored_rows("activity")
+}
+
+test "an upload is accepted just when each of its sha-256 entries is the body's" (
+  body: List<u8>,
+  entries: Entries,
+  is_repeat: Bool,
+  seed: u64,
+) {
+  with_server(() => {
+    declare_run(1)
+    var rng = random.new(seed), call = builder().new_request("PUT", "{app}?kind=package", "")
+    contents = concat(["contents ", body])
+    call.binary_body = contents
+    has_key = rng.below(2) == 0
+    if has_key { call.headers.push(("idempotency-key", "upload-0123456789")) }
+    if is_repeat { expect call.send().status() == 201 }
+
+    texts = entries.map(entry => entry.text_for(contents, edit rng))
+    lines: List<Text> = if rng.below(2) == 0 { texts } else { [texts.join(" , ")] }
+    for line in lines { call.headers.push(("content-digest", line)) }
+    before = build_rows()
+    reply = call.send()
+    if not entries.any(entry => entry is :wrong | :malformed) {
+      is_replayed = has_key and entries.all(entry => entry is :other_algorithm)
+      expect reply.status() == if is_repeat and not is_replayed { 200 } else { 201 }
+      expect developer().get(app).bytes() == contents
+      return
+    }
+
+    expect reply.status() == 400
+    expect reply.text_at("error")
+      == if entries.has(:malformed) { "bad_digest" } else { "digest_differs" }
+    expect build_rows() == before
+    expect becomes_true(
+      1m,
+      () => count_files_containing("contents ") == if is_repeat { 1 } else { 0 },
+    )
   })
 }
