@@ -23,7 +23,8 @@
    the withdrawal. A run is blocked while it's withdrawn, or was built from any artifact of a withdrawn
    run, however indirectly, and even if that has expired.
 10. Withdrawing a run never makes any file expire sooner.
-11. A refused copy saves nothing, and nor does any write that's refused for its query or body.
+11. A refused copy saves nothing, and nor does any write that's refused for its query, body or
+    checksum.
 
 ## Other rules
 - A run's number, which the CI system gives it, is all that makes it newer than another. A CI system
@@ -78,6 +79,10 @@
   already one of the run's inputs.
 - Only a new upload, copy or result restarts a run's idle time. A repeat, an input, a download, being
   copied from, withdrawing or reinstating doesn't.
+- Every `sha-256` entry of an upload's `Content-Digest` has to match, in either letter case and on any
+  line. A malformed one comes before 404 for an unknown job, and a mismatch after that, but before 409
+  or 410 for a file that's already there. Such an upload ignores an `Idempotency-Key`, so its repeat is
+  checked too, and gets 200.
 - An upload or a copy starts its attempt. A result may come before the attempt's files, and logs may
   follow it.
 - If a job's output expires before its run has a set, that job has to be run again.

@@ -142,6 +142,15 @@ has expired. A run is built from what it copies, so a new copy from another run 
 as an input. Pinning the copy's run then protects the source, withdrawing the source's run blocks the
 copy's, and the copy gets 409 `blocked` or `already_expired` where that input would.
 
+A stored file can't be replaced, so send its checksum with it:
+
+    ci -T app.zip "$run/jobs/build/linux/attempts/1/files/app.zip?kind=package" \
+      -H "Content-Digest: sha-256=:$(openssl dgst -sha256 -binary app.zip | base64):"
+
+If the body doesn't match that, the upload gets 400 `digest_differs` and changes nothing, even if the file
+is already there. A malformed `sha-256` entry gets 400 `bad_digest`. Other algorithms, such as `sha-512`,
+aren't checked, and nor is `Content-MD5`.
+
 A builder can safely repeat any request, and gets 200 in place of 201. One that contradicts what's
 saved gets 409, and whatever has expired gets 410. To rerun jobs that had passed, first report each
 new attempt as `running`, so that the set waits for them all. A run that already has a set keeps it.

@@ -8,6 +8,7 @@ import ../access { Builder, Uploader }
 import ../builds
 import ../labels { AttemptNumber, Label, Name, RunNumber }
 import ../state { database, Kind, State }
+import ./digests { Promised }
 import ./inputs
 import ./paths
 import ./tracing
@@ -53,9 +54,12 @@ fn upload(
   query: UploadQuery,
 ) {
   label = paths.job(branch, run, job, platform).label(attempt, paths.name(name))
+  promised = Promised.of(request)
+  caller = rules.caller(by.builder.caller)
   attachments.receive(
     request,
-    rules.caller(by.builder.caller),
+    // A repeat under an idempotency key would get the first reply, with its digest unchecked.
+    if promised.is_empty() { caller } else { caller.ignore_idempotency_key() },
     database.upload_folder(),
     max_artifact_bytes,
     edit out,
@@ -69,6 +73,7 @@ fn upload(
       "{run} {label.run.branch}"
     },
     (state, tx, file) => {
+      promised.check(file)
       news = builds.add_artifact(edit state, label, query.kind, file, tx.now)
       accept(state, label, news)
     },
