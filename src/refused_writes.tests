@@ -1,6 +1,8 @@
 // Writes that have to be refused, and change nothing. The steps go in order, on one server.
-import server/scenarios { Reply, wait }
-import ./clients { builder, developer, manager, put_file, put_with_digest, why, with_server }
+import server/scenarios { Reply, kill, start, wait }
+import ./clients {
+  builder, copy_file, developer, manager, put_file, put_with_digest, run_sweep, why, with_server,
+}
 import ./one_job { Run }
 
 const trial1 = Run("trial", 1)
@@ -60,10 +62,34 @@ fn a_digest_is_checked_even_on_a_repeat() {
   expect put_with_digest(extra, "bad", "sha-512=:AAAA:").status() == 201
 }
 
+fn a_source_can_lose_what_it_had() {
+  (base1, mid1, parts1, final1) = (Run("base", 1), Run("mid", 1), Run("parts", 1), Run("final", 1))
+  for run in [base1, mid1, parts1] { run.pass() }
+  expect put_file("{parts1.attempt()}/files/doc", "text").status() == 201
+  expect mid1.take_app_of(base1).status() == 201
+  final1.declare()
+  expect final1.pin(`{}`).status() == 201 and final1.copy_app_of(parts1).status() == 201
+
+  expect manager().put("/rules/base", `{"keep_seconds":1,"keep_sets":0}`).status() == 201
+  wait(2s)
+  expect run_sweep() == 1 and parts1.take_app_of(mid1).status() == 201
+
+  doc = parts1.app_label().replace(`"app"`, `"doc"`)
+  for _ in 0..2 {
+    refused = copy_file("{final1.attempt()}/files/doc", doc)
+    expect refusal(refused) == "409 already_expired"
+    expect refused.json_at("missing") == "[{base1.app_label()}]"
+    expect final1.copy_app_of(parts1).status() == 200
+    kill()
+    start([])
+  }
+}
+
 test "a write that asks for what can't be done is refused" with scenarios {
   with_server(() => {
     there_is_no_dry_run()
     a_refused_file_leaves_no_trace()
     a_digest_is_checked_even_on_a_repeat()
+    a_source_can_lose_what_it_had()
   })
 }
