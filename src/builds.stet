@@ -2,6 +2,7 @@
 import error
 import server/attachments { File }
 import ./blocking
+import ./gaps
 import ./keeping
 import ./labels { AttemptNumber, JobId, Label, RunId }
 import ./lineage
@@ -241,7 +242,7 @@ pub fn add_input(edit state: State, run: RunId, input: Label, now: Moment) -> Ne
   if state.inputs.has((run, input)) { return :repeat }
   _ = state.artifact_at(input).file()
   if state.blocked.has(input.run) { fail InputRefusal.blocked }
-  if state.pins.get(run) is some(pin) and not pin.allow_missing {
+  if state.pins.get(run) is some(pin) and not pin.allow_missing and state.with_gaps.has(input.run) {
     expired = keeping.expired_sources(state, input.run)
     if not expired.is_empty() { fail InputRefusal.sources_expired(expired) }
   }
@@ -249,5 +250,6 @@ pub fn add_input(edit state: State, run: RunId, input: Label, now: Moment) -> Ne
   state.inputs.insert((run, input), now)
   proof lineage.input_keeps_its_sources(old state, state, run, input)
   proof blocking.input_keeps_blocks(old state, state, run, input)
+  gaps.note_input(edit state, run, input)
   :first
 }

@@ -14,7 +14,14 @@ pub fn users_of(state: State, maker: RunId) -> List<RunId> {
     any input: Label { input.run == maker and state.inputs.has((user, input)) }
   }
 
-  state.inputs.all_with_key(it => it.maker, maker).keys().map(key => key.0)
+  state.inputs.all_by(it => it.used).under(maker).keys().map(key => key.0)
+}
+
+// The runs that took this artifact as an input.
+pub fn users_of_artifact(state: State, label: Label) -> List<RunId> {
+  claim every user: RunId { result.has(user) == state.inputs.has((user, label)) }
+
+  state.inputs.all_with_key(it => it.used, label.key()).map(row => row.key().0)
 }
 
 // Every other run that was built from this one's artifacts, however indirectly.

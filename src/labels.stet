@@ -34,6 +34,10 @@ pub JobId is Ordered
 pub data Label is Json { run: RunId, job: Name, platform: Name, attempt: AttemptNumber, name: Name }
 pub Label is Ordered
 
+// For an index whose rows are also read a run at a time.
+pub type LabelKey = (RunId, Name, Name, AttemptNumber, Name)
+pub fn Label.key(self) -> LabelKey { (@run, @job, @platform, @attempt, @name) }
+
 pub fn JobId.label(self, attempt: AttemptNumber, name: Name) -> Label {
   Label { run: @run, job: @name, platform: @platform, attempt, name }
 }

@@ -22,6 +22,7 @@ import ./api/sets
 import ./api/sweeps
 import ./api/withdrawals
 import ./blocking
+import ./gaps
 import ./state { database }
 import ./sweep
 
@@ -70,6 +71,7 @@ pub fn main() {
     database.change(store_rules.no_caller(), (state, tx) => {
       tx.allow_when_full()
       blocking.rebuild(edit state)
+      gaps.rebuild(edit state)
     })
 
     cores.each(config.core_count(port), _ => {

@@ -7,7 +7,7 @@ import server/store
 import ./access { builder_role, manager_role }
 import ./branch_rules { BranchRule, Pattern, Retention }
 import ./keeping
-import ./labels { AttemptNumber, Branch, JobId, Label, RunId, RunNumber }
+import ./labels { AttemptNumber, Branch, JobId, Label, LabelKey, RunId, RunNumber }
 import ./plans { Plan }
 import ./sets { assemble, has_every_set }
 import ./terms
@@ -40,11 +40,11 @@ pub ArtifactIndexes is store.Indexes<Label, Artifact> {
   }
 }
 
-// Finds inputs by the run that made them.
-pub data InputIndexes { maker: store.Index<RunId> }
+// Finds inputs by the artifact that was used, or by the run that made it.
+pub data InputIndexes { used: store.Index<LabelKey> }
 
 pub InputIndexes is store.Indexes<(RunId, Label), Moment> {
-  fn add_keys(edit self, key: (RunId, Label), _at: Moment) { @maker.add(key.1.run) }
+  fn add_keys(edit self, key: (RunId, Label), _at: Moment) { @used.add(key.1.key()) }
 }
 
 pub data PassingSet { members: List<Label>, completed_at: Moment }
@@ -76,6 +76,10 @@ pub type State {
   // it blocks.
   pub blocked: store.Table<RunId, (), store.Unsaved> = store.Table(),
   pub unblocked_sets: store.Table<(Branch, RunNumber), (), store.Unsaved> = store.Table(),
+
+  // The runs that were built from something that has expired, which gaps.stet keeps in the same
+  // way.
+  pub with_gaps: store.Table<RunId, (), store.Unsaved> = store.Table(),
 }
 
 pub State is store.Tables
@@ -151,6 +155,7 @@ pub State is saved_state.Stored {
       withdrawals,
       blocked,
       unblocked_sets: _,
+      with_gaps: _,
     } = after
 
     plans_are_final = runs.all_old_rows(before.runs, _ => false)

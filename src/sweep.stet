@@ -5,6 +5,7 @@ import tasks
 import server/http
 import server/jobs
 import server/rules
+import ./gaps
 import ./keeping { Survey }
 import ./labels { Label }
 import ./state { Artifact, database, State }
@@ -73,6 +74,7 @@ pub fn expire_due(edit state: State, candidates: [Label], now: Moment) -> Int {
 
     // The store deletes a file once no row holds it.
     state.artifacts.put(label, Artifact { ..before.artifact_at(label), contents: :expired(expiry) })
+    gaps.note_expiry(edit state, label)
     expired += 1
   }
 
