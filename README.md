@@ -222,8 +222,10 @@ judge. The proofs stop here:
 - Time is the machine's clock. One that jumps ahead makes artifacts due early.
 - That no passing run lacks a set, and that no file expires too soon after its own upload, are proved
   from an empty store on. Nothing checks them of data that some other program wrote.
-- Which runs and sets are blocked isn't saved, but is worked out at each start. That's proved to give the
-  right answer for any data. That the server does it before it takes requests is only tested.
+- Which runs and sets are blocked isn't saved, and nor is which runs were built from something that has
+  expired. Both are worked out at each start, and kept up by every change. For any data, that's proved to
+  find just the blocked runs, and to miss no run that has lost a source. That the server does it before
+  it takes requests is only tested.
 
 ## What's only checked at run time, or tested
 
@@ -247,9 +249,12 @@ that number. The records stay in memory, even for expired artifacts.
 
 slow/pinned_inputs.py pins 200,000 inputs with the longest names, where an explanation took 0.8 s. Each
 explanation in progress holds its own copy of those inputs, so leave memory for several. It took
-about 2 s there to save a pin, to read one, or to check a pinned run's input that was built from them
-all. Each such input is checked afresh, and other writes wait for that, as they do for a pin. Nothing is
-followed for an input if its run isn't pinned, or its pin has `allow_missing: true`.
+about 2 s there to save a pin, to read one, or to list what a refused input lacks. Other writes wait for
+a pin or such a refusal.
+
+slow/pinned_release.py fills a pinned release after 1,000 nightlies that each copied 200 parts from the one
+before. The 200 copies took 0.1 s, and 5,000 took 2 s, since nothing is followed for an input that's
+accepted.
 
 slow/withdrawals.py withdraws a run in a cycle of 50,000. That took 0.4 s, and reinstating it up to 1.2 s,
 while other writes waited. Each page of its dependents took 0.2 s, and so did a blocked run's `blocked_by`,
@@ -258,5 +263,4 @@ blocked is only a lookup, so 50,000 withdrawals didn't slow another branch's lat
 follows none of them.
 
 slow/copies.py copies all 100,000 files of a run, and downloads the copies once their sources have
-expired. A copy's time doesn't depend on its size, and one of 4 GiB took about a millisecond. A pinned
-run's copy is checked as its inputs are, which took up to 2.5 s with the 200,000 inputs above.
+expired. A copy's time doesn't depend on its size, and one of 4 GiB took about a millisecond.

@@ -126,9 +126,12 @@ pub fn copy_artifact(edit state: State, label: Label, from: Label, now: Moment) 
     or (not (old state).blocked.has(from.run)
       and (not terms.must_be_whole(old state, label.run)
         or terms.has_every_source(old state, from.run)))
-  claim succeeds
-    == (is_in_plan(old state, label.job_id())
-      and (is_same or (is_new and (old state).is_stored(from) and may_use)))
+  claim if terms.lists_every_gap(old state) {
+    succeeds
+      == (is_in_plan(old state, label.job_id())
+        and (is_same or (is_new and (old state).is_stored(from) and may_use)))
+  }
+
   claim if succeeds { (result is :first) == is_new }
   claim if fails or not is_new { identical(state, old state) }
 
@@ -226,18 +229,24 @@ pub fn add_input(edit state: State, run: RunId, input: Label, now: Moment) -> Ne
   spec is_blocked = (old state).blocked.has(input.run)
   spec breaks_pin =
     terms.must_be_whole(old state, run) and not terms.has_every_source(old state, input.run)
-  claim succeeds
-    == ((old state).runs.has(run)
-      and (is_repeat or ((old state).is_stored(input) and not is_blocked and not breaks_pin)))
+  spec knows_gaps = terms.lists_every_gap(old state)
+  claim if knows_gaps {
+    succeeds
+      == ((old state).runs.has(run)
+        and (is_repeat or ((old state).is_stored(input) and not is_blocked and not breaks_pin)))
+  }
+
   claim if succeeds { state.inputs.has((run, input)) }
   claim if succeeds { (result is :repeat) == is_repeat }
-  claim if succeeds and not is_repeat and terms.must_be_whole(state, run) {
+  claim if knows_gaps and succeeds and not is_repeat and terms.must_be_whole(state, run) {
     terms.has_every_source(state, input.run)
   }
 
   claim if terms.has_true_blocks(old state) { terms.has_true_blocks(state) }
+  claim if knows_gaps { terms.lists_every_gap(state) }
   claim if fails { identical(state, old state) }
 
+  proof gaps.unlisted_run_is_whole(state, input.run)
   state.check_declared(run)
   if state.inputs.has((run, input)) { return :repeat }
   _ = state.artifact_at(input).file()

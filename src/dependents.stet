@@ -21,7 +21,17 @@ pub fn users_of(state: State, maker: RunId) -> List<RunId> {
 pub fn users_of_artifact(state: State, label: Label) -> List<RunId> {
   claim every user: RunId { result.has(user) == state.inputs.has((user, label)) }
 
-  state.inputs.all_with_key(it => it.used, label.key()).map(row => row.key().0)
+  var users = List<RunId>()
+  for row in state.inputs.all_with_key(it => it.used, label.key()) {
+    invariant every user: RunId {
+      users.has(user)
+        == (state.inputs.has((user, label)) and _rest.rows_left().get((user, label)) is none)
+    }
+
+    users.push(row.key().0)
+  }
+
+  users
 }
 
 // Every other run that was built from this one's artifacts, however indirectly.

@@ -37,7 +37,7 @@ pub spec fn was_built_from(state: State, root: RunId, between: [Label], label: L
 }
 
 // Unlike a list in code, it may be of any length.
-spec data Way { between: List<Label> }
+pub spec data Way { between: List<Label> }
 
 // Whether `root` was built from the artifact, however indirectly.
 pub spec fn is_source(state: State, root: RunId, label: Label) -> Bool {

@@ -306,8 +306,10 @@ pub State is saved_state.Stored {
 
     // A pinned run takes no new input whose sources have expired, unless a manager allowed that.
     if not tx.skips_proof {
+      proved require if terms.lists_every_gap(before) { terms.lists_every_gap(after) }
       proved require every run: RunId, input: Label {
-        if inputs.has((run, input))
+        if terms.lists_every_gap(before)
+            and inputs.has((run, input))
             and not before.inputs.has((run, input))
             and (terms.must_be_whole(before, run) or terms.must_be_whole(after, run)) {
           terms.has_every_source(after, input.run)

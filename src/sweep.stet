@@ -53,7 +53,13 @@ pub fn expire_due(edit state: State, candidates: [Label], now: Moment) -> Int {
   }
 
   claim never fails
-  claim identical(state, State { ..old state, artifacts: state.artifacts })
+  claim identical(state, State {
+    ..old state,
+    artifacts: state.artifacts,
+    with_gaps: state.with_gaps,
+  })
+
+  claim if terms.lists_every_gap(old state) { terms.lists_every_gap(state) }
 
   before = copy state
   survey = Survey.of(before, now)
@@ -67,8 +73,14 @@ pub fn expire_due(edit state: State, candidates: [Label], now: Moment) -> Int {
     // The loop only expires what was due in `before`.
     invariant every other: Label { is_same_or_expired(before, state, other, now) }
 
-    // It touches no other table, so the pins protect afterward just what they did before.
-    invariant identical(state, State { ..before, artifacts: state.artifacts })
+    // It touches no pin or input, so the pins protect afterward just what they did before.
+    invariant identical(state, State {
+      ..before,
+      artifacts: state.artifacts,
+      with_gaps: state.with_gaps,
+    })
+
+    invariant if terms.lists_every_gap(before) { terms.lists_every_gap(state) }
 
     expiry = survey.expiry(before, label) else continue
 

@@ -113,6 +113,18 @@ pub spec fn has_every_source(state: State, run: RunId) -> Bool {
   }
 }
 
+// Whether the unsaved table has each run that took an input which has expired, or which a listed
+// run made. It does once the server has started, and `State.rules` says that every change keeps it
+// so.
+pub spec fn lists_every_gap(state: State) -> Bool {
+  every user: RunId, input: Label {
+    if state.inputs.has((user, input))
+        and (not state.is_stored(input) or state.with_gaps.has(input.run)) {
+      state.with_gaps.has(user)
+    }
+  }
+}
+
 // Whether nothing keeps the artifact any longer.
 pub spec fn is_due(state: State, label: Label, now: Moment) -> Bool {
   state.is_stored(label) and is_unprotected(state, label) and any rule: BranchRule {
