@@ -37,8 +37,8 @@ class Run:
         call("manager", "PUT", f"{self.path}/pin", {}, 201)
         return self
 
-    def each_part(self, request):
-        in_parallel(lambda name: build(*request(name)), self.parts)
+    def each_part(self, request, parts=None):
+        in_parallel(lambda name: build(*request(name)), parts or self.parts)
         return self
 
     def upload(self):
@@ -48,7 +48,7 @@ class Run:
         return self.each_part(lambda name: ("PUT", f"{self.file(name)}/copy", {"from": source.label(name)}))
 
     def take(self, source):
-        return self.each_part(lambda name: ("POST", f"{self.path}/inputs", source.label(name)))
+        return self.each_part(lambda name: ("POST", f"{self.path}/inputs", source.label(name)), source.parts)
 
     def finish(self):
         build("PUT", self.attempt, {"outcome": "passed"})
