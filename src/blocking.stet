@@ -149,20 +149,7 @@ pub fn blockers(state: State, run: RunId) -> List<RunId> {
   claim result.all_distinct(other => other) and result.is_sorted()
 
   if not state.blocked.has(run) { return [] }
-  var sources = Set.of([run])
-  inputs = lineage.trace_from(state, [run]).inputs.keys()
-  prove every label: Label { inputs.has(label) == lineage.is_source(state, run, label) }
-  for done, input in inputs {
-    invariant every other: RunId {
-      sources.has(other) == (other == run or any i in 0..done { inputs[i].run == other })
-    }
-
-    sources.add(input.run)
-  }
-
-  prove every other: RunId {
-    sources.has(other) == (other == run or terms.is_dependent(state, run, other))
-  }
-
-  sources.keys().filter(source => state.withdrawals.has(source)).sorted()
+  traced = lineage.trace_from(state, [run])
+  proof lineage.has_just_the_sources(traced, state, other => other == run)
+  traced.reached.keys().filter(source => state.withdrawals.has(source)).sorted()
 }

@@ -3,9 +3,9 @@ import error
 import server/attachments { File }
 import ./blocking
 import ./gaps
-import ./keeping
 import ./labels { AttemptNumber, JobId, Label, RunId }
 import ./lineage
+import ./missing { Missing }
 import ./plans { Plan }
 import ./sets
 import ./state { Artifact, Kind, Outcome, State }
@@ -220,7 +220,7 @@ fn note_progress(edit state: State, job: JobId, attempt: AttemptNumber, now: Mom
   }
 }
 
-pub type InputRefusal = blocked | sources_expired(List<Label>)
+pub type InputRefusal = blocked | sources_expired(Missing)
 
 // Fails if the input has expired, since the run can't download it, or if its run is blocked. If
 // only what the input was built from has expired, it's up to the run's own pin.
@@ -252,8 +252,8 @@ pub fn add_input(edit state: State, run: RunId, input: Label, now: Moment) -> Ne
   _ = state.artifact_at(input).file()
   if state.blocked.has(input.run) { fail InputRefusal.blocked }
   if state.pins.get(run) is some(pin) and not pin.allow_missing and state.with_gaps.has(input.run) {
-    expired = keeping.expired_sources(state, input.run)
-    if not expired.is_empty() { fail InputRefusal.sources_expired(expired) }
+    expired = missing.sources_of(state, input.run)
+    if not expired.first.is_empty() { fail InputRefusal.sources_expired(expired) }
   }
 
   state.inputs.insert((run, input), now)

@@ -22,11 +22,7 @@ pub type Reason =
 pub Reason is Json { tag = :member("reason") }
 
 // What's worked out once to judge many artifacts. It's only good for the State that it came from.
-pub type Survey {
-  pub readonly pinned_lineage: Lineage,
-  rules: List<BranchRule>,
-  pub readonly now: Moment,
-}
+pub type Survey { pinned_lineage: Lineage, rules: List<BranchRule>, pub readonly now: Moment }
 
 pub fn Survey.of(state: State, now: Moment) -> Survey {
   claim result.is_of(state) and result.now == now
@@ -35,8 +31,7 @@ pub fn Survey.of(state: State, now: Moment) -> Survey {
 }
 
 fn trace_pins(state: State) -> Lineage {
-  claim covers_pins(result, state)
-  claim has_only_pins(result, state)
+  claim result.is_of(state, run => state.pins.has(run))
 
   pinned = state.pins.all().keys()
 
@@ -52,25 +47,7 @@ fn saved_rules(state: State) -> List<BranchRule> {
 }
 
 pub spec fn Survey.is_of(self, state: State) -> Bool {
-  covers_pins(@pinned_lineage, state)
-    and has_only_pins(@pinned_lineage, state)
-    and are_rules_of(@rules, state)
-}
-
-spec fn covers_pins(traced: Lineage, state: State) -> Bool {
-  every pinned: RunId, label: Label {
-    if state.pins.has(pinned) and lineage.is_source(state, pinned, label) {
-      traced.inputs.has(label)
-    }
-  }
-}
-
-spec fn has_only_pins(traced: Lineage, state: State) -> Bool {
-  every label: Label {
-    if traced.inputs.get(label) is some(use) {
-      state.pins.has(use.root) and lineage.is_real(state, use, label)
-    }
-  }
+  @pinned_lineage.is_of(state, run => state.pins.has(run)) and are_rules_of(@rules, state)
 }
 
 spec fn are_rules_of(rules: [BranchRule], state: State) -> Bool {
@@ -89,6 +66,40 @@ pub fn Survey.rule_for(self, run: RunId) -> BranchRule? {
   branch_rules.rule_for(@rules, run.branch)
 }
 
+// The nearest way in which a pinned run was built from this artifact.
+pub fn Survey.pin_use(self, state: State, label: Label) -> Use? {
+  claim if result is some(use) { @pinned_lineage.has_use(state, use, label) }
+  claim if @is_of(state) {
+    (result is not none) == terms.is_built_into_pin(state, label)
+  }
+
+  claim if @is_of(state) and result is some(use) {
+    state.pins.has(use.root) and lineage.is_real(state, use, label)
+  }
+
+  proof if @is_of(state) {
+    lineage.has_just_the_sources(@pinned_lineage, state, run => state.pins.has(run))
+  }
+
+  @pinned_lineage.use_of(state, label)
+}
+
+// The inputs that lead from a pinned run to this artifact, which is empty if none do.
+pub fn Survey.chain_to(self, state: State, label: Label) -> List<Label> {
+  claim if @is_of(state) {
+    result.is_empty() == not terms.is_built_into_pin(state, label)
+  }
+
+  claim if @is_of(state) and not result.is_empty() {
+    @pin_use(state, label) is some(use)
+      and state.pins.has(use.root)
+      and terms.is_chain(state, use.root, result, label)
+      and use.by == if result.size > 1 { result[result.size - 2].run } else { use.root }
+  }
+
+  @pinned_lineage.chain_to(state, label, @pin_use(state, label) else return [])
+}
+
 // Every reason to keep a stored artifact. If there's none, it's due to expire.
 pub fn Survey.reasons(self, state: State, label: Label) -> List<Reason> {
   claim if @is_of(state) {
@@ -97,7 +108,7 @@ pub fn Survey.reasons(self, state: State, label: Label) -> List<Reason> {
 
   claim every reason in result {
     if reason is :built_into_pin(said) {
-      @pinned_lineage.inputs.get(label) == Use { by: said.used_by, root: said.pinned_run }
+      @pin_use(state, label) == Use { by: said.used_by, root: said.pinned_run }
     }
   }
 
@@ -111,7 +122,7 @@ pub fn Survey.reasons(self, state: State, label: Label) -> List<Reason> {
     reasons.push(:pinned(Pinned { by: pin.by, note: pin.note }))
   }
 
-  if @pinned_lineage.inputs.get(label) is some(use) {
+  if @pin_use(state, label) is some(use) {
     reasons.push(:built_into_pin(BuiltInto { pinned_run: use.root, used_by: use.by }))
   }
 
@@ -169,32 +180,4 @@ fn is_in_set(state: State, label: Label) -> Bool {
   claim result == (state.sets.row(label.run.key()) is some(set) and set.members.has(label))
 
   state.sets.read(label.run.key(), set => set.members.has(label)) == true
-}
-
-// What a pin on this run would come too late for: the expired artifacts that it made or was built
-// from.
-pub fn already_expired(state: State, run: RunId) -> List<Label> {
-  claim every label: Label {
-    result.has(label)
-      == (not state.is_stored(label)
-        and ((label.run == run and state.artifacts.has(label))
-          or lineage.is_source(state, run, label)))
-  }
-
-  claim result.all_distinct(label => label)
-
-  var covered = Set.of(state.artifacts.all_with_key(it => it.run, run).keys())
-  covered.extend(lineage.trace_from(state, [run]).inputs.keys())
-  covered.keys().filter(label => not state.is_stored(label))
-}
-
-// The expired artifacts that this run was built from. Its own count only if a cycle leads to them.
-pub fn expired_sources(state: State, run: RunId) -> List<Label> {
-  claim every label: Label {
-    result.has(label) == (not state.is_stored(label) and lineage.is_source(state, run, label))
-  }
-
-  claim result.all_distinct(label => label)
-
-  lineage.trace_from(state, [run]).inputs.keys().filter(label => not state.is_stored(label))
 }

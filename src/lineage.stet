@@ -2,31 +2,24 @@
 // too, and so on. Runs may use each other's artifacts, or their own, so there can be cycles.
 part lineage_lemmas
 
+import ./dependents
 import ./labels { Label, RunId }
 import ./state { State }
+import ./terms
 
 // The run `by` took an artifact as an input. It's `root`, or `root` was built from its artifacts.
 pub data Use { by: RunId, root: RunId }
 
-// All that some runs, the roots, were built from.
+// All that some runs, the roots, were built from. It holds only runs, since there may be too many
+// inputs to hold a second time. It's only good for the State that it came from.
 pub type Lineage {
-  pub readonly inputs: Map<Label, Use> = Map(),
-
-  // Each run that was reached, and the input that led to it. That's none for a root.
-  reached: Map<RunId, Label?> = Map(),
+  // The roots, and then each run that made an input of an earlier one.
+  pub readonly reached: Map<RunId, Visit> = Map(),
 }
-  claim every label: Label {
-    if @inputs.get(label) is some(use) {
-      @reached.has(label.run) and is_linked(@inputs, @reached, use)
-    }
-  }
 
-// Whether the run `use.by` is its root, or was reached by an input that has the same root.
-spec fn is_linked(inputs: Map<Label, Use>, reached: Map<RunId, Label?>, use: Use) -> Bool {
-  way_in = reached.get(use.by) else return false
-  link = way_in else return use.by == use.root
-  link.run == use.by and inputs.get(link) is some(earlier) and earlier.root == use.root
-}
+// Positions in `reached`: of the first run that used this one's artifacts, and of that run's root.
+// For a root, both are its own.
+pub data Visit { user: Size, root: Size }
 
 // Whether `root` was built from the artifact `label`, through these others in between. The root
 // used the first of them, and the run that made each one used the next.
@@ -53,172 +46,176 @@ pub spec fn is_real(state: State, use: Use, label: Label) -> Bool {
 }
 
 pub fn trace_from(state: State, roots: [RunId]) -> Lineage {
-  // It misses nothing, and holds nothing else.
-  claim every root: RunId, label: Label {
-    if roots.has(root) and is_source(state, root, label) { result.inputs.has(label) }
-  }
+  claim result.is_of(state, run => roots.has(run))
 
-  claim result.is_sound(state, roots)
-
-  var lineage = Lineage {}, queue = List<Use>(), next = 0
+  var lineage = Lineage {}, next: Size = 0
   for done, root in roots {
     invariant every i in 0..done { lineage.reached.has(roots[i]) }
+    invariant lineage.is_sound(state) and lineage.has_roots(run => roots.has(run))
 
-    lineage.reached[root] = none
-    queue.push(Use { by: root, root })
+    at = lineage.reached.size
+    if not lineage.reached.has(root) { lineage.reached[root] = Visit { user: at, root: at } }
   }
 
   // Going breadth first makes each chain a shortest one.
-  while next < queue.size {
-    invariant every run: RunId {
-      if lineage.reached.has(run) {
-        any use in queue { use.by == run }
-      }
-    }
+  while next < lineage.reached.size {
+    invariant every root in roots { lineage.reached.has(root) }
+    invariant lineage.is_sound(state) and lineage.has_roots(run => roots.has(run))
+    invariant lineage.has_followed(state, next)
 
-    invariant every i in 0..next { lineage.has_followed(state, queue[i].by) }
-    invariant lineage.is_sound(state, roots)
-    invariant every use in queue {
-      roots.has(use.root) and is_linked(lineage.inputs, lineage.reached, use)
-    }
-
-    current = copy queue[next]
-    prove every label: Label {
-      if state.inputs.has((current.by, label)) { is_source(state, current.root, label) }
-    } by {
-      if lineage.reached.get(current.by) is some(some(link)) {
-        extends(state, current.root, link, label)
-      } else {
-        shows_source(state, current.root, Way { between: [] }, label)
-      }
-    }
-
-    found = lineage.follow(state, current)
-    queue.append(found)
+    lineage.follow(state, next)
     next += 1
-  }
-
-  prove every root: RunId, way: Way, label: Label {
-    if roots.has(root) and was_built_from(state, root, way.between, label) {
-      lineage.inputs.has(label)
-    }
-  } by {
-    misses_nothing(lineage, state, root, way.between, label)
   }
 
   lineage
 }
 
-// Adds one run's inputs, and returns the runs that those reach for the first time.
-fn Lineage.follow(edit self, state: State, use: Use) -> List<Use> {
-  proved require is_linked(@inputs, @reached, use)
-  claim @has_followed(state, use.by)
-  claim every label: Label {
-    if (old @inputs).has(label) {
-      @inputs.get(label) == (old @inputs).get(label)
-    } else if @inputs.has(label) {
-      @inputs.get(label) == use and state.inputs.has((use.by, label))
-    }
+// Adds the runs that made the inputs of the run at this position.
+fn Lineage.follow(edit self, state: State, at: Size) {
+  proved require at < @reached.size and @is_sound(state)
+  claim @is_sound(state) and @only_follows(old self, at)
+  claim every input: Label {
+    if state.inputs.has(((old @reached).key_at(at), input)) { @reached.has(input.run) }
   }
 
-  claim every run: RunId {
-    if (old @reached).has(run) { @reached.get(run) == (old @reached).get(run) }
-  }
-
-  claim every other in result {
-    other.root == use.root and is_linked(@inputs, @reached, other)
-  }
-
-  claim every run: RunId {
-    if @reached.has(run) {
-      (old @reached).has(run) or any other in result { other.by == run }
-    }
-  }
-
-  var found = List<Use>()
-  keys = state.inputs.all().under(use.by).keys()
-  prove every key in keys { state.inputs.has(key) }
-  prove every key in keys { key.0 == use.by }
-  for done, key in keys {
-    invariant every i in 0..done { @inputs.has(keys[i].1) and @reached.has(keys[i].1.run) }
-    invariant every run: RunId {
-      if (old @reached).has(run) { @reached.get(run) == (old @reached).get(run) }
-    }
-
-    invariant every label: Label {
-      if (old @inputs).has(label) {
-        @inputs.get(label) == (old @inputs).get(label)
-      } else if @inputs.has(label) {
-        @inputs.get(label) == use and @reached.has(label.run) and state.inputs.has((use.by, label))
+  user = copy @reached.key_at(at)
+  for row in state.inputs.all().under(user) {
+    invariant @is_sound(state) and @only_follows(old self, at)
+    invariant every input: Label {
+      if state.inputs.has((user, input)) and _rest.rows_left().get((user, input)) is none {
+        @reached.has(input.run)
       }
     }
 
-    invariant every other in found {
-      other.root == use.root
-        and @reached.get(other.by) is some(some(link))
-        and link.run == other.by
-        and @inputs.get(link) == use
-    }
-
-    input = key.1
-    if not @inputs.has(input) { @inputs[input] = use }
-    if not @reached.has(input.run) {
-      @reached[input.run] = input
-      found.push(Use { by: input.run, root: use.root })
-    }
-  }
-
-  found
-}
-
-pub spec fn Lineage.is_sound(self, state: State, roots: [RunId]) -> Bool {
-  every label: Label {
-    if @inputs.get(label) is some(use) { roots.has(use.root) and is_real(state, use, label) }
+    @reach(state, at, row.key().1)
   }
 }
 
-spec fn Lineage.has_followed(self, state: State, run: RunId) -> Bool {
-  every input: Label {
-    if state.inputs.has((run, input)) { @inputs.has(input) and @reached.has(input.run) }
-  }
+fn Lineage.reach(edit self, state: State, user: Size, input: Label) {
+  proved require user < @reached.size and @is_sound(state)
+  proved require state.inputs.has((@reached.key_at(user), input))
+  claim @is_sound(state) and @only_follows(old self, user) and @reached.has(input.run)
+
+  if @reached.has(input.run) { return }
+  root = @reached.value_at(user).root
+  prove is_source(state, @reached.key_at(root), input) by { steps_are_sources(state) }
+  @reached[input.run] = Visit { user, root }
 }
 
-spec fn Lineage.is_closed(self, state: State) -> Bool {
-  every run: RunId {
-    if @reached.has(run) { @has_followed(state, run) }
-  }
-}
-
-// The inputs that lead from a root to this artifact. The root used the first, and the run that made
-// each one used the next. It's empty if the roots weren't built from the artifact.
-pub fn Lineage.chain_to(self, label: Label) -> List<Label> {
-  claim result.is_empty() == not @inputs.has(label)
-  claim if @inputs.get(label) is some(use) {
-    result.last() == label
-      and @inputs.get(result[0]) == Use { by: use.root, root: use.root }
-      and every i in 1..result.size {
-        @inputs.get(result[i]) == Use { by: result[i - 1].run, root: use.root }
-      }
-  }
-
-  var chain = List<Label>(), link: Label? = label
-  while link is some(input) and @inputs.get(input) is some(use) {
-    invariant if chain.last() is some(last) {
-      chain[0] == label
-        and @inputs.get(label) is some(first)
-        and @inputs.get(last) is some(latest)
-        and latest.root == first.root
-        and @reached.get(latest.by) == some(link)
-        and every i in 1..chain.size {
-          @inputs.get(chain[i - 1]) == Use { by: chain[i].run, root: first.root }
-        }
+// Whether all that's new since `before` was reached from the run at this position.
+spec fn Lineage.only_follows(self, before: Lineage, user: Int) -> Bool {
+  @reached.size >= before.reached.size and every at in 0..@reached.size {
+    if at < before.reached.size {
+      @reached.key_at(at) == before.reached.key_at(at)
+        and @reached.value_at(at) == before.reached.value_at(at)
     } else {
-      link == label
+      @reached.value_at(at).user == user
     }
+  }
+}
 
-    chain.push(input)
-    link = @reached.get(use.by) else panic("a run that used an input was reached")
+// Whether it has just the roots and the runs that they were built from.
+pub spec fn Lineage.is_of(self, state: State, is_root: fn(RunId) -> Bool) -> Bool {
+  (every run: RunId {
+    if is_root(run) { @reached.has(run) }
+  })
+    and @has_roots(is_root)
+    and @is_sound(state)
+    and @has_followed(state, @reached.size)
+}
+
+// Whether each run that it began from passes this test.
+spec fn Lineage.has_roots(self, is_root: fn(RunId) -> Bool) -> Bool {
+  every at in 0..@reached.size {
+    if @reached.value_at(at).user == at { is_root(@reached.key_at(at)) }
+  }
+}
+
+// Whether each run is a root, or made an input of its user, and so a source of its root.
+spec fn Lineage.is_sound(self, state: State) -> Bool {
+  every at in 0..@reached.size {
+    (run, visit) = (@reached.key_at(at), @reached.value_at(at))
+    visit.root <= visit.user <= at
+      and @reached.value_at(visit.root).user == visit.root
+      and @reached.value_at(visit.user).root == visit.root
+      and if visit.user == at {
+        visit.root == at
+      } else {
+        any link: Label {
+          link.run == run
+            and state.inputs.has((@reached.key_at(visit.user), link))
+            and is_source(state, @reached.key_at(visit.root), link)
+        }
+      }
+  }
+}
+
+// Whether it has the maker of each input of its first `count` runs.
+spec fn Lineage.has_followed(self, state: State, count: Int) -> Bool {
+  every user: RunId, input: Label {
+    if state.inputs.has((user, input)) and @reached.position(user) is some(at) and at < count {
+      @reached.has(input.run)
+    }
+  }
+}
+
+pub spec fn Lineage.has_use(self, state: State, use: Use, label: Label) -> Bool {
+  state.inputs.has((use.by, label))
+    and @reached.get(use.by) is some(visit)
+    and @reached.position(use.root) == visit.root
+}
+
+// The nearest way in which a root was built from this artifact, if there's any.
+pub fn Lineage.use_of(self, state: State, label: Label) -> Use? {
+  claim if result is some(use) { @has_use(state, use, label) }
+  claim every user: RunId {
+    if @reached.has(user) and state.inputs.has((user, label)) { result is not none }
   }
 
-  chain.reversed()
+  users = dependents.users_of_artifact(state, label)
+  at = try users.filter_map(user => @reached.position(user)).min()
+  Use { by: @reached.key_at(at), root: @reached.key_at(@reached.value_at(at).root) }
+}
+
+// The inputs that lead from `use.root` to this artifact, by way of `use.by`. The root used the
+// first, and the run that made each one used the next.
+pub fn Lineage.chain_to(self, state: State, label: Label, use: Use) -> List<Label> {
+  proved require @has_use(state, use, label)
+  claim not result.is_empty()
+  claim if @is_sound(state) {
+    terms.is_chain(state, use.root, result, label)
+      and use.by == if result.size > 1 { result[result.size - 2].run } else { use.root }
+  }
+
+  var chain: List<Label> = [label]
+  var at = @reached.position(use.by) else panic("a run that used an input was reached")
+  spec start = at
+  while @reached.value_at(at).user != at {
+    invariant 0 <= at < @reached.size
+    invariant if @is_sound(state) { @reached.value_at(at).root == @reached.value_at(start).root }
+
+    invariant chain.size > 0
+      and chain[0] == label
+      and state.inputs.has((@reached.key_at(at), chain[chain.size - 1]))
+      and use.by == if chain.size > 1 { chain[1].run } else { @reached.key_at(at) }
+    invariant every i in 1..chain.size { state.inputs.has((chain[i].run, chain[i - 1])) }
+
+    user = @reached.value_at(at).user
+    chain.push(first_input(state, @reached.key_at(user), @reached.key_at(at)))
+    at = user
+  }
+
+  chain.reverse()
+  chain
+}
+
+fn first_input(state: State, user: RunId, maker: RunId) -> Label {
+  claim result.run == maker and state.inputs.has((user, result))
+
+  for row in state.inputs.all().under(user) {
+    input = row.key().1
+    if input.run == maker { return input }
+  }
+
+  panic("a run was reached by an input")
 }

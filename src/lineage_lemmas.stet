@@ -17,6 +17,52 @@ proof fn extends(state: State, root: RunId, link: Label, label: Label) {
   }
 }
 
+proof fn steps_are_sources(state: State) {
+  claim every root: RunId, label: Label {
+    if state.inputs.has((root, label)) { is_source(state, root, label) }
+  } by {
+    shows_source(state, root, Way { between: [] }, label)
+  }
+
+  claim every root: RunId, link: Label, label: Label {
+    if is_source(state, root, link) and state.inputs.has((link.run, label)) {
+      is_source(state, root, label)
+    }
+  } by {
+    extends(state, root, link, label)
+  }
+}
+
+// The inputs of a lineage's runs are just what its roots were built from.
+pub proof fn has_just_the_sources(lineage: Lineage, state: State, is_root: fn(RunId) -> Bool) {
+  require lineage.is_of(state, is_root)
+  claim every root: RunId, label: Label {
+    if is_root(root) and is_source(state, root, label) {
+      any user: RunId {
+        lineage.reached.has(user) and state.inputs.has((user, label))
+      }
+    }
+  }
+
+  claim every user: RunId, label: Label {
+    if lineage.reached.get(user) is some(visit) and state.inputs.has((user, label)) {
+      root = lineage.reached.key_at(visit.root)
+      is_root(root) and is_real(state, Use { by: user, root }, label)
+    }
+  }
+
+  steps_are_sources(state)
+  prove every root: RunId, way: Way, label: Label {
+    if is_root(root) and was_built_from(state, root, way.between, label) {
+      any user: RunId {
+        lineage.reached.has(user) and state.inputs.has((user, label))
+      }
+    }
+  } by {
+    misses_nothing(lineage, state, root, way.between, label)
+  }
+}
+
 proof fn misses_nothing(
   lineage: Lineage,
   state: State,
@@ -24,9 +70,11 @@ proof fn misses_nothing(
   between: [Label],
   label: Label,
 ) {
-  require lineage.is_closed(state), lineage.reached.has(root)
+  require lineage.has_followed(state, lineage.reached.size), lineage.reached.has(root)
   claim if was_built_from(state, root, between, label) {
-    lineage.inputs.has(label) and lineage.reached.has(label.run)
+    any user: RunId {
+      lineage.reached.has(user) and state.inputs.has((user, label))
+    }
   }
 
   if between.last() is some(last) {

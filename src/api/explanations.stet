@@ -94,7 +94,7 @@ fn explain_with_chain(state: State, label: Label, now: Moment) -> Explanation {
 
   _ = state.artifact_at(label)
   survey = Survey.of(state, now)
-  Explanation { ..explain(state, survey, label), chain: survey.pinned_lineage.chain_to(label) }
+  Explanation { ..explain(state, survey, label), chain: survey.chain_to(state, label) }
 }
 
 spec fn is_right(said: Explanation, state: State, label: Label, now: Moment) -> Bool {

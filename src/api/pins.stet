@@ -4,8 +4,8 @@ import json { Json }
 import server/http { Request, Response, SignedIn, WithSlashes }
 import server/verbs { Verbs }
 import ../access { Manager }
-import ../keeping
 import ../labels { Label, RunId, RunNumber }
+import ../missing { Missing }
 import ../state { database, Note, Pin, State }
 import ./paging { Listing, Wanted }
 import ./paths
@@ -39,11 +39,11 @@ data Pinned is Json {
   blocked_by: List<RunId>,
 }
 
-fn Pinned.of(state: State, run: RunId, saved: Pin, expired: [Label]) -> Pinned {
+fn Pinned.of(state: State, run: RunId, saved: Pin, expired: Missing) -> Pinned {
   Pinned {
     pin: pin_view(run, saved),
-    missing_count: expired.size,
-    missing: views.first_missing(expired),
+    missing_count: expired.count,
+    missing: expired.first,
     blocked_by: views.blocked_by(state, run),
   }
 }
@@ -59,8 +59,8 @@ fn pin(
   id = paths.run(branch, run)
   database.write(request, by.caller, (state, tx) => {
     state.check_declared(id)
-    expired = keeping.already_expired(state, id)
-    if not expired.is_empty() and not sent.allow_missing {
+    expired = missing.for_pin(state, id)
+    if not expired.first.is_empty() and not sent.allow_missing {
       message = "Some of what this run made or was built from has expired. To pin the rest, set allow_missing."
       return views.too_late(message, expired)
     }
@@ -79,7 +79,7 @@ fn show(_: SignedIn<Text>, request: Request, branch: WithSlashes, run: RunNumber
   id = paths.run(branch, run)
   database.read(request, state => {
     saved = state.pins.get(id) else fail not_pinned()
-    Pinned.of(state, id, saved, keeping.already_expired(state, id))
+    Pinned.of(state, id, saved, missing.for_pin(state, id))
   })
 }
 

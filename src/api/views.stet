@@ -3,6 +3,7 @@ import json { Json }
 import server/http { Response }
 import ../blocking
 import ../labels { Label, RunId }
+import ../missing { Missing }
 import ../state { Kind, State }
 import ./paths
 
@@ -35,20 +36,14 @@ pub fn blocked_by(state: State, run: RunId) -> List<RunId> {
   copy blocking.blockers(state, run).first_items(max_blockers_listed)
 }
 
-const max_missing_listed = 100
-
-pub fn first_missing(expired: [Label]) -> List<Label> {
-  copy expired.first_items(max_missing_listed)
-}
-
 data TooLate is Json { error: Text, message: Text, missing_count: Size, missing: List<Label> }
 
 // The refusal of a change that would leave a pin without these artifacts.
-pub fn too_late(message: Str, expired: [Label]) -> Response {
+pub fn too_late(message: Str, expired: Missing) -> Response {
   http.json(409, json.encode(TooLate {
     error: "already_expired",
     message,
-    missing_count: expired.size,
-    missing: first_missing(expired),
+    missing_count: expired.count,
+    missing: expired.first,
   }))
 }
