@@ -79,13 +79,23 @@ fn is_directly_blocked(state: State, run: RunId) -> Bool {
       state.inputs.has((run, input)) and state.blocked.has(input.run)
     })
 
-  state.withdrawals.has(run)
-    or state.inputs.all().under(run).keys().any(key => state.blocked.has(key.1.run))
+  if state.withdrawals.has(run) { return true }
+  for row in state.inputs.all().under(run) {
+    invariant every input: Label {
+      if state.inputs.has((run, input)) and state.blocked.has(input.run) {
+        _rest.rows_left().get((run, input)) is not none
+      }
+    }
+
+    if state.blocked.has(row.key().1.run) { return true }
+  }
+
+  false
 }
 
 // Blocks these runs and their dependents. It stops at a run that's blocked already.
-fn spread(edit state: State, take from: List<RunId>) {
-  claim if is_settled_but_for(old state, old from) { terms.has_true_blocks(state) }
+fn spread(edit state: State, from: [RunId]) {
+  claim if is_settled_but_for(old state, from) { terms.has_true_blocks(state) }
   claim every key: (Branch, RunNumber) {
     if state.unblocked_sets.has(key) { (old state).unblocked_sets.has(key) }
   }
@@ -93,10 +103,13 @@ fn spread(edit state: State, take from: List<RunId>) {
   claim changes_only_blocks(old state, state)
     and identical(state.withdrawals, (old state).withdrawals)
 
-  var pending = from
-  while pending.pop() is some(run) {
-    invariant if is_settled_but_for(old state, old from) { is_settled_but_for(state, pending) }
+  // A set holds a run only once, however many of its inputs lead here.
+  var pending = Set.of(from)
+  while not pending.is_empty() {
+    invariant if is_settled_but_for(old state, from) { is_settled_but_for(state, pending.keys()) }
 
+    run = copy pending.key_at(pending.size - 1)
+    pending.swap_remove(run)
     if state.blocked.has(run) { continue }
     state.blocked.insert(run, ())
     state.unblocked_sets.remove(run.key())
@@ -107,7 +120,7 @@ fn spread(edit state: State, take from: List<RunId>) {
       users_are_blocked(state)
     }
 
-    pending.append(users)
+    pending.add_all(users)
   }
 
   proof settled_blocks_are_true(state)

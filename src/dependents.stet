@@ -4,8 +4,8 @@ import ./lineage
 import ./state { State }
 import ./terms
 
-// The runs that took one of this run's artifacts as an input. A run comes once for each.
-pub fn users_of(state: State, maker: RunId) -> List<RunId> {
+// The runs that took one of this run's artifacts as an input.
+pub fn users_of(state: State, maker: RunId) -> Set<RunId> {
   claim every user: RunId, input: Label {
     if input.run == maker and state.inputs.has((user, input)) { result.has(user) }
   }
@@ -14,7 +14,22 @@ pub fn users_of(state: State, maker: RunId) -> List<RunId> {
     any input: Label { input.run == maker and state.inputs.has((user, input)) }
   }
 
-  state.inputs.all_by(it => it.used).under(maker).keys().map(key => key.0)
+  var users = Set<RunId>()
+  for row in state.inputs.all_by(it => it.used).under(maker) {
+    invariant every user: RunId, input: Label {
+      if input.run == maker and state.inputs.has((user, input)) {
+        users.has(user) or _rest.rows_left().get((user, input)) is not none
+      }
+    }
+
+    invariant every user in users {
+      any input: Label { input.run == maker and state.inputs.has((user, input)) }
+    }
+
+    users.add(row.key().0)
+  }
+
+  users
 }
 
 // The runs that took this artifact as an input.
@@ -41,24 +56,21 @@ pub fn of(state: State, source: RunId) -> Set<RunId> {
   }
 
   proof lineage.sources_pass_on(state)
-  var found = Set<RunId>(), pending = users_of(state, source)
-  while pending.pop() is some(run) {
-    invariant every other: RunId {
-      if found.has(other) { other != source and terms.is_dependent(state, other, source) }
-    }
-
-    invariant every other in pending { terms.is_dependent(state, other, source) }
+  var found = users_of(state, source), next: Size = 0
+  while next < found.size {
+    invariant every run in found { terms.is_dependent(state, run, source) }
     invariant every user: RunId, input: Label {
-      if state.inputs.has((user, input)) and (input.run == source or found.has(input.run)) {
-        user == source or found.has(user) or pending.has(user)
+      if state.inputs.has((user, input))
+          and (input.run == source or (found.position(input.run) is some(at) and at < next)) {
+        found.has(user)
       }
     }
 
-    if run == source or found.has(run) { continue }
-    found.add(run)
-    pending.append(users_of(state, run))
+    found.add_all(users_of(state, found.key_at(next)))
+    next += 1
   }
 
   proof lineage.reaches_every_dependent(state, run => run == source or found.has(run))
+  found.swap_remove(source)
   found
 }

@@ -61,7 +61,7 @@ fn spread(edit state: State, from: RunId) {
   while pending.pop() is some(run) {
     invariant lists_more_but_for(old state, state, pending) and state.with_gaps.has(from)
 
-    users = dependents.users_of(state, run)
+    users = dependents.users_of(state, run).into_list()
     for done, user in users {
       invariant lists_more_but_for(old state, state, pending + [run]) and state.with_gaps.has(from)
       invariant every i in 0..done { state.with_gaps.has(users[i]) }
