@@ -14,25 +14,37 @@ import ./terms
 // Other writers wait for each batch. With the store's bookkeeping, an expiry edits seven rows.
 const batch_size = 1_250
 
-// Returns how many artifacts it expired. It finds candidates in a snapshot, so that uploads can go
-// on meanwhile. If it's cut short, the next sweep finds the rest.
+// Returns how many artifacts it expired. If it's cut short, the next sweep finds the rest.
 pub fn run() -> Int {
+  survey = Survey.of(database.state().value, Clock.now())
+  var expired = 0, candidates = next_batch(survey, none)
+  while candidates.last() is some(last) {
+    expired += save_batch(candidates)
+    candidates = next_batch(survey, last)
+  }
+
+  expired
+}
+
+// It looks in a snapshot, so that uploads can go on meanwhile. Each batch has a new one, since an
+// old one would keep the rows that have expired in memory. The survey may be out of date by then,
+// which is harmless, as the candidates are judged again.
+fn next_batch(survey: Survey, after: Label?) -> List<Label> {
   snapshot = database.state()
-  survey = Survey.of(snapshot.value, Clock.now())
-  var candidates = List<Label>(), expired = 0
-  for row in snapshot.artifacts.all_by(it => it.stored) {
+  var rows = snapshot.artifacts.all_by(it => it.stored), candidates = List<Label>()
+  if after is some(last) { rows = rows.from(last.run) }
+  for row in take rows {
     if not tasks.yield_now() {
       fail error.stopped("The sweep was cut short.").as_partly_done()
     }
 
-    if survey.expiry(snapshot.value, row.key()) is not none { candidates.push(row.key()) }
-    if candidates.size >= batch_size {
-      expired += save_batch(candidates)
-      candidates.clear()
-    }
+    label = row.key()
+    if after is some(last) and label <= last { continue }
+    if survey.expiry(snapshot.value, label) is not none { candidates.push(label) }
+    if candidates.size == batch_size { break }
   }
 
-  if candidates.is_empty() { expired } else { expired + save_batch(candidates) }
+  candidates
 }
 
 fn save_batch(candidates: [Label]) -> Int {

@@ -1,8 +1,8 @@
 import json
 import server/scenarios { becomes_true, count_files_containing, day, kill, move_clock, start, wait }
 import ../clients {
-  add_input, app_label, app_path, build, builder, declare_run, developer, manager, pass_run,
-  pin_run, put_file, run_sweep, set_rule, why, with_server, with_sweeps_every,
+  add_input, app_label, app_path, build, builder, copy_file, declare_run, developer, manager,
+  pass_run, pin_run, put_file, run_sweep, set_rule, why, with_server, with_sweeps_every,
 }
 
 with scenarios
@@ -61,6 +61,19 @@ test "expiring a file leaves another artifact that has the same bytes" {
     expect becomes_true(1m, () => count_files_containing("same bytes") == 1)
     wait(day)
     expect developer().get(app_path(2)).body == "same bytes"
+  })
+}
+
+test "a sweep goes on from the middle of a run, past the files that it keeps" {
+  with_server(() => {
+    set_rule("*", days: 1, sets: 1)
+    pass_run(1)
+    for i in 0..1_300 {
+      expect copy_file("{app_path(1)}{i}", app_label(1, "linux")).status() == 201
+    }
+
+    move_clock(day * 2)
+    expect run_sweep() == 1_300 and why(app_path(1)) == "kept: newest_sets"
   })
 }
 
