@@ -25,6 +25,7 @@
 10. Withdrawing a run never makes any file expire sooner.
 11. A refused copy saves nothing, and nor does any write that's refused for its query, body or
     checksum.
+12. A server that builds have filled, or whose disk is full, can still sweep, pin and withdraw.
 
 ## Other rules
 - A run's number, which the CI system gives it, is all that makes it newer than another. A CI system
@@ -89,9 +90,9 @@
 - A branch's own rule wins over any prefix, and a longer prefix over a shorter one. A changed rule
   applies to the artifacts that are already there.
 - An artifact that's due can still be downloaded, used or pinned until a sweep expires it.
-- When the disk or memory is full, builds get 507. Sweeps, pins, rules, withdrawing and reinstating
-  still work, from the store's small reserve. With about 80% of its memory limit in use, the server
-  won't start, since it can't work out which runs are blocked.
+- When the disk or memory is full, builds get 507, though a repeat still gets 200 unless it's an upload to
+  a full disk. Rules, unpinning and reinstating still work, as sweeps, pins and withdrawals do. With about
+  80% of its memory limit in use, the server won't start, since it can't work out which runs are blocked.
 - Pinning a pinned run again replaces the pin's note, name, time and `allow_missing`, which is
   `false` if it's left out.
 - A run has to require at least one file. It may have 1,000 jobs and 5,000 required files, 1,000

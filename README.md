@@ -32,9 +32,15 @@ backups. Whatever was saved since is lost, including pins, and a sweep may run a
 tokens aren't in `DATA`, so keep those too. Take a backup before an upgrade, since an older build may
 refuse newer data, such as a withdrawal.
 
-Builds are refused once the records take 75% of the memory limit (`STET_MEMORY`, or else the machine's),
-and from about 80% the server won't start. So if it's nearly full, raise the limit before an upgrade.
-Tracking dependents and blocks added up to 15% in the measurements below.
+## When it's full
+
+Builds get 507 once the records in memory, plus 1 KB for each run, take half of the memory limit
+(`STET_MEMORY`, or else the machine's). The other half is left for sweeps, pins, withdrawals and
+explanations. With 200M, that's about 90,000 uploaded files with names of 30 bytes, or 30,000 with the
+longest. A sweep frees only part of that, since an expired artifact's record stays.
+
+Data that's fuller than that, from an earlier build or a higher limit, may need a higher one. From about
+80% the server won't start, so if it's nearly full, raise the limit before an upgrade.
 
 ## An example
 

@@ -7,6 +7,9 @@ import server/auth
 import server/config { Tokens }
 import server/http { SignedIn }
 import server/verbs { NoDatabase }
+import ./builds { News }
+import ./headroom { Headroom }
+import ./state { State }
 
 // The roles aren't ranked: a release manager can't upload, and a build machine can't unpin.
 pub const developer_role = 0
@@ -53,12 +56,20 @@ fn Asked.check_query(self, taken: [Str]) {
   }
 }
 
-pub check Builder { pub readonly caller: SignedIn<Text> }
+pub check Builder { pub readonly caller: SignedIn<Text>, headroom: Headroom }
 
 fn Builder.of(take by: SignedIn<Text>, asked: Asked, parameters: [Str]) -> Builder {
   if by.role != builder_role { fail error.forbidden("Only a build machine may do this.") }
   asked.check_query(parameters)
-  Builder { caller: by }
+  Builder { caller: by, headroom: Headroom.now() }
+}
+
+// The status that ends a build's change. It fails, so that nothing is saved, if there's no room for
+// what's new.
+pub fn Builder.status_for(self, state: State, news: News) -> u16 {
+  if news is :repeat { return 200 }
+  @headroom.check(state)
+  201
 }
 
 pub Builder is verbs.Caller<Text> {

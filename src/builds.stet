@@ -12,10 +12,7 @@ import ./state { Artifact, Kind, Outcome, State }
 import ./terms
 
 // Whether a report told us anything.
-pub table News | status: u16 {
-  first        | 201
-  repeat       | 200
-}
+pub type News = first | repeat
 
 pub fn declare(edit state: State, run: RunId, plan: Plan) -> News {
   claim succeeds == (plan.flaw() is none and ((old state).runs.row(run) else plan) == plan)

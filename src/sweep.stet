@@ -1,6 +1,7 @@
 // Expires the artifacts that nothing keeps.
 import error
 import logging
+import runtime
 import tasks
 import server/http
 import server/jobs
@@ -12,7 +13,14 @@ import ./state { Artifact, database, State }
 import ./terms
 
 // Other writers wait for each batch. With the store's bookkeeping, an expiry edits seven rows.
-const batch_size = 1_250
+const max_batch_size = 1_250
+
+// An expiry with the longest names takes about 16 KB until it's saved, and a batch may have a tenth
+// of the memory limit.
+fn batch_size() -> Int {
+  limit = runtime.read(:memory_limit) else return max_batch_size
+  min(max_batch_size, limit.ceil_div(10 * 16_000))
+}
 
 // Returns how many artifacts it expired. If it's cut short, the next sweep finds the rest.
 pub fn run() -> Int {
@@ -30,7 +38,7 @@ pub fn run() -> Int {
 // old one would keep the rows that have expired in memory. The survey may be out of date by then,
 // which is harmless, as the candidates are judged again.
 fn next_batch(survey: Survey, after: Label?) -> List<Label> {
-  snapshot = database.state()
+  (snapshot, size) = (database.state(), batch_size())
   var rows = snapshot.artifacts.all_by(it => it.stored), candidates = List<Label>()
   if after is some(last) { rows = rows.from(last.run) }
   for row in take rows {
@@ -41,7 +49,7 @@ fn next_batch(survey: Survey, after: Label?) -> List<Label> {
     label = row.key()
     if after is some(last) and label <= last { continue }
     if survey.expiry(snapshot.value, label) is not none { candidates.push(label) }
-    if candidates.size == batch_size { break }
+    if candidates.size == size { break }
   }
 
   candidates

@@ -39,7 +39,7 @@ fn declare(
   plan = Plan { commit: sent.commit, jobs: sent.jobs }
   database.write(request, by.caller, (state, _) => {
     news = builds.declare(edit state, id, plan)
-    http.json_of(news.status, run_view(state, id))
+    http.json_of(by.status_for(state, news), run_view(state, id))
   })
 }
 
@@ -95,7 +95,8 @@ fn report(
 ) -> Response {
   id = paths.job(branch, run, job, platform)
   database.write(request, by.caller, (state, tx) => {
-    http.json_of(builds.report(edit state, id, attempt, sent.outcome, tx.now).status, sent)
+    news = builds.report(edit state, id, attempt, sent.outcome, tx.now)
+    http.json_of(by.status_for(state, news), sent)
   })
 }
 

@@ -1,0 +1,23 @@
+// Stops builds well before memory is full, since managing what they've built takes memory too.
+import error
+import runtime
+import ./state { State }
+
+// Following inputs holds each run, and so do the tables of blocked runs and of gaps. Nothing holds
+// each file or input.
+const bytes_per_run = 1_024
+
+// How far the records are from half of the memory limit, if there's a limit. The store itself would
+// stop at three quarters, but by then a request gets hardly any memory to work in.
+pub type Headroom { bytes: Int? }
+
+pub fn Headroom.now() -> Headroom {
+  limit = runtime.read(:memory_limit) else return Headroom { bytes: none }
+  Headroom { bytes: runtime.read(:memory_long_lived).map(held => limit / 2 - held) }
+}
+
+pub fn Headroom.check(self, state: State) {
+  if @bytes is some(spare) and state.runs.size() > spare.floor_div(bytes_per_run) {
+    fail error.new_with_cause(507, "memory is too full for builds", :no_memory)
+  }
+}
