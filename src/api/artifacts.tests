@@ -161,8 +161,7 @@ test "an upload is accepted just when each of its sha-256 entries is the body's"
     if is_repeat { expect call.send().status() == 201 }
 
     texts = entries.map(entry => entry.text_for(contents, edit rng))
-    lines: List<Text> = if rng.below(2) == 0 { texts } else { [texts.join(" , ")] }
-    for line in lines { call.headers.push(("content-digest", line)) }
+    call.headers.push(("content-digest", texts.join([",", " , "][rng.below(2)])))
     before = build_rows()
     reply = call.send()
     if not entries.any(entry => entry is :wrong | :malformed) {
