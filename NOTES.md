@@ -93,6 +93,8 @@
 - When the disk or memory is full, builds get 507, though a repeat still gets 200 unless it's an upload to
   a full disk. Rules, unpinning and reinstating still work, as sweeps, pins and withdrawals do. With about
   80% of its memory limit in use, the server won't start, since it can't work out which runs are blocked.
+- On a full disk, a file that so many artifacts hold that their expiries would take more space than it
+  frees, or over 3 MB, waits until something else has made room.
 - Pinning a pinned run again replaces the pin's note, name, time and `allow_missing`, which is
   `false` if it's left out.
 - A run has to require at least one file. It may have 1,000 jobs and 5,000 required files, 1,000

@@ -42,6 +42,13 @@ longest. A sweep frees only part of that, since an expired artifact's record sta
 Data that's fuller than that, from an earlier build or a higher limit, may need a higher one. From about
 80% the server won't start, so if it's nearly full, raise the limit before an upgrade.
 
+On a full disk, builds get 507 too, and changes come out of the store's small reserve. Recording an expiry
+takes a few hundred bytes, so a sweep first expires the files that free the most for their number of
+copies, and then the rest in the space that those freed. It spends at most 500 KB of the reserve on
+expiries that free nothing, which leaves room for some pins and withdrawals. If it runs out of room, it
+still gets 200, and `postponed` says how many artifacts are still due. Make a larger file due, or free some
+space, and sweep again. Do that before a restart, since the store may need room to start.
+
 ## An example
 
     url=127.0.0.1:8080
@@ -113,7 +120,7 @@ is `ATTEMPT/files/NAME`. Send a slash in a branch or a pattern as `%2F`.
 | Manager | `PUT RUN/pin`, `DELETE RUN/pin` | Pins the run, with an optional `note` and `allow_missing`, or unpins it |
 | Manager | `PUT RUN/withdrawal`, `DELETE RUN/withdrawal` | Withdraws the run, with a `reason` of 1 to 1,000 bytes, or reinstates it |
 | Manager | `PUT /rules/PATTERN`, `DELETE /rules/PATTERN` | Sets or removes the rule for a branch, or for a prefix such as `fix/*` or `*` |
-| Manager | `POST /sweep` | Sweeps every branch now. Its body is empty or `{}`, and any other gets 400 |
+| Manager | `POST /sweep` | Sweeps every branch now, and says how many `expired`. Its body is empty or `{}`, and any other gets 400 |
 | Anyone | `GET /healthz` | Says that it's up |
 
 There are no dry runs. A write with any query parameter but an upload's `kind` gets 400

@@ -1,7 +1,5 @@
 // Sweeps on a disk that something else has filled.
-import server/scenarios {
-  becomes_true, count_files_containing, kill, main_host, start, stored_rows, wait,
-}
+import server/scenarios { becomes_true, count_files_containing, main_host, stored_rows, wait }
 import ./clients {
   builder, copy_file, developer, finish, manager, put_file, two_platforms, with_server,
   with_sweeps_every,
@@ -116,7 +114,7 @@ test "whatever is due, a sweep frees what it can, and leaves room to pin and wit
   })
 }
 
-test "many small sweeps, with restarts between, leave room to pin and withdraw too" {
+test "many small sweeps leave room to pin and withdraw too" {
   set_time_limit(120s)
   with_server(() => {
     kept.pass_with("k".repeat(large_size))
@@ -125,8 +123,6 @@ test "many small sweeps, with restarts between, leave room to pin and withdraw t
     take_all_free_space()
     for run in runs {
       expect manager().put("/rules/{run.branch}", `{"keep_seconds":1}`).status() == 201
-      kill()
-      start([])
       wait(2s)
       expect manager().post("/sweep", "").status() == 200
     }

@@ -9,6 +9,7 @@ import ./branch_rules { BranchRule, Pattern, Retention }
 import ./keeping
 import ./labels { AttemptNumber, Branch, JobId, Label, LabelKey, RunId, RunNumber }
 import ./plans { Plan }
+import ./reserve { Debt }
 import ./sets { assemble, has_every_set }
 import ./terms
 
@@ -70,6 +71,7 @@ pub type State {
   pub pins: store.Table<RunId, Pin> = store.Table(),
   pub retention: store.Table<Pattern, Retention> = store.Table(),
   pub withdrawals: store.Table<RunId, Withdrawal> = store.Table(),
+  pub debt: Debt = Debt {},
 
   // These follow from the tables above, and blocking.stet keeps them so that a request needn't work
   // them out. They aren't saved, since a full disk has room for a withdrawal, but not for all that
@@ -153,6 +155,7 @@ pub State is saved_state.Stored {
       pins,
       retention,
       withdrawals,
+      debt: _,
       blocked,
       unblocked_sets: _,
       with_gaps: _,

@@ -4,7 +4,7 @@ import json { Json }
 import server/http
 import server/verbs { Verbs }
 import ../access { Manager }
-import ../sweep
+import ../sweep { Swept }
 import ./tracing
 
 pub fn add_routes(edit router: http.Router<Text>) {
@@ -15,7 +15,6 @@ pub fn add_routes(edit router: http.Router<Text>) {
 }
 
 data NoOptions is Json {}
-data Swept is Json { expired: Int }
 
 fn sweep_now(_: Manager, body: http.Body) -> Swept {
   if not body.bytes.is_empty() {
@@ -24,5 +23,5 @@ fn sweep_now(_: Manager, body: http.Body) -> Swept {
     }
   }
 
-  Swept { expired: sweep.run() }
+  sweep.run()
 }
