@@ -1,5 +1,7 @@
-// Sweeps on a disk that something else has filled.
-import server/scenarios { becomes_true, count_files_containing, main_host, stored_rows, wait }
+// Sweeps and withdrawals on a disk that something else has filled.
+import server/scenarios {
+  becomes_true, count_files_containing, kill, main_host, start, stored_rows, wait,
+}
 import ./clients {
   builder, copy_file, developer, finish, manager, put_file, two_platforms, with_server,
   with_sweeps_every,
@@ -142,5 +144,33 @@ test "a regular sweep frees a full disk too" {
     wait(1h)
     expect becomes_true(5m, () => developer().get(Run("z", 1).app()).status() == 410)
     expect becomes_true(5m, () => takes_builds())
+  })
+}
+
+test "a run with 300 dependents can be withdrawn and reinstated on a full disk" {
+  set_time_limit(120s)
+  (have_sets, restarts) = (each(true, false), each(true, false))
+  with_server(() => {
+    kept.pass()
+    users = List.filled_by(300, number => long_run(number + 1))
+    for run in users {
+      run.declare()
+      expect run.take_app_of(kept).status() == 201
+      if have_sets { run.build() }
+    }
+
+    if restarts {
+      kill()
+      start([])
+    }
+
+    take_all_free_space()
+    expect put_file(kept.app() + "2", "k".repeat(large_size)).status() == 507
+    for _ in 0..2 {
+      expect kept.withdraw().status() == 201
+      expect developer().get(users[299].path()).contains(`"blocked_by":[{"branch":"kept"`)
+      expect kept.reinstate().status() == 204
+      expect developer().get(users[299].path()).contains(`"blocked_by":[]`)
+    }
   })
 }
