@@ -69,7 +69,7 @@ fn free(edit state: State, runs: [RunId]) {
 
   for run in runs {
     state.blocked.remove(run)
-    note_set(edit state, run)
+    note_run(edit state, run)
   }
 }
 
@@ -113,6 +113,7 @@ fn spread(edit state: State, from: [RunId]) {
     if state.blocked.has(run) { continue }
     state.blocked.insert(run, ())
     state.unblocked_sets.remove(run.key())
+    state.unblocked_without_sets.remove(run)
     users = dependents.users_of(state, run)
     prove if terms.is_blocked(state, run) {
       every user in users { terms.is_blocked(state, user) }
@@ -126,10 +127,14 @@ fn spread(edit state: State, from: [RunId]) {
   proof settled_blocks_are_true(state)
 }
 
-// Call this when a run gets its set, or stops being blocked.
-pub fn note_set(edit state: State, run: RunId) {
-  if state.sets.has(run.key()) and not state.blocked.has(run) {
+// Call this when a run is declared, gets its set, or stops being blocked.
+pub fn note_run(edit state: State, run: RunId) {
+  if state.blocked.has(run) { return }
+  if state.sets.has(run.key()) {
+    state.unblocked_without_sets.remove(run)
     state.unblocked_sets.put(run.key(), ())
+  } else {
+    state.unblocked_without_sets.put(run, ())
   }
 }
 
@@ -141,6 +146,11 @@ pub fn rebuild(edit state: State) {
 
   state.blocked.clear()
   state.unblocked_sets.clear()
+  state.unblocked_without_sets.clear()
+  for run in state.runs.all().keys() {
+    if not state.sets.has(run.key()) { state.unblocked_without_sets.put(run, ()) }
+  }
+
   keys = state.sets.all().keys()
   for done, key in keys {
     invariant every other: (Branch, RunNumber) {

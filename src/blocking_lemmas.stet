@@ -7,6 +7,7 @@ spec fn changes_only_blocks(before: State, after: State) -> Bool {
     withdrawals: after.withdrawals,
     blocked: after.blocked,
     unblocked_sets: after.unblocked_sets,
+    unblocked_without_sets: after.unblocked_without_sets,
   })
 }
 

@@ -26,6 +26,7 @@ pub fn declare(edit state: State, run: RunId, plan: Plan) -> News {
   }
 
   state.runs.insert(run, plan)
+  blocking.note_run(edit state, run)
   :first
 }
 

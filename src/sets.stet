@@ -86,7 +86,7 @@ pub fn complete_if_passing(edit state: State, run: RunId, now: Moment) {
   if state.sets.has(run.key()) { return }
   members = assemble(state, run, state.plan_of(run)) else return
   state.sets.insert(run.key(), PassingSet { members, completed_at: now })
-  blocking.note_set(edit state, run)
+  blocking.note_run(edit state, run)
 }
 
 // The branch's highest-numbered run that has a set and isn't blocked. When each run finished plays

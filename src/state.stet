@@ -75,9 +75,11 @@ pub type State {
 
   // These follow from the tables above, and blocking.stet keeps them so that a request needn't work
   // them out. They aren't saved, since a full disk has room for a withdrawal, but not for all that
-  // it blocks.
+  // it blocks. The store then refuses even unsaved rows, if a change adds many more than it
+  // removes. So each run is in one of the three, and a withdrawal only moves runs between them.
   pub blocked: store.Table<RunId, (), store.Unsaved> = store.Table(),
   pub unblocked_sets: store.Table<(Branch, RunNumber), (), store.Unsaved> = store.Table(),
+  pub unblocked_without_sets: store.Table<RunId, (), store.Unsaved> = store.Table(),
 
   // The runs that were built from something that has expired, which gaps.stet keeps in the same
   // way.
@@ -158,6 +160,7 @@ pub State is saved_state.Stored {
       debt: _,
       blocked,
       unblocked_sets: _,
+      unblocked_without_sets: _,
       with_gaps: _,
     } = after
 
