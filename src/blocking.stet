@@ -171,6 +171,10 @@ pub fn blockers(state: State, run: RunId) -> List<RunId> {
 
   claim result.all_distinct(other => other) and result.is_sorted()
 
+  prove every other: RunId {
+    if terms.blocks(state, other, run) { terms.is_blocked(state, run) }
+  }
+
   if not state.blocked.has(run) { return [] }
   traced = lineage.trace_from(state, [run])
   proof lineage.has_just_the_sources(traced, state, other => other == run)

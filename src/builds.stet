@@ -196,6 +196,8 @@ pub fn report(
     if key != (job, attempt) { state.attempts.row(key) == (old state).attempts.row(key) }
   }
 
+  claim if terms.has_true_blocks(old state) { terms.has_true_blocks(state) }
+
   check_job(state, job)
   earlier = state.attempts.get((job, attempt))
   if earlier == outcome { return :repeat }

@@ -26,7 +26,9 @@ pub fn users_of(state: State, maker: RunId) -> Set<RunId> {
       any input: Label { input.run == maker and state.inputs.has((user, input)) }
     }
 
-    users.add(row.key().0)
+    (user, used) = row.key()
+    prove used.run == maker and state.inputs.has((user, used))
+    users.add(user)
   }
 
   users

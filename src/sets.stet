@@ -83,6 +83,8 @@ pub spec fn has_every_set(state: State) -> Bool {
 // Saves the run's set as soon as it has one. It's final from then on, so that whoever downloads or
 // pins it can rely on getting the same files later.
 pub fn complete_if_passing(edit state: State, run: RunId, now: Moment) {
+  claim if terms.has_true_blocks(old state) { terms.has_true_blocks(state) }
+
   if state.sets.has(run.key()) { return }
   members = assemble(state, run, state.plan_of(run)) else return
   state.sets.insert(run.key(), PassingSet { members, completed_at: now })

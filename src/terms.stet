@@ -58,8 +58,8 @@ pub spec fn is_blocked(state: State, run: RunId) -> Bool {
   }
 }
 
-// Whether the two unsaved tables hold just what their names say. They do once the server has
-// started, and `State.rules` says that every change keeps it so.
+// Whether `blocked` and `unblocked_sets` hold just what their names say. They do once the server
+// has started, and `State.rules` says that every change keeps it so.
 pub spec fn has_true_blocks(state: State) -> Bool {
   (every run: RunId { state.blocked.has(run) == is_blocked(state, run) })
     and every branch: Branch, number: RunNumber {
