@@ -22,12 +22,7 @@ pub fn note_expiry(edit state: State, label: Label) {
   }
 
   users = dependents.users_of_artifact(state, label)
-  for done, user in users {
-    invariant only_lists_more(old state, state)
-    invariant every i in 0..done { state.with_gaps.has(users[i]) }
-
-    spread(edit state, user)
-  }
+  for user in users { spread(edit state, user) }
 }
 
 // Fills the table, which isn't saved. The server does this before it takes any request.

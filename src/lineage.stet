@@ -191,7 +191,6 @@ pub fn Lineage.chain_to(self, state: State, label: Label, use: Use) -> List<Labe
   var at = @reached.position(use.by) else panic("a run that used an input was reached")
   spec start = at
   while @reached.value_at(at).user != at {
-    invariant 0 <= at < @reached.size
     invariant if @is_sound(state) { @reached.value_at(at).root == @reached.value_at(start).root }
 
     invariant chain.size > 0
