@@ -36,7 +36,7 @@ refuse newer data, such as a withdrawal.
 
 Builds get 507 once the records in memory, plus 1 KB for each run, take half of the memory limit
 (`STET_MEMORY`, or else the machine's). The other half is left for sweeps, pins, withdrawals and
-explanations. With 200M, that's about 90,000 uploaded files with names of 30 bytes, or 30,000 with the
+explanations. With 200M, that's about 100,000 files with names of 30 bytes, or 30,000 with the
 longest. A sweep frees only part of that, since an expired artifact's record stays.
 
 Data that's fuller than that, from an earlier build or a higher limit, may need a higher one. From about
@@ -215,20 +215,22 @@ send back their answers, is only tested.
   no other artifact, and no other run's idle time. A pin on the copy's run then protects the source, and a
   block on the source's run blocks the copy's.
 - An artifact is due exactly when its branch has a rule, and neither that rule nor a pin keeps it. A sweep
-  expires each due artifact that it picks. That it picks them all is only tested.
+  expires each due artifact that it picks. That it picks them all, and which come first on a full disk, are
+  only tested.
 - An explanation has the right status and rule. Each of its reasons is true, details and all, and
   none is left out. Its `chain` is made of recorded inputs, and leads from `pinned_run` through
   `used_by` to the artifact. That it's a shortest one, and the words of the `summary`, are only tested.
-- Saving or reading a pin finds every expired artifact that its run made or was built from, and no
-  other. That a pin is then refused without `allow_missing`, and is saved with the `allow_missing` that
-  was sent, is only tested.
-- The check of an input finds every expired artifact that the input was built from, and no other. That
-  a reply counts what was found and lists the first 100 is only tested, for a pin too.
+- Saving or reading a pin counts every expired artifact that its run made or was built from, once each, and
+  no other. It lists them all, or 100 if there are more. That a pin is then refused without
+  `allow_missing`, and is saved with the `allow_missing` that was sent, is only tested.
+- An input's `already_expired` counts and lists what the input was built from in the same way. The order of
+  either list is only tested.
 
 The claims on expiry, blocking and explanations are stated in src/terms.stet, apart from the code that they
 judge. The proofs stop here:
 - They leave out the limit of 100,000 stored files a run, which can refuse an upload or a copy that the
-  rules above accept. That limit, and that such a refusal saves nothing, are only tested.
+  rules above accept. That limit, and that such a refusal saves nothing, are only tested. So are refusals
+  for a query, a body, a checksum or a lack of room, and that a full server can still sweep, pin and withdraw.
 - They take the store's word for its tables, and for deleting a file only once no row holds it.
 - They're about calls that return, so they don't rule out a panic or a time limit. A change that meets
   one saves nothing.
@@ -252,28 +254,31 @@ compare the server with a plain model on random histories, which have several pl
 pins, withdrawals, changing rules, crashes, a full disk and a clock that goes both ways. They race pins,
 inputs, uploads, copies, rules and withdrawals against sweeps, inputs, copies and results against
 withdrawals, and a copy against an upload. They crash the server or fail its disk during uploads,
-copies, sweeps, withdrawing and reinstating. test/ runs the built server, including on a backup, and on
-data from before withdrawals, and before pins remembered `allow_missing`.
+copies, sweeps, withdrawing and reinstating, and they sweep, pin and withdraw on a full disk, which is
+simulated. test/ runs the built server, including with full memory, on a backup, and on data from before
+withdrawals, and before pins remembered `allow_missing`.
 
 slow/scale.py measures it with 50,000 runs, each built from the one before, and the last one pinned.
-On four cores that took 200 MB of memory, 0.2 s to explain an artifact, and 11 s to sweep 50,000. Each
+On four cores that took 120 MB of memory, 0.2 s to explain an artifact, and 10 s to sweep 50,000. Each
 explanation, and each batch of a sweep, follows the pinned runs' inputs afresh, so their times grow with
 that number. The records stay in memory, even for expired artifacts.
 
-slow/pinned_inputs.py pins 200,000 inputs with the longest names, where an explanation took 0.8 s. Each
-explanation in progress holds its own copy of those inputs, so leave memory for several. It took
-about 2 s there to save a pin, to read one, or to list what a refused input lacks. Other writes wait for
-a pin or such a refusal.
+slow/pinned_inputs.py pins 200,000 inputs with the longest names, where an explanation took 0.3 s. It took
+about 1.5 s there to save a pin or to read one, and 3 to 5 s to count what a pin or a refused input lacks once
+they had all expired. Other writes wait for a pin or such a refusal.
 
 slow/pinned_release.py fills a pinned release after 1,000 nightlies that each copied 200 parts from the one
 before. The 200 copies took 0.1 s, and 5,000 took 2 s, since nothing is followed for an input that's
 accepted.
 
-slow/withdrawals.py withdraws a run in a cycle of 50,000. That took 0.4 s, and reinstating it up to 1.2 s,
-while other writes waited. Each page of its dependents took 0.2 s, and so did a blocked run's `blocked_by`,
-since both are followed afresh. With the 200,000 inputs above, `blocked_by` took 0.8 s. Whether a run is
+slow/withdrawals.py withdraws a run in a cycle of 50,000. That took 0.5 s, and reinstating it up to 1.6 s,
+while other writes waited. Each page of its dependents took 0.3 s, and a blocked run's `blocked_by` 0.1 s,
+since both are followed afresh. With the 200,000 inputs above, `blocked_by` took 0.3 s. Whether a run is
 blocked is only a lookup, so 50,000 withdrawals didn't slow another branch's latest or inputs, and a sweep
 follows none of them.
+
+slow/full_memory.py fills a limit of 200M with three kinds of nightlies, and then sweeps, explains, pins,
+withdraws and restarts. slow/any_full_memory.py does so with builds of nine shapes, in 48M.
 
 slow/copies.py copies all 100,000 files of a run, and downloads the copies once their sources have
 expired. A copy's time doesn't depend on its size, and one of 4 GiB took about a millisecond.
