@@ -34,7 +34,7 @@ refuse newer data, such as a withdrawal.
 
 ## When it's full
 
-Builds get 507 once the records in memory, plus 1 KB for each run, take half of the memory limit
+Builds get 507 once the records in memory, plus 2 KB for each run, take half of the memory limit
 (`STET_MEMORY`, or else the machine's). The other half is left for sweeps, pins, withdrawals and
 explanations. With 200M, that's about 100,000 files with names of 30 bytes, or 30,000 with the
 longest. A sweep frees only part of that, since an expired artifact's record stays.

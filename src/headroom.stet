@@ -5,7 +5,7 @@ import ./state { State }
 
 // Following inputs holds each run, and so do the tables of blocked runs and of gaps. Nothing holds
 // each file or input.
-const bytes_per_run = 1_024
+const bytes_per_run = 2_048
 
 // How far the records are from half of the memory limit, if there's a limit. The store itself would
 // stop at three quarters, but by then a request gets hardly any memory to work in.

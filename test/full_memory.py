@@ -5,5 +5,5 @@ import sys
 sys.dont_write_bytecode = True
 from filling import manage
 
-for shape in ("nightlies", "long_names"):
+for shape in ("nightlies", "long_names", "empty_runs"):
     manage(shape, "48M")
