@@ -1,7 +1,7 @@
 // Decides what a sweep expires on a full disk. Recording an expiry takes space too, and there's
 // only the store's reserve for that. Any change may use the first 640 KB, which pins and
 // withdrawals need. One that frees more than it takes may use as much again.
-import server/blobs { Blob }
+import server/attachments { File }
 import ./labels { Label }
 
 // How much of the reserve sweeps have used on expiries that didn't give it back, since the disk
@@ -27,18 +27,18 @@ fn cost_of(label: Label) -> Size {
 // A file is freed only when every artifact that holds it has expired, which takes `cost` bytes.
 data Holders { cost: Size = 0, are_all_due: Bool = true }
 
-pub type Tally { files: Map<Blob, Holders> }
+pub type Tally { files: Map<File, Holders> }
 
 pub fn Tally.new() -> Tally { Tally { files: Map() } }
 
-pub fn Tally.add(edit self, label: Label, file: Blob, is_due: Bool) {
+pub fn Tally.add(edit self, label: Label, file: File, is_due: Bool) {
   edit holders = @files.get_or_insert(file, Holders {})
   holders.cost += cost_of(label)
   if not is_due { holders.are_all_due = false }
 }
 
 // Files to free in one change, and what that adds to the debt.
-pub data Choice { files: Set<Blob> = Set(), loan: Size = 0 }
+pub data Choice { files: Set<File> = Set(), loan: Size = 0 }
 
 // The changes to try, in order. Those that pay for themselves come first.
 pub fn Tally.choices(self, allowance: Int) -> List<Choice> {
@@ -52,11 +52,11 @@ pub fn Tally.choices(self, allowance: Int) -> List<Choice> {
 fn Tally.best(self, allowance: Int) -> Choice {
   var ranked = List.filled_by(@files.size, at => at)
   ranked.retain(at => @files.value_at(at).are_all_due)
-  ranked.sort_by(at => -F64(@files.key_at(at).size) / F64(@files.value_at(at).cost))
+  ranked.sort_by(at => -F64(@files.key_at(at).blob.size) / F64(@files.value_at(at).cost))
   var choice = Choice {}, total = 0
   for at in ranked {
     (file, cost) = (@files.key_at(at), @files.value_at(at).cost)
-    loan = max(cost - file.size, 0)
+    loan = max(cost - file.blob.size, 0)
     if total + cost > max_change or choice.loan + loan > allowance { continue }
     choice.files.add(file)
     choice.loan += loan
@@ -70,7 +70,8 @@ fn Tally.best(self, allowance: Int) -> Choice {
 // cost.
 fn Tally.best_of_the_much_copied(self) -> Choice {
   worthwhile = @files.filter((file, holders) => {
-    holders.are_all_due and max_change < holders.cost <= min(file.size, max_change_for_one_file)
+    holders.are_all_due
+      and max_change < holders.cost <= min(file.blob.size, max_change_for_one_file)
   })
 
   cheapest = worthwhile.entry_list().min_by(entry => entry.value.cost) else return Choice {}

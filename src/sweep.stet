@@ -118,7 +118,7 @@ fn make_room(survey: Survey, after: Label?) -> Int? {
 fn choose_files(survey: Survey, allowance: Int) -> List<Choice> {
   var tally = Tally()
   walk(none, (state, label) => {
-    tally.add(label, state.artifact_at(label).file().blob, survey.expiry(state, label) is not none)
+    tally.add(label, state.artifact_at(label).file(), survey.expiry(state, label) is not none)
     true
   })
 
@@ -128,7 +128,7 @@ fn choose_files(survey: Survey, allowance: Int) -> List<Choice> {
 fn holders_of(choice: Choice) -> Batch {
   var labels = List<Label>()
   walk(none, (state, label) => {
-    if choice.files.has(state.artifact_at(label).file().blob) { labels.push(label) }
+    if choice.files.has(state.artifact_at(label).file()) { labels.push(label) }
     true
   })
 
