@@ -1,6 +1,8 @@
 import tasks
 import server/scenarios { day, kill, move_clock, start }
-import ./clients { builder, developer, run_sweep, set_rule, why, with_full_disk, with_server }
+import ./clients {
+  builder, developer, race_sweep, run_sweep, set_rule, why, with_full_disk, with_server,
+}
 import ./one_job { Run, blocked_by, latest_and_skipped, latest_of, listed_runs }
 
 with scenarios
@@ -158,7 +160,7 @@ test "a withdrawal that races a sweep either saves the set that it falls back on
     set_rule("core", days: 1, sets: 1)
     for run in [core1, core2] { run.pass() }
     move_clock(day * 2)
-    (_, expired) = simulate(only: [], () => tasks.all(() => core2.withdraw(), () => run_sweep()))
+    (_, expired) = race_sweep(() => core2.withdraw())
     expect (expired, latest_of("core").status()) is (0, 200) | (1, 410)
     expect why(core2.app()) == "kept: newest_sets"
   })

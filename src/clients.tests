@@ -1,5 +1,6 @@
 // The server and its callers, for scenes.
 import json
+import tasks
 import server/scenarios { Reply, TestClient, as_user, main_host, wait }
 import ./labels { Label, Name, RunId }
 import ./main
@@ -104,6 +105,22 @@ pub fn why(path: Str) -> Text {
 
 // Returns how many artifacts it expired.
 pub fn run_sweep() -> Int { manager().post("/sweep", "").int_at("expired") }
+
+// Returns the rival's answer, and how many artifacts expired. A sweep saves another change before
+// it expires any, so it needs a head start to win.
+pub fn race_sweep<T>(rival: fn() -> T) -> (T, Int) {
+  head_start = each(0ms, 8ms, 16ms, 32ms)
+  simulate(
+    only: [],
+    () => tasks.all(
+      () => {
+        if head_start > 0ms { _ = tasks.sleep(head_start) }
+        rival()
+      },
+      () => run_sweep(),
+    ),
+  )
+}
 
 // Runs these steps while something else has filled the disk, and builds are being refused.
 pub fn with_full_disk(steps: fn()) {

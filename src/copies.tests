@@ -3,7 +3,8 @@ import server/scenarios {
   becomes_true, count_files_containing, day, move_clock, power_loss, start, wait,
 }
 import ./clients {
-  copy_file, developer, finish, put_file, run_sweep, set_rule, why, with_full_disk, with_server,
+  copy_file, developer, finish, put_file, race_sweep, run_sweep, set_rule, why, with_full_disk,
+  with_server,
 }
 import ./one_job { Run, blocked_by, latest_of, listed_runs }
 
@@ -196,11 +197,7 @@ test "a copy that races its source's expiry either keeps the bytes, or saves not
     set_rule("nightly", days: 1, sets: 0)
     move_clock(day * 2)
     before = records_of(stable)
-    (copied, expired) = simulate(
-      only: [],
-      () => tasks.all(() => stable.copy_app_of(nightly).status(), () => run_sweep()),
-    )
-
+    (copied, expired) = race_sweep(() => stable.copy_app_of(nightly).status())
     wait(1m)  // The store deletes a freed file by then.
     expect expired == 1
     if copied == 201 {

@@ -5,7 +5,8 @@ import server/request_search
 import server/scenarios { Reply, day, move_clock }
 import ./clients {
   add_input, app_label, app_path, attempt_path, builder, copy_file, declare_run, developer, finish,
-  manager, pass_run, pin_run, put_file, run_sweep, set_rule, two_platforms, why, with_server,
+  manager, pass_run, pin_run, put_file, race_sweep, run_sweep, set_rule, two_platforms, why,
+  with_server,
 }
 
 with scenarios
@@ -23,13 +24,7 @@ fn download_statuses() -> List<Int> { [1, 2].map(run => developer().get(app_path
 test "a pin that races a sweep either protects everything, or is refused" {
   with_server(() => {
     set_up_due_runs()
-    (pinned, _) = simulate(
-      only: [],
-      () => tasks.all(
-        () => manager().put("/branches/main/runs/2/pin", `{}`).status(),
-        () => run_sweep(),
-      ),
-    )
+    (pinned, _) = race_sweep(() => manager().put("/branches/main/runs/2/pin", `{}`).status())
 
     expect (pinned, download_statuses()) is (201, [200, 200]) | (409, [410, 410])
   })
@@ -40,11 +35,7 @@ test "a pinned run's input that races a sweep is either protected with its sourc
     set_up_due_runs()
     declare_run(3)
     pin_run(3)
-    (added, _) = simulate(
-      only: [],
-      () => tasks.all(() => add_input(3, app_label(2, "linux")).status(), () => run_sweep()),
-    )
-
+    (added, _) = race_sweep(() => add_input(3, app_label(2, "linux")).status())
     expect (added, download_statuses()) is (201, [200, 200]) | (410, [410, 410])
   })
 }
@@ -55,11 +46,7 @@ test "a pinned run's input that races a sweep of just its source either saves th
     set_rule("*", days: 1, sets: 1)
     declare_run(3)
     pin_run(3)
-    (added, _) = simulate(
-      only: [],
-      () => tasks.all(() => add_input(3, app_label(2, "linux")).status(), () => run_sweep()),
-    )
-
+    (added, _) = race_sweep(() => add_input(3, app_label(2, "linux")).status())
     expect (added, download_statuses()) is (201, [200, 200]) | (409, [410, 200])
     expect developer().get("/branches/main/runs/3/pin").int_at("missing_count") == 0
   })
@@ -70,15 +57,11 @@ test "a pin, an input and a sweep at once never leave a pin that lacks something
     set_up_due_runs()
     set_rule("*", days: 1, sets: 1)
     declare_run(3)
-    ((pinned, added), _) = simulate(
-      only: [],
+    ((pinned, added), _) = race_sweep(
       () => tasks.all(
-        () => tasks.all(
-          () => manager().put("/branches/main/runs/3/pin", `{}`).status(),
-          () => add_input(3, app_label(2, "linux")).status(),
-        ),
-        () => run_sweep(),
-      ),
+        () => manager().put("/branches/main/runs/3/pin", `{}`).status(),
+        () => add_input(3, app_label(2, "linux")).status(),
+      )
     )
 
     source = developer().get(app_path(1)).status()
@@ -90,19 +73,13 @@ test "an upload or a longer rule that races a sweep either saves the run's files
   with_server(() => {
     set_up_due_runs()
     is_upload = each(true, false)
-    _ = simulate(
-      only: [],
-      () => tasks.all(
-        () => {
-          if is_upload {
-            expect put_file(app_path(1) + ".log", "late", "log").status() == 201
-          } else {
-            set_rule("main", days: 9, sets: 0)
-          }
-        },
-        () => run_sweep(),
-      ),
-    )
+    _ = race_sweep(() => {
+      if is_upload {
+        expect put_file(app_path(1) + ".log", "late", "log").status() == 201
+      } else {
+        set_rule("main", days: 9, sets: 0)
+      }
+    })
 
     // Run 1's two files go together, and nothing is left due or kept for another reason.
     mac = attempt_path(1, "mac", 1) + "/files/app"
