@@ -1,9 +1,5 @@
 # Notes
 
-## Open questions about the spec
-- **Should a `DELETE` with a body be refused?** The owner asked that only of a sweep, so the body is
-  ignored, and `DELETE RUN/pin` with `{"dry_run": true}` still unpins.
-
 ## Rules that must always hold
 1. A set comes from one run, and has exactly one file for each required name and platform.
 2. A run has a set as soon as its jobs have passed, with only files from attempts that passed. After

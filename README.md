@@ -125,7 +125,7 @@ is `ATTEMPT/files/NAME`. Send a slash in a branch or a pattern as `%2F`.
 
 There are no dry runs. A write with any query parameter but an upload's `kind` gets 400
 `unknown_parameter`, and changes nothing. 401 and 403 come first. A read ignores a parameter that it
-doesn't know.
+doesn't know, and a `DELETE` ignores its body, so one with `{"dry_run": true}` still deletes.
 
 A rule keeps all of a run's artifacts for `keep_seconds` after its last upload, copy or result, and the
 files of the branch's newest `keep_sets` sets (1 by default) for good. Blocked sets don't count toward
