@@ -3,7 +3,7 @@ import server/attachments { fake_file }
 import ./branch_rules { Retention }
 import ./plans { Job }
 import ./state { Pin }
-import ./sweep
+import ./expiry { expire_due }
 
 fn job(number: Size) -> JobId {
   JobId { run: RunId { branch: "main", number }, name: "build", platform: "linux" }
@@ -30,7 +30,7 @@ test "a run may store 100,000 files, counting its copies and not what has expire
   check_file_count(state, job(2).run)
 
   state.retention.insert("*", Retention { keep_seconds: 1, keep_sets: 0 })
-  expect sweep.expire_due(edit state, [file(1, 0)], now + 1h) == 1
+  expect expire_due(edit state, [file(1, 0)], now + 1h) == 1
   check_file_count(state, full)
 }
 
@@ -59,9 +59,7 @@ fn work_of(step: Step, history: History, nightlies: Size) -> Int {
   }
 
   state.retention.insert("*", Retention { keep_seconds: 1, keep_sets: 0 })
-  if not history.keeps_logs {
-    expect sweep.expire_due(edit state, logs, now + 1h) == nightlies
-  }
+  if not history.keeps_logs { expect expire_due(edit state, logs, now + 1h) == nightlies }
 
   if history.allow_missing is some(allow_missing) {
     pin = Pin { by: "rita", at: now, note: "", allow_missing }

@@ -23,8 +23,8 @@ import ./api/sweeps
 import ./api/withdrawals
 import ./blocking
 import ./gaps
+import ./schedule
 import ./state { database }
-import ./sweep
 
 fn add_routes(edit router: http.Router<Text>, sweep_every: Duration) {
   runs.add_routes(edit router)
@@ -37,7 +37,7 @@ fn add_routes(edit router: http.Router<Text>, sweep_every: Duration) {
   rules.add_routes(edit router)
   explanations.add_routes(edit router)
   sweeps.add_routes(edit router)
-  sweep.run_regularly(edit router, sweep_every)
+  schedule.sweep_regularly(edit router, sweep_every)
   router.health("/healthz", () => true)
 }
 

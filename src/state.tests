@@ -5,7 +5,7 @@ import ./access { developer_role }
 import ./blocking
 import ./builds
 import ./plans { Job }
-import ./sweep
+import ./expiry { expire_due }
 
 const plan = Plan {
   commit: "abc",
@@ -182,7 +182,7 @@ test "nobody but a build machine touches any of a build's tables" {
 test "a sweep's candidates are judged again, and at the very moment that they're due" {
   var state = history()
   candidates = [app(1), app(2), app(3)]
-  expect sweep.expire_due(edit state, candidates, Moment.epoch() + 999ms) == 0
-  expect sweep.expire_due(edit state, candidates, Moment.epoch() + 1s) == 1
-  expect sweep.expire_due(edit state, candidates, now) == 0
+  expect expire_due(edit state, candidates, Moment.epoch() + 999ms) == 0
+  expect expire_due(edit state, candidates, Moment.epoch() + 1s) == 1
+  expect expire_due(edit state, candidates, now) == 0
 }
