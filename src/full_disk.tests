@@ -1,4 +1,5 @@
 // Sweeps and withdrawals on a disk that something else has filled.
+import tasks
 import server/scenarios {
   becomes_true, count_files_containing, kill, main_host, start, stored_rows, wait,
 }
@@ -129,6 +130,23 @@ test "many small sweeps leave room to pin and withdraw too" {
       expect manager().post("/sweep", "").status() == 200
     }
 
+    expect_manager_can_work()
+  })
+}
+
+test "two sweeps at once share one allowance, and leave room to pin and withdraw" {
+  set_time_limit(120s)
+  with_server(() => {
+    kept.pass_with("k".repeat(large_size))
+    Clutter.copies_of_kept.add(long_run(1), 600)
+    take_all_free_space()
+    make_everything_due()
+    swept = tasks.map_index(2, _ => manager().post("/sweep", ""))
+    expect swept.all(reply => reply.status() == 200)
+
+    // Each of these expiries is reckoned at 1,430 bytes, and sweeps may borrow 500,000.
+    expect swept.sum(reply => reply.int_at("expired")) == 349
+    expect swept.all(reply => reply.int_at("postponed") == 600 - 349)
     expect_manager_can_work()
   })
 }
