@@ -7,6 +7,7 @@ import ./labels { AttemptNumber, JobId, Label, RunId }
 import ./lineage
 import ./missing { Missing }
 import ./plans { Plan }
+import ./proved_rules
 import ./sets
 import ./state { Artifact, Kind, Outcome, State }
 import ./terms
@@ -86,6 +87,9 @@ pub fn add_artifact(edit state: State, label: Label, kind: Kind, file: File, now
       or (key == (label.job_id(), label.attempt) and state.attempts.row(key) == :running)
   }
 
+  claim if succeeds { proved_rules.saves_every_set(old state, state) }
+  claim proved_rules.keeps_blocks_true(old state, state)
+
   check_job(state, label.job_id())
   if is_already_stored(state, label, kind, file.sha256) { return :repeat }
 
@@ -154,6 +158,10 @@ pub fn copy_artifact(edit state: State, label: Label, from: Label, now: Moment) 
   claim if succeeds and is_new and terms.is_blocked(state, from.run) {
     terms.is_blocked(state, label.run)
   }
+
+  // The proof of `State.rules` is too slow for a copy without these.
+  claim if succeeds { proved_rules.saves_every_set(old state, state) }
+  claim proved_rules.keeps_blocks_true(old state, state)
 
   check_job(state, label.job_id())
   source = state.artifact_at(from)

@@ -1,7 +1,7 @@
 // These break each rule in `State.rules` on purpose. The routes never do, so nothing else would
 // notice if a rule were weakened.
 import server/attachments { fake_file }
-import ./access { developer_role }
+import ./access { builder_role, developer_role }
 import ./blocking
 import ./builds
 import ./plans { Job }
@@ -63,7 +63,7 @@ test "what a build reported is final" {
   expect broken(state => state.runs.remove(run(4))) == "a run's plan never changes"
   expect broken(state => state.attempts.put((job(1), 1), :failed))
     == "an attempt's result never changes"
-  expect broken(state => state.sets.remove(run(3).key())) == "a set is never changed or withdrawn"
+  expect broken(state => state.sets.remove(run(3).key())) == "a set is never changed or removed"
   expect broken(state => state.inputs.remove((run(3), app(2))))
     == "what a run was built from is never forgotten"
 

@@ -106,7 +106,7 @@ test "a slow older run doesn't displace a newer one, and nor does a newer one th
   })
 }
 
-test "later attempts neither change a set nor withdraw it" {
+test "later attempts neither change a set nor remove it" {
   with_server(() => {
     pass_run(1)
     build(1, "linux", 2, "passed")
