@@ -2,7 +2,7 @@
 import error
 import server/attachments { File }
 import ./blocking
-import ./gaps
+import ./missing_sources
 import ./labels { AttemptNumber, JobId, Label, RunId }
 import ./lineage
 import ./missing { Missing }
@@ -126,9 +126,9 @@ pub fn copy_artifact(edit state: State, label: Label, from: Label, now: Moment) 
   spec may_use = from.run == label.run
     or (old state).inputs.has((label.run, from))
     or (not (old state).blocked.has(from.run)
-      and (not terms.must_be_whole(old state, label.run)
-        or terms.has_every_source(old state, from.run)))
-  claim if terms.lists_every_gap(old state) {
+      and (not terms.forbids_missing(old state, label.run)
+        or terms.misses_no_source(old state, from.run)))
+  claim if terms.tracks_missing_sources(old state) {
     succeeds
       == (is_in_plan(old state, label.job_id())
         and (is_same or (is_new and (old state).is_stored(from) and may_use)))
@@ -228,17 +228,17 @@ fn note_progress(edit state: State, job: JobId, attempt: AttemptNumber, now: Mom
   }
 }
 
-pub type InputRefusal = blocked | sources_expired(Missing)
+pub type InputRefusal = blocked | missing(Missing)
 
 // Fails if the input has expired, since the run can't download it, or if its run is blocked. If
-// only what the input was built from has expired, it's up to the run's own pin.
+// only some of the input's sources are missing, it's up to the run's own pin.
 pub fn add_input(edit state: State, run: RunId, input: Label, now: Moment) -> News {
   spec is_repeat = (old state).inputs.has((run, input))
   spec is_blocked = (old state).blocked.has(input.run)
   spec breaks_pin =
-    terms.must_be_whole(old state, run) and not terms.has_every_source(old state, input.run)
-  spec knows_gaps = terms.lists_every_gap(old state)
-  claim if knows_gaps {
+    terms.forbids_missing(old state, run) and not terms.misses_no_source(old state, input.run)
+  spec is_tracked = terms.tracks_missing_sources(old state)
+  claim if is_tracked {
     succeeds
       == ((old state).runs.has(run)
         and (is_repeat or ((old state).is_stored(input) and not is_blocked and not breaks_pin)))
@@ -246,27 +246,33 @@ pub fn add_input(edit state: State, run: RunId, input: Label, now: Moment) -> Ne
 
   claim if succeeds { state.inputs.has((run, input)) }
   claim if succeeds { (result is :repeat) == is_repeat }
-  claim if knows_gaps and succeeds and not is_repeat and terms.must_be_whole(state, run) {
-    terms.has_every_source(state, input.run)
+  claim if is_tracked and succeeds and not is_repeat and terms.forbids_missing(state, run) {
+    terms.misses_no_source(state, input.run)
   }
 
   claim if terms.has_true_blocks(old state) { terms.has_true_blocks(state) }
-  claim if knows_gaps { terms.lists_every_gap(state) }
+  claim if is_tracked { terms.tracks_missing_sources(state) }
   claim if fails { identical(state, old state) }
 
-  proof gaps.unlisted_run_is_whole(state, input.run)
+  proof missing_sources.unlisted_run_misses_no_source(state, input.run)
   state.check_declared(run)
   if state.inputs.has((run, input)) { return :repeat }
   _ = state.artifact_at(input).file()
   if state.blocked.has(input.run) { fail InputRefusal.blocked }
-  if state.pins.get(run) is some(pin) and not pin.allow_missing and state.with_gaps.has(input.run) {
-    expired = missing.sources_of(state, input.run)
-    if not expired.first.is_empty() { fail InputRefusal.sources_expired(expired) }
+
+  // The table saves following the sources of a run that isn't in it. For one that is, the refusal
+  // has to list what's missing. That list also decides, since the table is proved to leave no run
+  // out, but not to have none too many.
+  if state.pins.get(run) is some(pin)
+      and not pin.allow_missing
+      and state.with_missing_sources.has(input.run) {
+    found = missing.sources_of(state, input.run)
+    if not found.is_empty() { fail InputRefusal.missing(found) }
   }
 
   state.inputs.insert((run, input), now)
   proof lineage.input_keeps_its_sources(old state, state, run, input)
   proof blocking.input_keeps_blocks(old state, state, run, input)
-  gaps.note_input(edit state, run, input)
+  missing_sources.note_input(edit state, run, input)
   :first
 }

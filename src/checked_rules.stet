@@ -131,7 +131,7 @@ pub inline fn of_roles(before: State, after: State, edit tx: Tx) {
     blocked: _,
     unblocked_sets: _,
     unblocked_without_sets: _,
-    with_gaps: _,
+    with_missing_sources: _,
   } = after
 
   is_build_unchanged = runs.all_changes(before.runs, (_, _, _) => false)

@@ -9,7 +9,7 @@ const main1 = Run("main", 1)
 const rel1 = Run("rel", 1)
 const rel2 = Run("rel", 2)
 
-fn expect_lacks_lib1(reply: Reply, status: Int) {
+fn expect_misses_lib1(reply: Reply, status: Int) {
   expect reply.status() == status
   expect reply.int_at("missing_count") == 1 and reply.json_at("missing") == "[{lib1.app_label()}]"
   if status == 409 { expect reply.text_at("error") == "already_expired" }
@@ -31,7 +31,7 @@ fn a_pinned_run_refuses_main() {
   expect pinned.status() == 201 and pinned.json_at("pin.allow_missing") == "false"
 
   refused = rel1.take_app_of(main1)
-  expect_lacks_lib1(refused, 409)
+  expect_misses_lib1(refused, 409)
   expect refused.text_at("message").contains("a manager can pin the run again with allow_missing")
   expect developer().get("{rel1.path()}/inputs").int_at("items.size") == 0
   expect rel1.get_pin().int_at("missing_count") == 0
@@ -40,9 +40,9 @@ fn a_pinned_run_refuses_main() {
 fn a_manager_allows_it() {
   expect rel1.pin(`{"allow_missing":true,"note":"known"}`).status() == 200
   expect rel1.take_app_of(main1).status() == 201
-  expect_lacks_lib1(rel1.get_pin(), 200)
+  expect_misses_lib1(rel1.get_pin(), 200)
 
-  expect_lacks_lib1(rel1.pin(`{}`), 409)
+  expect_misses_lib1(rel1.pin(`{}`), 409)
   pins = developer().get("/pins")
   expect pins.text_at("items.0.note") == "known" and pins.json_at("items.0.allow_missing") == "true"
 }
@@ -54,7 +54,7 @@ fn an_indirect_source_counts() {
 
   rel2.declare()
   expect rel2.pin(`{}`).status() == 201
-  expect_lacks_lib1(rel2.take_app_of(pkg1), 409)
+  expect_misses_lib1(rel2.take_app_of(pkg1), 409)
   expect rel2.take_app_of(lib1).status() == 410
 }
 
@@ -66,11 +66,11 @@ fn a_pin_comes_to_lack_something() {
   expect rel2.take_app_of(tool1).status() == 201
   expect tool1.take_app_of(main1).status() == 201
 
-  expect_lacks_lib1(rel2.get_pin(), 200)
+  expect_misses_lib1(rel2.get_pin(), 200)
   expect rel2.get_pin().json_at("pin.allow_missing") == "false"
   expect rel2.take_app_of(tool1).status() == 200
 
-  // What the pin lacks already is nothing against an input that's whole.
+  // What the pin lacks already is nothing against an input with no missing source.
   tool2 = Run("tool", 2)
   tool2.pass(built_from: [lib2])
   expect rel2.take_app_of(tool2).status() == 201
@@ -79,7 +79,7 @@ fn a_pin_comes_to_lack_something() {
 fn the_refusal_lasts_as_long_as_the_pin() {
   kill()
   start([])
-  expect_lacks_lib1(rel2.take_app_of(main1), 409)
+  expect_misses_lib1(rel2.take_app_of(main1), 409)
   expect manager().delete("{rel2.path()}/pin").status() == 204
   expect rel2.take_app_of(main1).status() == 201
 }

@@ -1,5 +1,5 @@
 // The one change that expires artifacts. However a sweep picked them, it comes through here.
-import ./gaps
+import ./missing_sources
 import ./keeping { Survey }
 import ./labels { Label }
 import ./state { Artifact, State }
@@ -19,10 +19,10 @@ pub fn expire_due(edit state: State, candidates: [Label], now: Moment) -> Int {
   claim identical(state, State {
     ..old state,
     artifacts: state.artifacts,
-    with_gaps: state.with_gaps,
+    with_missing_sources: state.with_missing_sources,
   })
 
-  claim if terms.lists_every_gap(old state) { terms.lists_every_gap(state) }
+  claim if terms.tracks_missing_sources(old state) { terms.tracks_missing_sources(state) }
 
   before = copy state
   survey = Survey.of(before, now)
@@ -40,16 +40,16 @@ pub fn expire_due(edit state: State, candidates: [Label], now: Moment) -> Int {
     invariant identical(state, State {
       ..before,
       artifacts: state.artifacts,
-      with_gaps: state.with_gaps,
+      with_missing_sources: state.with_missing_sources,
     })
 
-    invariant if terms.lists_every_gap(before) { terms.lists_every_gap(state) }
+    invariant if terms.tracks_missing_sources(before) { terms.tracks_missing_sources(state) }
 
     expiry = survey.expiry(before, label) else continue
 
     // The store deletes a file once no row holds it.
     state.artifacts.put(label, Artifact { ..before.artifact_at(label), contents: :expired(expiry) })
-    gaps.note_expiry(edit state, label)
+    missing_sources.note_expiry(edit state, label)
     expired += 1
   }
 

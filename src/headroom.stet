@@ -3,8 +3,8 @@ import error
 import runtime
 import ./state { State }
 
-// Following inputs holds each run, and so do the tables of blocked runs and of gaps. Nothing holds
-// each file or input.
+// Following inputs holds each run, and so do the tables of blocked runs and of missing sources.
+// Nothing holds each file or input.
 const bytes_per_run = 2_048
 
 // How far the records are from half of the memory limit, if there's a limit. The store itself would

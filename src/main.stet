@@ -22,7 +22,7 @@ import ./api/sets
 import ./api/sweeps
 import ./api/withdrawals
 import ./blocking
-import ./gaps
+import ./missing_sources
 import ./schedule
 import ./state { database }
 
@@ -71,7 +71,7 @@ pub fn main() {
     database.change(store_rules.no_caller(), (state, tx) => {
       tx.allow_when_full()
       blocking.rebuild(edit state)
-      gaps.rebuild(edit state)
+      missing_sources.rebuild(edit state)
     })
 
     cores.each(config.core_count(port), _ => {

@@ -1,4 +1,6 @@
-// Finds the expired artifacts that a pin would come too late for.
+// Finds what's missing. A run's sources are the artifacts that it was built from, however
+// indirectly, and one that has expired is missing. A pin also misses its run's own artifacts that
+// have expired.
 import ./labels { Label, RunId }
 import ./lineage { Lineage }
 import ./state { State }
@@ -14,6 +16,8 @@ pub type Missing {
 }
   claim @count == @counted.size and @counted.all_distinct(label => label)
 
+pub fn Missing.is_empty(self) -> Bool { @first.is_empty() }
+
 // The expired artifacts that this run made or was built from.
 pub fn for_pin(state: State, run: RunId) -> Missing {
   claim result.has_just(state, run, has_own: true)
@@ -24,7 +28,7 @@ pub fn for_pin(state: State, run: RunId) -> Missing {
 // The expired artifacts that this run was built from. Its own count only if a cycle leads to them.
 pub fn sources_of(state: State, run: RunId) -> Missing {
   claim result.has_just(state, run, has_own: false)
-  claim result.first.is_empty() == terms.has_every_source(state, run)
+  claim result.is_empty() == terms.misses_no_source(state, run)
 
   find(state, run, has_own: false)
 }

@@ -88,19 +88,19 @@ pub spec fn keeps_blocks_true(before: State, after: State) -> Bool {
   if terms.has_true_blocks(before) { terms.has_true_blocks(after) }
 }
 
-// A pinned run takes no new input whose sources have expired, unless a manager allowed that.
+// A pinned run takes no new input that has a missing source, unless a manager allowed that.
 pub spec fn heeds_allow_missing(before: State, after: State) -> Bool {
   every run: RunId, input: Label {
-    if terms.lists_every_gap(before)
+    if terms.tracks_missing_sources(before)
         and is_new_input(before, after, run, input)
-        and (terms.must_be_whole(before, run) or terms.must_be_whole(after, run)) {
-      terms.has_every_source(after, input.run)
+        and (terms.forbids_missing(before, run) or terms.forbids_missing(after, run)) {
+      terms.misses_no_source(after, input.run)
     }
   }
 }
 
-pub spec fn keeps_gaps_listed(before: State, after: State) -> Bool {
-  if terms.lists_every_gap(before) { terms.lists_every_gap(after) }
+pub spec fn keeps_tracking_missing_sources(before: State, after: State) -> Bool {
+  if terms.tracks_missing_sources(before) { terms.tracks_missing_sources(after) }
 }
 
 spec fn is_new_input(before: State, after: State, run: RunId, input: Label) -> Bool {

@@ -80,9 +80,9 @@ pub type State {
   pub unblocked_sets: store.Table<(Branch, RunNumber), (), store.Unsaved> = store.Table(),
   pub unblocked_without_sets: store.Table<RunId, (), store.Unsaved> = store.Table(),
 
-  // The runs that were built from something that has expired, which gaps.stet keeps in the same
+  // The runs that have a missing source, which missing_sources.stet keeps in the same
   // way.
-  pub with_gaps: store.Table<RunId, (), store.Unsaved> = store.Table(),
+  pub with_missing_sources: store.Table<RunId, (), store.Unsaved> = store.Table(),
 }
 
 pub State is store.Tables
@@ -145,7 +145,7 @@ pub State is saved_state.Stored {
       proved require proved_rules.keeps_blocks_true(before, after)
       proved require proved_rules.takes_no_blocked_input(before, after)
 
-      proved require proved_rules.keeps_gaps_listed(before, after)
+      proved require proved_rules.keeps_tracking_missing_sources(before, after)
       proved require proved_rules.heeds_allow_missing(before, after)
     }
   }

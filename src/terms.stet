@@ -102,12 +102,12 @@ pub spec fn is_built_into_pin(state: State, label: Label) -> Bool {
 }
 
 // Whether the run has a pin of its own, whose manager didn't allow anything to be missing.
-pub spec fn must_be_whole(state: State, run: RunId) -> Bool {
+pub spec fn forbids_missing(state: State, run: RunId) -> Bool {
   state.pins.row(run) is some(pin) and not pin.allow_missing
 }
 
 // Whether all that the run was built from, however indirectly, is still stored.
-pub spec fn has_every_source(state: State, run: RunId) -> Bool {
+pub spec fn misses_no_source(state: State, run: RunId) -> Bool {
   every source: Label {
     if lineage.is_source(state, run, source) { state.is_stored(source) }
   }
@@ -116,11 +116,11 @@ pub spec fn has_every_source(state: State, run: RunId) -> Bool {
 // Whether the unsaved table has each run that took an input which has expired, or which a listed
 // run made. It does once the server has started, and `State.rules` says that every change keeps it
 // so.
-pub spec fn lists_every_gap(state: State) -> Bool {
+pub spec fn tracks_missing_sources(state: State) -> Bool {
   every user: RunId, input: Label {
     if state.inputs.has((user, input))
-        and (not state.is_stored(input) or state.with_gaps.has(input.run)) {
-      state.with_gaps.has(user)
+        and (not state.is_stored(input) or state.with_missing_sources.has(input.run)) {
+      state.with_missing_sources.has(user)
     }
   }
 }

@@ -46,9 +46,9 @@ pub fn refuse(state: State, input: Label, why: builds.InputRefusal) -> Response 
       message: "The run that made this input is withdrawn, or was built from a run that is.",
       blocked_by: views.blocked_by(state, input.run),
     }))
-    :sources_expired(expired) => {
+    :missing(found) => {
       message = "This run is pinned, and some of what this input was built from has expired. To accept it, a manager can pin the run again with allow_missing."
-      views.too_late(message, expired)
+      views.refuse_missing(message, found)
     }
   }
 }

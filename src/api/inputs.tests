@@ -37,7 +37,7 @@ test "an input needs a declared run, an uploaded artifact and a build machine's 
   })
 }
 
-test "a refused input counts all that's gone, and lists the first 100" {
+test "a refused input counts all that's missing, and lists the first 100" {
   with_server(() => {
     set_rule("*", days: 1, sets: 1)
     declare_run(1)

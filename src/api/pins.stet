@@ -39,11 +39,11 @@ data Pinned is Json {
   blocked_by: List<RunId>,
 }
 
-fn Pinned.of(state: State, run: RunId, saved: Pin, expired: Missing) -> Pinned {
+fn Pinned.of(state: State, run: RunId, saved: Pin, found: Missing) -> Pinned {
   Pinned {
     pin: pin_view(run, saved),
-    missing_count: expired.count,
-    missing: expired.first,
+    missing_count: found.count,
+    missing: found.first,
     blocked_by: views.blocked_by(state, run),
   }
 }
@@ -59,16 +59,16 @@ fn pin(
   id = paths.run(branch, run)
   database.write(request, by.caller, (state, tx) => {
     state.check_declared(id)
-    expired = missing.for_pin(state, id)
-    if not expired.first.is_empty() and not sent.allow_missing {
+    found = missing.for_pin(state, id)
+    if not found.is_empty() and not sent.allow_missing {
       message = "Some of what this run made or was built from has expired. To pin the rest, set allow_missing."
-      return views.too_late(message, expired)
+      return views.refuse_missing(message, found)
     }
 
     status: u16 = if state.pins.has(id) { 200 } else { 201 }
     saved = Pin { by: tx.user_id, at: tx.now, note: sent.note, allow_missing: sent.allow_missing }
     state.pins.put(id, saved)
-    http.json_of(status, Pinned.of(state, id, saved, expired))
+    http.json_of(status, Pinned.of(state, id, saved, found))
   })
 }
 

@@ -66,7 +66,7 @@ test "only a release manager pins or unpins" {
   })
 }
 
-test "a pin that comes too late says what's gone, and can still protect the rest" {
+test "a pin that comes after an expiry says what's missing, and can still protect the rest" {
   with_server(() => {
     set_rule("*", days: 1, sets: 0)
     pass_run(3)
@@ -89,7 +89,7 @@ test "a pin that comes too late says what's gone, and can still protect the rest
   })
 }
 
-test "a late pin counts all that's gone, and lists the first 100" {
+test "a pin counts all that's missing, and lists the first 100" {
   with_server(() => {
     set_rule("*", days: 1, sets: 0)
     declare_run(1)

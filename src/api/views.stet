@@ -36,14 +36,19 @@ pub fn blocked_by(state: State, run: RunId) -> List<RunId> {
   copy blocking.blockers(state, run).first_items(max_blockers_listed)
 }
 
-data TooLate is Json { error: Text, message: Text, missing_count: Size, missing: List<Label> }
+data MissingRefusal is Json {
+  error: Text,
+  message: Text,
+  missing_count: Size,
+  missing: List<Label>,
+}
 
 // The refusal of a change that would leave a pin without these artifacts.
-pub fn too_late(message: Str, expired: Missing) -> Response {
-  http.json(409, json.encode(TooLate {
+pub fn refuse_missing(message: Str, found: Missing) -> Response {
+  http.json(409, json.encode(MissingRefusal {
     error: "already_expired",
     message,
-    missing_count: expired.count,
-    missing: expired.first,
+    missing_count: found.count,
+    missing: found.first,
   }))
 }
