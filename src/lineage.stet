@@ -177,6 +177,17 @@ pub fn Lineage.use_of(self, state: State, label: Label) -> Use? {
   Use { by: @reached.key_at(at), root: @reached.key_at(@reached.value_at(at).root) }
 }
 
+// Whether one of its runs took this artifact as an input.
+pub fn Lineage.is_used(self, state: State, label: Label) -> Bool {
+  claim result == @has_user_of(state, label)
+
+  dependents.users_of_artifact(state, label).any(user => @reached.has(user))
+}
+
+pub spec fn Lineage.has_user_of(self, state: State, label: Label) -> Bool {
+  any user: RunId { @reached.has(user) and state.inputs.has((user, label)) }
+}
+
 // The inputs that lead from `use.root` to this artifact, by way of `use.by`. The root used the
 // first, and the run that made each one used the next.
 pub fn Lineage.chain_to(self, state: State, label: Label, use: Use) -> List<Label> {
