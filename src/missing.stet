@@ -34,9 +34,12 @@ fn Missing.add(edit self, label: Label) {
 
 // The run's own expired artifacts, and then its missing sources, nearest first.
 pub fn for_pin(state: State, run: RunId) -> Missing {
-  claim result.has_just(state, label => {
-    is_own_and_expired(state, run, label) or is_missing_source(state, run, label)
-  })
+  claim result.has_just(state, label => is_missing_from_pin(state, run, label))
+  claim if terms.has_record_of_every_input(state) {
+    every label: Label {
+      result.counted.has(label) == is_missing_from_pin(state, run, label)
+    }
+  }
 
   traced = trace_sources(state, run)
   var found = list_own(state, run)
@@ -48,6 +51,12 @@ pub fn for_pin(state: State, run: RunId) -> Missing {
 // The run's missing sources, nearest first. Its own artifacts count only if a cycle leads to them.
 pub fn sources_of(state: State, run: RunId) -> Missing {
   claim result.has_just(state, label => is_missing_source(state, run, label))
+  claim if terms.has_record_of_every_input(state) {
+    every label: Label {
+      result.counted.has(label) == is_missing_source(state, run, label)
+    }
+  }
+
   claim result.is_empty() == terms.misses_no_source(state, run)
 
   traced = trace_sources(state, run)
@@ -80,8 +89,12 @@ spec fn is_missing_source(state: State, run: RunId, label: Label) -> Bool {
   lineage.is_source(state, run, label) and not state.is_stored(label)
 }
 
-// Whether it counts each missing artifact and nothing else. Past a full list, it can only find
-// those that have a record.
+spec fn is_missing_from_pin(state: State, run: RunId, label: Label) -> Bool {
+  is_own_and_expired(state, run, label) or is_missing_source(state, run, label)
+}
+
+// What holds even of data that some other program wrote: it counts each missing artifact and
+// nothing else, except that past a full list, it skips an input that has no record.
 spec fn Missing.has_just(self, state: State, is_missing: fn(Label) -> Bool) -> Bool {
   every label: Label {
     if @counted.has(label) {

@@ -11,6 +11,7 @@ import ./terms
 
 pub proof fn holds_of_a_new_server() {
   claim activity_covers_uploads(State {})
+  claim terms.has_record_of_every_input(State {})
   claim has_only_declared_attempts(State {}) and has_every_set(State {})
 }
 
@@ -86,6 +87,11 @@ pub spec fn takes_no_blocked_input(before: State, after: State) -> Bool {
 
 pub spec fn keeps_blocks_true(before: State, after: State) -> Bool {
   if terms.has_true_blocks(before) { terms.has_true_blocks(after) }
+}
+
+// Missing sources are counted by their records, so this is what makes the count exact.
+pub spec fn keeps_a_record_of_every_input(before: State, after: State) -> Bool {
+  if terms.has_record_of_every_input(before) { terms.has_record_of_every_input(after) }
 }
 
 // A pinned run takes no new input that has a missing source, unless a manager allowed that.

@@ -145,6 +145,7 @@ pub State is saved_state.Stored {
       proved require proved_rules.keeps_blocks_true(before, after)
       proved require proved_rules.takes_no_blocked_input(before, after)
 
+      proved require proved_rules.keeps_a_record_of_every_input(before, after)
       proved require proved_rules.keeps_tracking_missing_sources(before, after)
       proved require proved_rules.heeds_allow_missing(before, after)
     }

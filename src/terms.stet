@@ -101,6 +101,14 @@ pub spec fn is_built_into_pin(state: State, label: Label) -> Bool {
   }
 }
 
+// Whether each recorded input has an artifact's record, even if that has expired. It's true of a
+// new server, and `State.rules` says that every change keeps it so.
+pub spec fn has_record_of_every_input(state: State) -> Bool {
+  every user: RunId, input: Label {
+    if state.inputs.has((user, input)) { state.artifacts.has(input) }
+  }
+}
+
 // Whether the run has a pin of its own, whose manager didn't allow anything to be missing.
 pub spec fn forbids_missing(state: State, run: RunId) -> Bool {
   state.pins.row(run) is some(pin) and not pin.allow_missing
