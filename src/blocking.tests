@@ -1,9 +1,7 @@
 import tasks
 import server/scenarios { day, kill, move_clock, start }
-import ./clients {
-  builder, developer, race_sweep, run_sweep, set_rule, why, with_full_disk, with_server,
-}
-import ./one_job { Run, blocked_by, latest_and_skipped, latest_of, listed_runs }
+import ./clients { developer, race_sweep, run_sweep, set_rule, with_full_disk, with_server }
+import ./scene_runs { Run, blocked_by, latest_and_skipped, latest_of, listed_runs, refusal }
 
 with scenarios
 
@@ -27,12 +25,12 @@ test "a withdrawal blocks what was built from the run, and not what it was built
       expect developer().get("/branches/{branch}/runs").json_at("items.0.is_blocked") == shown
     }
 
-    expect blocked_by(developer().get("{ship1.path()}/set")) == [web1]
-    expect blocked_by(ship1.pin(`{}`)) == [web1] and blocked_by(ship1.get_pin()) == [web1]
-    expect developer().get(ship1.app()).body == ship1.path()
+    expect blocked_by(ship1.get("/set")) == [web1]
+    expect blocked_by(ship1.pin()) == [web1] and blocked_by(ship1.get("/pin")) == [web1]
+    expect ship1.app().is_intact()
 
     expect web1.reinstate().status() == 204
-    expect ship1.blockers().is_empty() and blocked_by(ship1.get_pin()).is_empty()
+    expect ship1.blockers().is_empty() and blocked_by(ship1.get("/pin")).is_empty()
   })
 }
 
@@ -100,14 +98,13 @@ test "no run takes a new input from a blocked run, but a blocked run takes other
     expect web1.withdraw().status() == 201
     for (user, maker) in [(core1, web1), (core1, ship1), (web1, web1), (web1, ship1)] {
       refused = user.take_app_of(maker)
-      expect refused.status() == 409 and refused.text_at("error") == "blocked"
+      expect refusal(refused) == "409 blocked"
       expect blocked_by(refused) == [web1]
     }
 
-    expect developer().get("{core1.path()}/inputs").int_at("items.size") == 0
+    expect core1.input_count() == 0
     expect ship1.take_app_of(web1).status() == 200 and ship1.take_app_of(core1).status() == 201
-    unknown = web1.app_label().replace(`"app"`, `"other"`)
-    expect builder().post("{core1.path()}/inputs", unknown).status() == 404
+    expect core1.take_input(web1.file("other")).status() == 404
   })
 }
 
@@ -121,7 +118,7 @@ test "an input that races a withdrawal is refused, or else its run is blocked to
       () => tasks.all(() => ship1.take_app_of(web1).status(), () => core1.withdraw().status()),
     )
 
-    inputs = developer().get("{ship1.path()}/inputs").int_at("items.size")
+    inputs = ship1.input_count()
     expect (withdrawn, added, inputs, ship1.blockers().size) is (201, 201, 1, 1) | (201, 409, 0, 0)
   })
 }
@@ -147,11 +144,11 @@ test "blocked sets are kept, but don't push out older ones" {
     for number in [0, 2, 4] { expect runs[number].withdraw().status() == 201 }
     move_clock(day * 2)
 
-    whys = runs[1..].map(run => developer().get("{run.app()}/why"))
+    whys = runs[1..].map(run => run.app().explanation())
     expect whys.map(said => said.int_at("reasons.0.newer_sets")) == [1, 1, 0, 0]
     expect whys.map(said => said.text_at("summary").contains("latest"))
       == [false, false, true, false]
-    expect run_sweep() == 1 and why(runs[0].app()) == "expired: "
+    expect run_sweep() == 1 and runs[0].app().why() == "expired: "
   })
 }
 
@@ -162,7 +159,7 @@ test "a withdrawal that races a sweep either saves the set that it falls back on
     move_clock(day * 2)
     (_, expired) = race_sweep(() => core2.withdraw())
     expect (expired, latest_of("core").status()) is (0, 200) | (1, 410)
-    expect why(core2.app()) == "kept: newest_sets"
+    expect core2.app().why() == "kept: newest_sets"
   })
 }
 

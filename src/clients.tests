@@ -48,11 +48,6 @@ pub fn put_file(path: Str, contents: Str, kind: Str = "package") -> Reply {
   builder().call_with_bytes("PUT", "{path}?kind={kind}", contents)
 }
 
-pub fn put_with_digest(path: Str, contents: Str, digest: Str) -> Reply {
-  sender = builder().with_header("content-digest", digest)
-  sender.call_with_bytes("PUT", "{path}?kind=package", contents)
-}
-
 // `label` is the source's, as JSON.
 pub fn copy_file(path: Str, label: Str, by: TestClient = builder()) -> Reply {
   by.put("{path}/copy", "\{\"from\":{label}}")
@@ -96,6 +91,13 @@ pub fn set_rule(pattern: Str, days: Int, sets: Int) {
   expect manager().put("/rules/{pattern}", rule).status() is 200 | 201
 }
 
+// Gives these branches a new rule of one second, and waits until that has passed.
+pub fn make_due(pattern: Str, sets: Int) {
+  rule = json.object().put("keep_seconds", 1).put("keep_sets", sets).finish()
+  expect manager().put("/rules/{pattern}", rule).status() == 201
+  wait(2s)
+}
+
 // An artifact's status and the reasons for it, as in "kept: pinned recent".
 pub fn why(path: Str) -> Text {
   reply = developer().get("{path}/why")
@@ -120,6 +122,11 @@ pub fn race_sweep<T>(rival: fn() -> T) -> (T, Int) {
       () => run_sweep(),
     ),
   )
+}
+
+// Something else takes all of the disk's free space, or gives some back.
+pub fn set_free_space(bytes: Size) {
+  main_host().edit_disk(disk => { disk.free_bytes = bytes })
 }
 
 // Runs these steps while something else has filled the disk, and builds are being refused.

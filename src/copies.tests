@@ -2,11 +2,8 @@ import tasks
 import server/scenarios {
   becomes_true, count_files_containing, day, move_clock, power_loss, start, wait,
 }
-import ./clients {
-  copy_file, developer, finish, put_file, race_sweep, run_sweep, set_rule, why, with_full_disk,
-  with_server,
-}
-import ./one_job { Run, blocked_by, latest_of, listed_runs }
+import ./clients { race_sweep, run_sweep, set_rule, with_full_disk, with_server }
+import ./scene_runs { Run, blocked_by, latest_of, listed_runs, refusal }
 
 with scenarios
 
@@ -16,7 +13,7 @@ const core = Run("core", 1)
 
 fn upload_nightly() {
   for run in [nightly, stable] { run.declare() }
-  expect put_file(nightly.app(), "the bytes").status() == 201
+  expect nightly.app().upload("the bytes").status() == 201
 }
 
 test "a copy and its source share their bytes, which are deleted once both have expired" {
@@ -33,8 +30,8 @@ test "a copy and its source share their bytes, which are deleted once both have 
     move_clock(day * 2)
     expect run_sweep() == 1
     wait(day)
-    expect developer().get(first.app()).status() == 410
-    expect developer().get(last.app()).body == "the bytes"
+    expect first.app().download().status() == 410
+    expect last.app().download().body == "the bytes"
 
     set_rule(last.branch, days: 1, sets: 0)
     expect run_sweep() == 1
@@ -48,12 +45,12 @@ test "a new copy restarts its own run's idle time, and no other's" {
     upload_nightly()
     move_clock(day * 2)
     expect stable.copy_app_of(nightly).text_at("uploaded_at").starts_with("2027-03-03")
-    expect why(nightly.app()) == "due: " and why(stable.app()) == "kept: recent"
+    expect nightly.app().why() == "due: " and stable.app().why() == "kept: recent"
 
     move_clock(day * 2)
-    expect stable.copy_app_of(nightly).status() == 200 and why(stable.app()) == "due: "
-    expect copy_file("{nightly.app()}.old", nightly.app_label()).status() == 201
-    expect why(nightly.app()) == "kept: recent"
+    expect stable.copy_app_of(nightly).status() == 200 and stable.app().why() == "due: "
+    expect nightly.file("app.old").copy_from(nightly.app()).status() == 201
+    expect nightly.app().why() == "kept: recent"
   })
 }
 
@@ -62,12 +59,12 @@ test "a copy onto a file that's there is judged by its bytes and kind, even from
     upload_nightly()
     (contents, kind, status) =
       each(("the bytes", "package", 200), ("the bytes", "log", 409), ("others", "package", 409))
-    expect put_file(stable.app(), contents, kind).status() == 201
+    expect stable.app().upload(contents, kind).status() == 201
     expect stable.copy_app_of(nightly).status() == status
     set_rule("nightly", days: 1, sets: 0)
     move_clock(day * 2)
     expect run_sweep() == 1 and stable.copy_app_of(nightly).status() == status
-    expect developer().get(stable.app()).body == contents
+    expect stable.app().download().body == contents
   })
 }
 
@@ -87,10 +84,8 @@ test "an unknown source gets 404 whatever is there, and a file can be copied ont
 
 // All that a copy into this run could change.
 fn records_of(run: Run) -> List<Text> {
-  ["", "/artifacts", "/inputs"].map(part => developer().get(run.path() + part).body)
+  ["", "/artifacts", "/inputs"].map(part => run.get(part).body)
 }
-
-fn input_count(run: Run) -> Int { developer().get("{run.path()}/inputs").int_at("items.size") }
 
 test "a pin protects what its run copied, and what that was built from" {
   with_server(() => {
@@ -98,11 +93,11 @@ test "a pin protects what its run copied, and what that was built from" {
     core.pass()
     nightly.pass(built_from: [core])
     stable.declare()
-    expect stable.copy_app_of(nightly).status() == 201 and stable.pin(`{}`).status() == 201
-    expect developer().get("{stable.path()}/inputs").json_at("items.0.label") == nightly.app_label()
+    expect stable.copy_app_of(nightly).status() == 201 and stable.pin().status() == 201
+    expect stable.get("/inputs").json_at("items.0.label") == nightly.app().label()
     move_clock(day * 2)
     expect run_sweep() == 0
-    expect [core, nightly].all(run => why(run.app()) == "kept: built_into_pin")
+    expect [core, nightly].all(run => run.app().why() == "kept: built_into_pin")
   })
 }
 
@@ -110,14 +105,14 @@ test "withdrawing a run blocks those that copied its files" {
   with_server(() => {
     upload_nightly()
     expect stable.copy_app_of(nightly).status() == 201
-    expect finish(stable.attempt(), "passed").status() == 201
-    expect listed_runs(nightly.dependents()) == [stable]
+    expect stable.attempt().report("passed").status() == 201
+    expect listed_runs(nightly.get("/dependents")) == [stable]
     expect nightly.withdraw().status() == 201
     expect stable.blockers() == [nightly] and latest_of("stable").status() == 404
 
     // Neither of these is a new input.
     expect stable.copy_app_of(nightly).status() == 200
-    expect copy_file("{stable.app()}.old", nightly.app_label()).status() == 201
+    expect stable.file("app.old").copy_from(nightly.app()).status() == 201
     expect nightly.reinstate().status() == 204 and latest_of("stable").status() == 200
   })
 }
@@ -127,12 +122,12 @@ test "a blocked run's file can't be copied into another run" {
     core.pass()
     nightly.pass(built_from: [core])
     stable.declare()
-    expect finish(stable.attempt(), "passed").status() == 201
+    expect stable.attempt().report("passed").status() == 201
     bad = each(core, nightly)
     expect bad.withdraw().status() == 201
     before = records_of(stable)
     refused = stable.copy_app_of(nightly)
-    expect refused.status() == 409 and refused.text_at("error") == "blocked"
+    expect refusal(refused) == "409 blocked"
     expect blocked_by(refused) == [bad] and records_of(stable) == before
 
     set_rule("nightly", days: 1, sets: 0)
@@ -148,11 +143,11 @@ test "a pinned run can't copy a file whose sources have expired, unless a manage
     set_rule("core", days: 1, sets: 0)
     move_clock(day * 2)
     stable.declare()
-    expect run_sweep() == 1 and stable.pin(`{}`).status() == 201
+    expect run_sweep() == 1 and stable.pin().status() == 201
     before = records_of(stable)
     refused = stable.copy_app_of(nightly)
-    expect refused.status() == 409 and refused.text_at("error") == "already_expired"
-    expect refused.json_at("missing.0") == core.app_label() and records_of(stable) == before
+    expect refusal(refused) == "409 already_expired"
+    expect refused.json_at("missing.0") == core.app().label() and records_of(stable) == before
     expect stable.pin(`{"allow_missing":true}`).status() == 200
     expect stable.copy_app_of(nightly).status() == 201
   })
@@ -164,7 +159,7 @@ test "a run whose copy has outlasted its source is pinned only with allow_missin
     expect stable.copy_app_of(nightly).status() == 201
     set_rule("nightly", days: 1, sets: 0)
     move_clock(day * 2)
-    expect run_sweep() == 1 and stable.pin(`{}`).text_at("error") == "already_expired"
+    expect run_sweep() == 1 and stable.pin().text_at("error") == "already_expired"
     expect stable.pin(`{"allow_missing":true}`).status() == 201
   })
 }
@@ -173,12 +168,12 @@ test "a copy within a run, a repeat and a refused copy record no input" {
   with_server(() => {
     upload_nightly()
     (contents, status) = each(("the bytes", 200), ("others", 409))
-    expect put_file(stable.app(), contents).status() == 201
-    expect stable.copy_app_of(nightly).status() == status and input_count(stable) == 0
+    expect stable.app().upload(contents).status() == 201
+    expect stable.copy_app_of(nightly).status() == status and stable.input_count() == 0
 
     expect nightly.withdraw().status() == 201
-    expect copy_file("{nightly.app()}.old", nightly.app_label()).status() == 201
-    expect input_count(nightly) == 0
+    expect nightly.file("app.old").copy_from(nightly.app()).status() == 201
+    expect nightly.input_count() == 0
   })
 }
 
@@ -201,7 +196,7 @@ test "a copy that races its source's expiry either keeps the bytes, or saves not
     wait(1m)  // The store deletes a freed file by then.
     expect expired == 1
     if copied == 201 {
-      expect developer().get(stable.app()).body == "the bytes"
+      expect stable.app().download().body == "the bytes"
     } else {
       expect copied == 410 and records_of(stable) == before
       expect count_files_containing("the bytes") == 0
@@ -212,7 +207,7 @@ test "a copy that races its source's expiry either keeps the bytes, or saves not
 test "a copy that races a withdrawal never makes the bad file latest" {
   with_server(() => {
     upload_nightly()
-    expect finish(stable.attempt(), "passed").status() == 201
+    expect stable.attempt().report("passed").status() == 201
     (copied, withdrawn) = simulate(
       only: [],
       () => tasks.all(
@@ -222,7 +217,7 @@ test "a copy that races a withdrawal never makes the bad file latest" {
     )
 
     expect withdrawn == 201 and latest_of("stable").status() == 404
-    expect (copied, developer().get(stable.app()).status()) is (201, 200) | (409, 404)
+    expect (copied, stable.app().download().status()) is (201, 200) | (409, 404)
   })
 }
 
@@ -233,12 +228,12 @@ test "when a copy and an upload race for one label, the one that's told 201 is k
       only: [],
       () => tasks.all(
         () => stable.copy_app_of(nightly).status(),
-        () => put_file(stable.app(), "others").status(),
+        () => stable.app().upload("others").status(),
       ),
     )
 
-    expect (copied, uploaded, input_count(stable)) is (201, 409, 1) | (409, 201, 0)
-    expect developer().get(stable.app()).body == if copied == 201 { "the bytes" } else { "others" }
+    expect (copied, uploaded, stable.input_count()) is (201, 409, 1) | (409, 201, 0)
+    expect stable.app().download().body == if copied == 201 { "the bytes" } else { "others" }
   })
 }
 
@@ -248,15 +243,15 @@ test "whatever fails, a copy is saved whole or not at all, and then outlasts its
     upload_nightly()
     before = records_of(stable)
     copied = simulate(() => stable.copy_app_of(nightly))
-    is_saved = developer().get(stable.app()).status() == 200
+    is_saved = stable.app().download().status() == 200
     if copied.end is :status(201) { expect is_saved }
-    expect if is_saved { input_count(stable) == 1 } else { records_of(stable) == before }
+    expect if is_saved { stable.input_count() == 1 } else { records_of(stable) == before }
     expect stable.copy_app_of(nightly).status() == if is_saved { 200 } else { 201 }
 
     set_rule("nightly", days: 1, sets: 0)
     move_clock(day * 2)
     expect run_sweep() == 1
     wait(1h)
-    expect developer().get(stable.app()).body == "the bytes"
+    expect stable.app().download().body == "the bytes"
   })
 }

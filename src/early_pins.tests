@@ -1,7 +1,7 @@
 // Releases that are pinned before they're built. The steps go in order, on one server.
 import server/scenarios { Reply, kill, start, wait }
-import ./clients { developer, manager, put_file, run_sweep, why, with_server }
-import ./one_job { Run }
+import ./clients { developer, make_due, run_sweep, with_server }
+import ./scene_runs { Run, says_missing }
 
 const lib1 = Run("lib", 1)
 const lib2 = Run("lib", 2)
@@ -11,7 +11,7 @@ const rel2 = Run("rel", 2)
 
 fn expect_misses_lib1(reply: Reply, status: Int) {
   expect reply.status() == status
-  expect reply.int_at("missing_count") == 1 and reply.json_at("missing") == "[{lib1.app_label()}]"
+  expect says_missing(reply, [lib1.app()])
   if status == 409 { expect reply.text_at("error") == "already_expired" }
 }
 
@@ -19,30 +19,29 @@ fn main_outlives_its_library() {
   lib1.pass()
   main1.pass(built_from: [lib1])
   lib2.pass()
-  expect put_file("{lib2.attempt()}/files/log", "text", "log").status() == 201
-  expect manager().put("/rules/lib", `{"keep_seconds":1,"keep_sets":1}`).status() == 201
-  wait(2s)
+  expect lib2.file("log").upload("text", "log").status() == 201
+  make_due("lib", sets: 1)
   expect run_sweep() == 2
 }
 
 fn a_pinned_run_refuses_main() {
   rel1.declare()
-  pinned = rel1.pin(`{}`)
+  pinned = rel1.pin()
   expect pinned.status() == 201 and pinned.json_at("pin.allow_missing") == "false"
 
   refused = rel1.take_app_of(main1)
   expect_misses_lib1(refused, 409)
   expect refused.text_at("message").contains("a manager can pin the run again with allow_missing")
-  expect developer().get("{rel1.path()}/inputs").int_at("items.size") == 0
-  expect rel1.get_pin().int_at("missing_count") == 0
+  expect rel1.input_count() == 0
+  expect rel1.get("/pin").int_at("missing_count") == 0
 }
 
 fn a_manager_allows_it() {
   expect rel1.pin(`{"allow_missing":true,"note":"known"}`).status() == 200
   expect rel1.take_app_of(main1).status() == 201
-  expect_misses_lib1(rel1.get_pin(), 200)
+  expect_misses_lib1(rel1.get("/pin"), 200)
 
-  expect_misses_lib1(rel1.pin(`{}`), 409)
+  expect_misses_lib1(rel1.pin(), 409)
   pins = developer().get("/pins")
   expect pins.text_at("items.0.note") == "known" and pins.json_at("items.0.allow_missing") == "true"
 }
@@ -50,10 +49,10 @@ fn a_manager_allows_it() {
 fn an_indirect_source_counts() {
   pkg1 = Run("pkg", 1)
   pkg1.pass(built_from: [main1])
-  expect pkg1.get_pin().status() == 404
+  expect pkg1.get("/pin").status() == 404
 
   rel2.declare()
-  expect rel2.pin(`{}`).status() == 201
+  expect rel2.pin().status() == 201
   expect_misses_lib1(rel2.take_app_of(pkg1), 409)
   expect rel2.take_app_of(lib1).status() == 410
 }
@@ -66,8 +65,8 @@ fn a_pin_comes_to_lack_something() {
   expect rel2.take_app_of(tool1).status() == 201
   expect tool1.take_app_of(main1).status() == 201
 
-  expect_misses_lib1(rel2.get_pin(), 200)
-  expect rel2.get_pin().json_at("pin.allow_missing") == "false"
+  expect_misses_lib1(rel2.get("/pin"), 200)
+  expect rel2.get("/pin").json_at("pin.allow_missing") == "false"
   expect rel2.take_app_of(tool1).status() == 200
 
   // What the pin lacks already is nothing against an input with no missing source.
@@ -80,7 +79,7 @@ fn the_refusal_lasts_as_long_as_the_pin() {
   kill()
   start([])
   expect_misses_lib1(rel2.take_app_of(main1), 409)
-  expect manager().delete("{rel2.path()}/pin").status() == 204
+  expect rel2.unpin().status() == 204
   expect rel2.take_app_of(main1).status() == 201
 }
 
@@ -89,13 +88,13 @@ fn a_pin_saves_what_is_due() {
   lib3.pass()
   Run("lib", 4).pass()
   wait(2s)
-  expect why(lib3.app()) == "due: "
+  expect lib3.app().why() == "due: "
 
-  pinned = lib3.pin(`{}`)
+  pinned = lib3.pin()
   expect pinned.status() == 201 and pinned.int_at("missing_count") == 0
-  expect developer().get(lib3.app()).body == lib3.path()
+  expect lib3.app().is_intact()
   expect run_sweep() == 1  // That's lib 2's app, now that rel 2 isn't pinned.
-  expect developer().get(lib3.app()).body == lib3.path()
+  expect lib3.app().is_intact()
 }
 
 test "a release that's pinned before it's built is checked as it takes inputs" with scenarios {

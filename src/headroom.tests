@@ -1,6 +1,6 @@
 import server/scenarios
-import ./clients { builder, finish, put_file, two_platforms, with_server }
-import ./one_job { Run }
+import ./clients { with_server }
+import ./scene_runs { Run, refusal }
 
 test "when memory is short, what's new from a build is refused, and a repeat isn't" with scenarios {
   with_server(() => {
@@ -11,14 +11,14 @@ test "when memory is short, what's new from a build is refused, and a repeat isn
     runtime.simulate_memory_shortage(true)
 
     refused = [
-      builder().put("/branches/main/runs/1", two_platforms),
-      put_file("{app1.app()}.log", "text", "log"),
+      Run("main", 1).send_plan(),
+      app1.file("app.log").upload("text", "log"),
       app1.take_app_of(lib2),
-      finish(app1.attempt(), "passed"),
+      app1.attempt().report("passed"),
     ]
 
-    expect refused.all(reply => reply.status() == 507 and reply.text_at("error") == "memory")
-    repeats = [app1.copy_app_of(lib1), app1.take_app_of(lib1), finish(lib1.attempt(), "passed")]
+    expect refused.all(reply => refusal(reply) == "507 memory")
+    repeats = [app1.copy_app_of(lib1), app1.take_app_of(lib1), lib1.attempt().report("passed")]
     expect repeats.all(reply => reply.status() == 200)
   })
 }

@@ -1,6 +1,6 @@
 import server/scenarios { anonymous, kill, start }
-import ../clients { builder, developer, manager, put_file, with_server }
-import ../one_job { Run, listed_runs }
+import ../clients { builder, developer, manager, with_server }
+import ../scene_runs { Run, listed_runs }
 
 with scenarios
 
@@ -15,14 +15,15 @@ test "dependents come once each, by branch and then number, however they were re
     web10.pass(built_from: [lib1])
     web2.pass(built_from: [lib1, Run("lib", 2)])
     app7.pass(built_from: [web2, web10])
-    expect app7.pin(`{}`).status() == 201
+    expect app7.pin().status() == 201
 
-    reply = lib1.dependents()
+    reply = lib1.get("/dependents")
     expect listed_runs(reply) == [app7, web2, web10, web_x] and not reply.contains(`"next"`)
     expect reply.json_at("items.0")
       == `{"run":{"branch":"app","number":7},"commit":"abc","is_pinned":true}`
     expect reply.json_at("items.1.is_pinned") == "false"
-    expect listed_runs(web2.dependents()) == [app7] and listed_runs(app7.dependents()).is_empty()
+    expect listed_runs(web2.get("/dependents")) == [app7]
+      and listed_runs(app7.get("/dependents")).is_empty()
   })
 }
 
@@ -30,14 +31,14 @@ test "any artifact makes a dependent, and a run isn't its own" {
   with_server(() => {
     lib2 = Run("lib", 2)
     lib1.declare()
-    log = put_file("{lib1.attempt()}/files/log", "text", "log").json_at("label")
+    log = lib1.file("log")
+    expect log.upload("text", "log").status() == 201
     lib2.pass()
-    for user in [lib1, lib2] {
-      expect builder().post("{user.path()}/inputs", log).status() == 201
-    }
+    for user in [lib1, lib2] { expect user.take_input(log).status() == 201 }
 
     expect lib1.take_app_of(lib2).status() == 201
-    expect listed_runs(lib1.dependents()) == [lib2] and listed_runs(lib2.dependents()) == [lib1]
+    expect listed_runs(lib1.get("/dependents")) == [lib2]
+      and listed_runs(lib2.get("/dependents")) == [lib1]
   })
 }
 
@@ -45,16 +46,16 @@ test "a page of dependents goes on where the last ended, whatever came in betwee
   with_server(() => {
     lib1.pass()
     for number in [2, 4, 6] { Run("web", number).pass(built_from: [lib1]) }
-    first = lib1.dependents("?limit=2")
+    first = lib1.get("/dependents?limit=2")
     expect listed_runs(first) == [Run("web", 2), Run("web", 4)]
 
     for number in [1, 5] { Run("web", number).pass(built_from: [lib1]) }
     kill()
     start([])
-    rest = lib1.dependents("?limit=2&from={first.text_at("next")}")
+    rest = lib1.get("/dependents?limit=2&from={first.text_at("next")}")
     expect listed_runs(rest) == [Run("web", 5), Run("web", 6)] and not rest.contains(`"next"`)
-    expect listed_runs(lib1.dependents("?limit=1&from=nonsense")) == [Run("web", 1)]
-    expect lib1.dependents("?limit=0").status() == 400
+    expect listed_runs(lib1.get("/dependents?limit=1&from=nonsense")) == [Run("web", 1)]
+    expect lib1.get("/dependents?limit=0").status() == 400
   })
 }
 

@@ -1,6 +1,6 @@
 import server/scenarios { anonymous, day, kill, move_clock, start }
-import ../clients { builder, developer, manager, set_rule, why, with_full_disk, with_server }
-import ../one_job { Run, listed_runs }
+import ../clients { builder, developer, manager, set_rule, with_full_disk, with_server }
+import ../scene_runs { Run, listed_runs }
 
 with scenarios
 
@@ -73,8 +73,8 @@ test "withdrawing and reinstating work on a full disk, and aren't activity" {
     core1.pass()
     move_clock(day * 2)
     with_full_disk(() => {
-      expect core1.withdraw().status() == 201 and why(core1.app()) == "due: "
-      expect core1.reinstate().status() == 204 and why(core1.app()) == "due: "
+      expect core1.withdraw().status() == 201 and core1.app().why() == "due: "
+      expect core1.reinstate().status() == 204 and core1.app().why() == "due: "
     })
   })
 }
