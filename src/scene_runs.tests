@@ -4,10 +4,14 @@ import json { Json }
 import server/scenarios { Reply, TestClient }
 import ./clients { builder, copy_file, developer, finish, manager, put_file }
 
-pub data Job { name: Text = "build", platform: Text = "linux", outputs: List<Text> = ["app"] }
+pub data PlannedJob {
+  name: Text = "build",
+  platform: Text = "linux",
+  outputs: List<Text> = ["app"],
+}
 
 // Unless a scene gives it others, a run has one job, which makes "app" on Linux.
-pub data Run { branch: Text, number: Int, jobs: List<Job> = [Job {}] }
+pub data Run { branch: Text, number: Int, jobs: List<PlannedJob> = [PlannedJob {}] }
 pub Run is Json { skip jobs }
 
 pub data Attempt { run: Run, job: Text, platform: Text, number: Int }
@@ -15,8 +19,13 @@ pub data Attempt { run: Run, job: Text, platform: Text, number: Int }
 // As JSON, it's an artifact's label.
 pub data File is Json { run: Run, job: Text, platform: Text, attempt: Int, name: Text }
 
-pub fn Run.new(branch: Str, number: Int, take jobs: List<Job> = [Job {}]) -> Run {
+pub fn Run.new(branch: Str, number: Int, take jobs: List<PlannedJob> = [PlannedJob {}]) -> Run {
   Run { branch, number, jobs }
+}
+
+// A run of the branch main, which has to make "app" on two platforms.
+pub fn main_run(number: Int) -> Run {
+  Run("main", number, [PlannedJob {}, PlannedJob { platform: "mac" }])
 }
 
 pub fn Run.path(self) -> Text { "/branches/{@branch.percent_encode()}/runs/{@number}" }
@@ -28,7 +37,7 @@ pub fn Run.attempt(self, platform: Str = "linux", number: Int = 1, job: Str = "b
 pub fn Run.file(self, name: Str) -> File { @attempt().file(name) }
 pub fn Run.app(self, platform: Str = "linux") -> File { @attempt(platform).file("app") }
 
-data Plan is Json { commit: Text, jobs: List<Job> }
+data Plan is Json { commit: Text, jobs: List<PlannedJob> }
 
 pub fn Run.plan(self) -> Text { json.encode(Plan { commit: "abc", jobs: @jobs }) }
 pub fn Run.send_plan(self) -> Reply { builder().put(@path(), @plan()) }

@@ -1,25 +1,24 @@
 import codec
-import json
 import random
 import sha256
 import tasks
 import server/scenarios {
   StoredRow, anonymous, becomes_true, count_files_containing, power_loss, start, stored_rows,
 }
-import ../clients {
-  attempt_path, builder, declare_run, developer, finish, manager, two_platforms, put_file, why,
-  with_server,
-}
+import ../clients { builder, developer, manager, with_server }
+import ../scene_runs { PlannedJob, Run, main_run }
 
 with scenarios
 
-const app = attempt_path(1, "linux", 1) + "/files/app"
+const main1 = main_run(1)
+
+const app = main1.app()
 
 test "what's uploaded can be downloaded, even after a power failure" {
   with_server(() => {
-    declare_run(1)
+    main1.declare()
     bytes = List<u8>.filled_by(256, i => u8(i))
-    saved = builder().call_with_bytes("PUT", "{app}?kind=package", bytes)
+    saved = builder().call_with_bytes("PUT", "{app.path()}?kind=package", bytes)
     expect saved.status() == 201 and saved.int_at("size") == 256
     expect saved.text_at("sha256") == codec.hex(sha256.sha256(bytes))
 
@@ -31,9 +30,9 @@ test "what's uploaded can be downloaded, even after a power failure" {
 
 test "an odd name and an empty file come back from their URL" {
   with_server(() => {
-    run = "/branches/fix%2F%231/runs/1"
-    expect builder().put(run, two_platforms).status() == 201
-    saved = put_file("{run}/jobs/build/mac/attempts/1/files/50%25%20caf%C3%A9%3F.log", "", "log")
+    run = Run("fix/#1", 1)
+    run.declare()
+    saved = run.file("50% café?.log").upload("", "log")
     expect saved.text_at("label.name") == "50% café?.log"
     fetched = developer().get(saved.text_at("url"))
     expect fetched.status() == 200 and fetched.body == ""
@@ -42,44 +41,45 @@ test "an odd name and an empty file come back from their URL" {
 
 test "an upload can be repeated, but not replaced" {
   with_server(() => {
-    declare_run(1)
-    expect put_file(app, "one").status() == 201
-    expect put_file(app, "one").status() == 200
-    expect put_file(app, "two").text_at("error") == "artifact_differs"
-    expect put_file(app, "one", "log").text_at("error") == "artifact_differs"
-    expect developer().get(app).body == "one"
+    main1.declare()
+    expect app.upload("one").status() == 201
+    expect app.upload("one").status() == 200
+    expect app.upload("two").text_at("error") == "artifact_differs"
+    expect app.upload("one", "log").text_at("error") == "artifact_differs"
+    expect app.download().body == "one"
   })
 }
 
 test "when two machines upload under one label, the one that's told 201 is kept" {
   with_server(() => {
-    declare_run(1)
-    statuses = simulate(only: [], () => tasks.map_index(2, i => put_file(app, "from {i}").status()))
+    main1.declare()
+    statuses = simulate(only: [], () => tasks.map_index(2, i => app.upload("from {i}").status()))
     expect statuses.sorted() == [201, 409]
-    expect some(developer().get(app).body) == statuses.find(201).map(i => "from {i}")
+    expect some(app.download().body) == statuses.find(201).map(i => "from {i}")
   })
 }
 
 test "an upload needs a declared job, a kind and a build machine's token" {
   with_server(() => {
-    expect put_file(app, "one").status() == 404
-    declare_run(1)
-    expect put_file(app.replace("linux", "bsd"), "one").status() == 404
-    expect put_file(app.replace("attempts/1", "attempts/0"), "one").status() == 404
-    expect put_file("{app}%2Fpart", "one").status() == 404
-    expect put_file(app, "one", "picture").status() == 400
-    expect manager().call_with_bytes("PUT", "{app}?kind=log", "one").status() == 403
-    expect developer().get(app).status() == 404
-    expect anonymous().get(app).status() == 401
+    expect app.upload("one").status() == 404
+    main1.declare()
+    expect main1.app("bsd").upload("one").status() == 404
+    expect main1.attempt(number: 0).file("app").upload("one").status() == 404
+    expect main1.file("app/part").upload("one").status() == 404
+    expect app.upload("one", "picture").status() == 400
+    expect manager().call_with_bytes("PUT", "{app.path()}?kind=log", "one").status() == 403
+    expect app.download().status() == 404
+    expect anonymous().get(app.path()).status() == 401
   })
 }
 
 test "a required file can have an escaped branch in its name" {
   with_server(() => {
-    plan = two_platforms.replace("app", "app-release%2F1.0.zip")
-    expect builder().put("/branches/main/runs/1", plan).status() == 201
-    saved = put_file("{app}-release%252F1.0.zip", "one")
-    expect saved.status() == 201 and saved.text_at("label.name") == "app-release%2F1.0.zip"
+    name = "app-release%2F1.0.zip"
+    run = Run("main", 1, [PlannedJob { outputs: [name] }])
+    run.declare()
+    saved = run.file(name).upload("one")
+    expect saved.status() == 201 and saved.text_at("label.name") == name
     expect developer().get(saved.text_at("url")).body == "one"
   })
 }
@@ -98,19 +98,18 @@ test "a run that's accepted can pass and be downloaded, whatever its names" (see
     var rng = random.new(seed)
     for number in 0..20 {
       (job, platform, name) = (odd_name(edit rng), odd_name(edit rng), odd_name(edit rng))
-      planned = json.object().put("name", job).put("platform", platform).put("outputs", [name])
-      run = "/branches/main/runs/{number}"
-      declared = builder().put(run, "\{\"commit\":\"abc\",\"jobs\":[{planned.finish()}]}")
+      run = Run("main", number, [PlannedJob { name: job, platform, outputs: [name] }])
+      declared = run.send_plan()
       if declared.status() != 201 {
         expect declared.status() == 400 and "{job}{platform}{name}".contains(".")
         continue
       }
 
-      attempt = "{run}/jobs/{job.percent_encode()}/{platform.percent_encode()}/attempts/1"
-      expect put_file("{attempt}/files/{name.percent_encode()}", name).status() == 201
-      expect finish(attempt, "passed").status() == 201
-      url = developer().get("{run}/set").text_at("artifacts.0.url")
-      expect developer().get(url).body == name and why(url) == "kept: no_rule"
+      attempt = run.attempt(platform, 1, job)
+      file = attempt.file(name)
+      expect file.upload(name).status() == 201 and attempt.report("passed").status() == 201
+      expect run.get("/set").text_at("artifacts.0.url") == file.path()
+      expect file.download().body == name and file.why() == "kept: no_rule"
     }
   })
 }
@@ -152,8 +151,8 @@ test "an upload is accepted just when each of its sha-256 entries is the body's"
   seed: u64,
 ) {
   with_server(() => {
-    declare_run(1)
-    var rng = random.new(seed), call = builder().new_request("PUT", "{app}?kind=package", "")
+    main1.declare()
+    var rng = random.new(seed), call = builder().new_request("PUT", "{app.path()}?kind=package", "")
     contents = concat(["contents ", body])
     call.binary_body = contents
     has_key = rng.below(2) == 0
@@ -167,7 +166,7 @@ test "an upload is accepted just when each of its sha-256 entries is the body's"
     if not entries.any(entry => entry is :wrong | :malformed) {
       is_replayed = has_key and entries.all(entry => entry is :other_algorithm)
       expect reply.status() == if is_repeat and not is_replayed { 200 } else { 201 }
-      expect developer().get(app).bytes() == contents
+      expect app.download().bytes() == contents
       return
     }
 

@@ -1,35 +1,37 @@
 import server/scenarios { anonymous, day, kill, move_clock, start }
-import ../clients {
-  add_input, app_label, app_path, builder, declare_run, developer, manager, pass_run, put_file,
-  run_sweep, set_rule, why, with_full_disk, with_server,
-}
+import ../clients { builder, developer, manager, run_sweep, set_rule, with_full_disk, with_server }
+import ../scene_runs { main_run, refusal, says_missing }
 
 with scenarios
 
-const pin_path = "/branches/main/runs/1/pin"
+const main1 = main_run(1)
+const main2 = main_run(2)
+const main3 = main_run(3)
+
+const pin_path = "{main1.path()}/pin"
 
 test "a declared run can be pinned and unpinned" {
   with_server(() => {
-    expect manager().put(pin_path, `{}`).status() == 404
-    declare_run(1)
-    expect manager().put(pin_path, `{}`).status() == 201
-    expect manager().put(pin_path, `{"note":"1.0"}`).status() == 200
+    expect main1.pin().status() == 404
+    main1.declare()
+    expect main1.pin().status() == 201
+    expect main1.pin(`{"note":"1.0"}`).status() == 200
 
     pins = developer().get("/pins")
     expect pins.int_at("items.size") == 1 and pins.int_at("items.0.run.number") == 1
     expect pins.text_at("items.0.by") == "rita" and pins.text_at("items.0.note") == "1.0"
 
-    expect manager().delete(pin_path).status() == 204
-    expect manager().delete(pin_path).status() == 404
+    expect main1.unpin().status() == 204
+    expect main1.unpin().status() == 404
     expect developer().get("/pins").int_at("items.size") == 0
   })
 }
 
 test "a pin shows the allow_missing that it was last saved with" {
   with_server(() => {
-    declare_run(1)
+    main1.declare()
     for (sent, shown) in [(`{}`, "false"), (`{"allow_missing":true}`, "true"), (`{}`, "false")] {
-      expect manager().put(pin_path, sent).json_at("pin.allow_missing") == shown
+      expect main1.pin(sent).json_at("pin.allow_missing") == shown
       kill()
       start([])
       expect developer().get("/pins").json_at("items.0.allow_missing") == shown
@@ -39,11 +41,11 @@ test "a pin shows the allow_missing that it was last saved with" {
 
 test "anyone with a token can read a pin, as its reply showed it" {
   with_server(() => {
-    expect developer().get(pin_path).status() == 404
-    declare_run(1)
-    expect developer().get(pin_path).status() == 404
+    expect main1.get("/pin").status() == 404
+    main1.declare()
+    expect main1.get("/pin").status() == 404
 
-    pinned = manager().put(pin_path, `{"note":"1.0"}`)
+    pinned = main1.pin(`{"note":"1.0"}`)
     move_clock(day)
     for reader in [developer(), builder(), manager()] {
       reply = reader.get(pin_path)
@@ -51,15 +53,15 @@ test "anyone with a token can read a pin, as its reply showed it" {
     }
 
     expect anonymous().get(pin_path).status() == 401
-    expect manager().delete(pin_path).status() == 204
-    expect developer().get(pin_path).status() == 404
+    expect main1.unpin().status() == 204
+    expect main1.get("/pin").status() == 404
   })
 }
 
 test "only a release manager pins or unpins" {
   with_server(() => {
-    declare_run(1)
-    expect manager().put(pin_path, `{}`).status() == 201
+    main1.declare()
+    expect main1.pin().status() == 201
     for other in [builder(), developer()] {
       expect other.put(pin_path, `{}`).status() == 403 and other.delete(pin_path).status() == 403
     }
@@ -69,39 +71,39 @@ test "only a release manager pins or unpins" {
 test "a pin that comes after an expiry says what's missing, and can still protect the rest" {
   with_server(() => {
     set_rule("*", days: 1, sets: 0)
-    pass_run(3)
+    main3.pass()
     move_clock(20h)
-    for run in [2, 1] {
-      pass_run(run)
-      expect add_input(run, app_label(run + 1, "linux")).status() == 201
+    for number in [2, 1] {
+      main_run(number).pass()
+      expect main_run(number).take_app_of(main_run(number + 1)).status() == 201
     }
 
     move_clock(5h)
     expect run_sweep() == 2
-    refused = manager().put(pin_path, `{}`)
-    expect refused.status() == 409 and refused.text_at("error") == "already_expired"
-    expect refused.json_at("missing") == "[{app_label(3, "linux")}]"
+    refused = main1.pin()
+    expect refusal(refused) == "409 already_expired"
+    expect says_missing(refused, [main3.app()])
     expect developer().get("/pins").int_at("items.size") == 0
 
-    expect manager().put(pin_path, `{"allow_missing":true}`).int_at("missing_count") == 1
+    expect main1.pin(`{"allow_missing":true}`).int_at("missing_count") == 1
     move_clock(day)
-    expect run_sweep() == 1 and why(app_path(2)) == "kept: built_into_pin"
+    expect run_sweep() == 1 and main2.app().why() == "kept: built_into_pin"
   })
 }
 
 test "a pin counts all that's missing, and lists the first 100" {
   with_server(() => {
     set_rule("*", days: 1, sets: 0)
-    declare_run(1)
+    main1.declare()
     for i in 0..101 {
-      expect put_file("{app_path(1)}-{i}", "text", "log").status() == 201
+      expect main1.file("app-{i}").upload("text", "log").status() == 201
     }
 
     move_clock(day * 2)
     expect run_sweep() == 101
-    reply = manager().put(pin_path, each(`{}`, `{"allow_missing":true}`))
+    reply = main1.pin(each(`{}`, `{"allow_missing":true}`))
     expect reply.int_at("missing_count") == 101 and reply.int_at("missing.size") == 100
-    shown = developer().get(pin_path)
+    shown = main1.get("/pin")
     expect if reply.status() == 409 { shown.status() == 404 } else { shown.body == reply.body }
   })
 }
@@ -109,23 +111,23 @@ test "a pin counts all that's missing, and lists the first 100" {
 test "a run can't take an expired artifact as an input, or be pinned unawares without its own" {
   with_server(() => {
     set_rule("*", days: 1, sets: 0)
-    pass_run(1)
+    main1.pass()
     move_clock(day * 2)
     expect run_sweep() == 2
-    declare_run(2)
-    expect add_input(2, app_label(1, "linux")).status() == 410
-    expect manager().put(pin_path, `{}`).int_at("missing_count") == 2
+    main2.declare()
+    expect main2.take_app_of(main1).status() == 410
+    expect main1.pin().int_at("missing_count") == 2
   })
 }
 
 test "a run can be pinned while the disk is full, since sweeps go on then" {
   with_server(() => {
     set_rule("*", days: 1, sets: 0)
-    for run in 1..=2 { pass_run(run) }
+    for number in 1..=2 { main_run(number).pass() }
     move_clock(day * 2)
     with_full_disk(() => {
-      expect manager().put(pin_path, `{}`).status() == 201
-      expect run_sweep() == 2 and why(app_path(1)) == "kept: pinned"
+      expect main1.pin().status() == 201
+      expect run_sweep() == 2 and main1.app().why() == "kept: pinned"
     })
   })
 }

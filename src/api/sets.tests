@@ -1,17 +1,14 @@
 import tasks
-import server/scenarios
-import ../clients {
-  attempt_path, build, builder, declare_run, developer, finish, pass_run, put_file, two_platforms,
-  with_server,
-}
+import server/scenarios { Reply }
+import ../clients { developer, with_server }
+import ../scene_runs { PlannedJob, Run, latest_of, main_run }
 
 with scenarios
 
-const latest = "/branches/main/latest"
+const main1 = main_run(1)
 
 // Downloads each file of a set.
-fn contents(set_path: Str) -> List<Text> {
-  set = developer().get(set_path)
+fn contents(set: Reply) -> List<Text> {
   List.filled_by(
     set.int_at("artifacts.size"),
     i => developer().get(set.text_at("artifacts.{i}.url")).body,
@@ -20,109 +17,109 @@ fn contents(set_path: Str) -> List<Text> {
 
 test "a rerun's new outputs are combined with the earlier successes" {
   with_server(() => {
-    declare_run(1)
-    build(1, "linux", 1, "passed")
-    build(1, "mac", 1, "failed")
-    expect developer().get(latest).status() == 404
-    expect developer().get("/branches/main/runs/1/set").status() == 404
-    expect not developer().get("/branches/main/runs/1").contains(`"has_set":true`)
+    main1.declare()
+    main1.attempt().build("passed")
+    main1.attempt("mac").build("failed")
+    expect latest_of("main").status() == 404
+    expect main1.get("/set").status() == 404
+    expect not main1.get().contains(`"has_set":true`)
 
-    expect put_file(attempt_path(1, "mac", 2) + "/files/log", "extra", "log").status() == 201
-    build(1, "mac", 2, "passed")
-    expect contents(latest) == ["run 1 linux 1", "run 1 mac 2"]
-    expect developer().get("/branches/main/runs/1").contains(`"has_set":true`)
+    expect main1.attempt("mac", 2).file("log").upload("extra", "log").status() == 201
+    main1.attempt("mac", 2).build("passed")
+    expect contents(latest_of("main")) == ["main 1 linux 1", "main 1 mac 2"]
+    expect main1.get().contains(`"has_set":true`)
   })
 }
 
 test "a rerun of jobs that had passed waits for each one that was reported as running" {
   with_server(() => {
-    declare_run(1)
-    build(1, "linux", 1, "passed")
-    build(1, "mac", 1, "failed")
+    main1.declare()
+    main1.attempt().build("passed")
+    main1.attempt("mac").build("failed")
     for platform in ["linux", "mac"] {
-      expect finish(attempt_path(1, platform, 2), "running").status() == 201
+      expect main1.attempt(platform, 2).report("running").status() == 201
     }
 
-    build(1, "mac", 2, "passed")
-    expect developer().get(latest).status() == 404
-    build(1, "linux", 2, "passed")
-    expect contents(latest) == ["run 1 linux 2", "run 1 mac 2"]
+    main1.attempt("mac", 2).build("passed")
+    expect latest_of("main").status() == 404
+    main1.attempt("linux", 2).build("passed")
+    expect contents(latest_of("main")) == ["main 1 linux 2", "main 1 mac 2"]
   })
 }
 
 test "a rerun that wasn't reported in time doesn't get into the set" {
   with_server(() => {
-    declare_run(1)
-    build(1, "linux", 1, "passed")
-    build(1, "mac", 1, "failed")
-    for platform in ["mac", "linux"] { build(1, platform, 2, "passed") }
-    expect contents(latest) == ["run 1 linux 1", "run 1 mac 2"]
+    main1.declare()
+    main1.attempt().build("passed")
+    main1.attempt("mac").build("failed")
+    for platform in ["mac", "linux"] { main1.attempt(platform, 2).build("passed") }
+    expect contents(latest_of("main")) == ["main 1 linux 1", "main 1 mac 2"]
   })
 }
 
 test "a job without outputs has to pass too, and adds nothing to the set" {
   with_server(() => {
-    plan = two_platforms.replace(`"jobs":[`, `"jobs":[{"name":"lint","platform":"linux"},`)
-    expect builder().put("/branches/main/runs/1", plan).status() == 201
-    for platform in ["linux", "mac"] { build(1, platform, 1, "passed") }
-    lint = "/branches/main/runs/1/jobs/lint/linux/attempts"
-    expect put_file("{lint}/1/files/app", "from the lint").status() == 201
-    expect finish("{lint}/1", "failed").status() == 201
-    expect developer().get(latest).status() == 404
-    expect finish("{lint}/2", "passed").status() == 201
-    expect contents(latest) == ["run 1 linux 1", "run 1 mac 1"]
+    Run("main", 1, [PlannedJob { name: "lint", outputs: [] }] + main1.jobs).declare()
+    for platform in ["linux", "mac"] { main1.attempt(platform).build("passed") }
+    main1.attempt(job: "lint").build("failed", contents: "from the lint")
+    expect latest_of("main").status() == 404
+    expect main1.attempt(number: 2, job: "lint").report("passed").status() == 201
+    expect contents(latest_of("main")) == ["main 1 linux 1", "main 1 mac 1"]
   })
 }
 
 test "two half-passing runs don't make a set" {
   with_server(() => {
-    for run in 1..=2 { declare_run(run) }
-    build(1, "linux", 1, "passed")
-    build(2, "mac", 1, "passed")
-    expect developer().get(latest).status() == 404
+    for number in 1..=2 { main_run(number).declare() }
+    main1.attempt().build("passed")
+    main_run(2).attempt("mac").build("passed")
+    expect latest_of("main").status() == 404
   })
 }
 
 test "a set is complete once its last file arrives, even after the result" {
   with_server(() => {
-    declare_run(1)
-    build(1, "linux", 1, "passed")
-    expect finish(attempt_path(1, "mac", 1), "passed").status() == 201
-    expect developer().get(latest).status() == 404
-    expect put_file(attempt_path(1, "mac", 1) + "/files/app", "late").status() == 201
-    expect contents(latest) == ["run 1 linux 1", "late"]
+    main1.declare()
+    main1.attempt().build("passed")
+    expect main1.attempt("mac").report("passed").status() == 201
+    expect latest_of("main").status() == 404
+    expect main1.app("mac").upload("late").status() == 201
+    expect contents(latest_of("main")) == ["main 1 linux 1", "late"]
   })
 }
 
 test "a slow older run doesn't displace a newer one, and nor does a newer one that failed" {
   with_server(() => {
-    pass_run(10)
-    pass_run(9)
-    declare_run(11)
-    build(11, "linux", 1, "failed")
-    expect developer().get(latest).int_at("run.number") == 10
-    expect contents("/branches/main/runs/9/set") == ["run 9 linux 1", "run 9 mac 1"]
-    expect developer().get("/branches/mai/latest").status() == 404
+    main_run(10).pass()
+    main_run(9).pass()
+    main_run(11).declare()
+    main_run(11).attempt().build("failed")
+    expect latest_of("main").int_at("run.number") == 10
+    expect contents(main_run(9).get("/set")) == ["main 9 linux 1", "main 9 mac 1"]
+    expect latest_of("mai").status() == 404
   })
 }
 
 test "later attempts neither change a set nor remove it" {
   with_server(() => {
-    pass_run(1)
-    build(1, "linux", 2, "passed")
-    build(1, "mac", 2, "failed")
-    expect contents(latest) == ["run 1 linux 1", "run 1 mac 1"]
+    main1.pass()
+    main1.attempt("linux", 2).build("passed")
+    main1.attempt("mac", 2).build("failed")
+    expect contents(latest_of("main")) == ["main 1 linux 1", "main 1 mac 1"]
   })
 }
 
 test "jobs of two runs that end together leave both complete, and the newer one latest" {
   with_server(() => {
-    for run in 1..=2 { declare_run(run) }
+    for number in 1..=2 { main_run(number).declare() }
     _ = simulate(
       only: [],
-      () => tasks.map_index(4, i => build(1 + i / 2, ["linux", "mac"][i % 2], 1, "passed")),
+      () => tasks.map_index(
+        4,
+        i => main_run(1 + i / 2).attempt(["linux", "mac"][i % 2]).build("passed"),
+      ),
     )
-    expect contents(latest) == ["run 2 linux 1", "run 2 mac 1"]
-    expect contents("/branches/main/runs/1/set") == ["run 1 linux 1", "run 1 mac 1"]
+    expect contents(latest_of("main")) == ["main 2 linux 1", "main 2 mac 1"]
+    expect contents(main1.get("/set")) == ["main 1 linux 1", "main 1 mac 1"]
   })
 }
