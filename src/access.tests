@@ -2,12 +2,14 @@ import server/scenarios {
   TestClient, anonymous, as_user, checkpoint, count_files_containing, day, kill, move_clock,
   run_command, served_routes, stored_rows,
 }
-import ./clients {
-  app_label, app_path, attempt_path, builder, developer, manager, pass_run, pin_run, set_rule,
-  two_platforms, with_server,
-}
+import ./clients { builder, developer, manager, set_rule, with_server }
+import ./scene_runs { main_run }
 
 with scenarios
+
+const main1 = main_run(1)
+const main2 = main_run(2)
+const main3 = main_run(3)
 
 // Each of the scenes' tokens ends with this.
 const secret = "token-0123456789"
@@ -42,15 +44,15 @@ test "the server won't start if one token has two roles" {
 test "no token gets into a reply, the log or the saved data" {
   with_server(() => {
     since = checkpoint()
-    pass_run(1)
-    pin_run(1)
+    main1.pass()
+    expect main1.pin().status() == 201
     mistyped = as_user("eve").with_header("authorization", "Bearer rtia-{secret}")
     for caller in [developer(), builder(), manager(), mistyped] {
       replies = [
         caller.get("/pins"),
-        caller.get("{app_path(1)}/why"),
-        caller.get(app_path(2)),
-        caller.put("/branches/main/runs/1", "not JSON"),
+        caller.get("{main1.app().path()}/why"),
+        caller.get(main2.app().path()),
+        caller.put(main1.path(), "not JSON"),
         caller.post("/sweep", ""),
       ]
 
@@ -68,33 +70,33 @@ data Write { by: TestClient, path: Text, body: Text = "" }
 
 // A request that changes something, once runs 1 to 3 are as the test below leaves them.
 fn sample_of(method: Str, pattern: Str) -> Write {
-  run = "/branches/main/runs"
+  main4 = main_run(4)
   match (method, pattern.cut_last('/').1 else "") {
-    ("PUT", ":run") => Write { by: builder(), path: "{run}/4", body: two_platforms }
+    ("PUT", ":run") => Write { by: builder(), path: main4.path(), body: main4.plan() }
     ("PUT", ":attempt") => Write {
       by: builder(),
-      path: attempt_path(1, "mac", 2),
+      path: main1.attempt("mac", 2).path(),
       body: `{"outcome":"failed"}`,
     }
-    ("PUT", ":name*") => Write { by: builder(), path: "{app_path(1)}.log?kind=log" }
+    ("PUT", ":name*") => Write { by: builder(), path: "{main1.file("app.log").path()}?kind=log" }
     ("PUT", "copy") => Write {
       by: builder(),
-      path: "{app_path(1)}2/copy",
-      body: "\{\"from\":{app_label(2, "mac")}}",
+      path: "{main1.file("app2").path()}/copy",
+      body: "\{\"from\":{main2.app("mac").label()}}",
     }
     ("POST", "inputs") => Write {
       by: builder(),
-      path: "{run}/1/inputs",
-      body: app_label(2, "linux"),
+      path: "{main1.path()}/inputs",
+      body: main2.app().label(),
     }
-    ("PUT", "pin") => Write { by: manager(), path: "{run}/1/pin", body: `{}` }
-    ("DELETE", "pin") => Write { by: manager(), path: "{run}/2/pin" }
+    ("PUT", "pin") => Write { by: manager(), path: "{main1.path()}/pin", body: `{}` }
+    ("DELETE", "pin") => Write { by: manager(), path: "{main2.path()}/pin" }
     ("PUT", "withdrawal") => Write {
       by: manager(),
-      path: "{run}/4/withdrawal",
+      path: "{main4.path()}/withdrawal",
       body: `{"reason":"bad"}`,
     }
-    ("DELETE", "withdrawal") => Write { by: manager(), path: "{run}/3/withdrawal" }
+    ("DELETE", "withdrawal") => Write { by: manager(), path: "{main3.path()}/withdrawal" }
     ("PUT", ":pattern*") => Write { by: manager(), path: "/rules/new", body: `{"keep_seconds":1}` }
     ("DELETE", ":pattern*") => Write { by: manager(), path: "/rules/old" }
     ("POST", "sweep") => Write { by: manager(), path: "/sweep" }
@@ -107,9 +109,9 @@ test "every write refuses any parameter that it doesn't take, after 401 and 403"
   value: Text?,
 ) {
   with_server(() => {
-    for run in 1..=3 { pass_run(run) }
-    pin_run(2)
-    expect manager().put("/branches/main/runs/3/withdrawal", `{"reason":"bad"}`).status() == 201
+    for number in 1..=3 { main_run(number).pass() }
+    expect main2.pin().status() == 201
+    expect main3.withdraw().status() == 201
     for pattern in ["main", "old"] { set_rule(pattern, days: 1, sets: 0) }
     move_clock(day * 2)
 

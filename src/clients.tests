@@ -1,9 +1,9 @@
-// The server and its callers, for scenes.
+// The server, its callers, its rules and its disk, for scenes.
 import json
 import tasks
 import server/scenarios { Reply, TestClient, as_user, main_host, wait }
-import ./labels { Label, Name, RunId }
 import ./main
+import ./scene_runs { Run }
 
 // No sweep runs unless the scene asks for one.
 pub fn with_server(scene: fn()) { with_sweeps_every("36500d", scene) }
@@ -28,22 +28,7 @@ pub fn developer() -> TestClient { client("dev") }
 pub fn builder() -> TestClient { client("ci") }
 pub fn manager() -> TestClient { client("rita") }
 
-// A plan in which the job "build" has to make "app" on two platforms.
-pub const two_platforms = `
-  {"commit":"abc","jobs":[
-    {"name":"build","platform":"linux","outputs":["app"]},
-    {"name":"build","platform":"mac","outputs":["app"]}]}
-  `
-
-// The path of one of the attempts in `two_platforms`, on the branch main.
-pub fn attempt_path(run: Int, platform: Str, attempt: Int) -> Text {
-  "/branches/main/runs/{run}/jobs/build/{platform}/attempts/{attempt}"
-}
-
-pub fn declare_run(run: Int) {
-  expect builder().put("/branches/main/runs/{run}", two_platforms).status() == 201
-}
-
+// These three take a path, for the model, which has its own runs. Scenes use scene_runs.tests.
 pub fn put_file(path: Str, contents: Str, kind: Str = "package") -> Reply {
   builder().call_with_bytes("PUT", "{path}?kind={kind}", contents)
 }
@@ -57,35 +42,6 @@ pub fn finish(attempt: Str, outcome: Str) -> Reply {
   builder().put(attempt, json.object().put("outcome", outcome).finish())
 }
 
-// Uploads an attempt's "app", whose contents say where it came from, and reports the result.
-pub fn build(run: Int, platform: Str, attempt: Int, outcome: Str) {
-  path = attempt_path(run, platform, attempt)
-  expect put_file("{path}/files/app", "run {run} {platform} {attempt}").status() == 201
-  expect finish(path, outcome).status() == 201
-}
-
-pub fn pass_run(run: Int) {
-  declare_run(run)
-  for platform in ["linux", "mac"] { build(run, platform, 1, "passed") }
-}
-
-// The label of the "app" from a run's first attempt, as JSON.
-pub fn app_label(number: Size, platform: Name) -> Text {
-  run = RunId { branch: "main", number }
-  json.encode(Label { run, job: "build", platform, attempt: 1, name: "app" })
-}
-
-pub fn add_input(run: Int, label: Str) -> Reply {
-  builder().post("/branches/main/runs/{run}/inputs", label)
-}
-
-// The path of the Linux "app" from a run's first attempt.
-pub fn app_path(run: Int) -> Text { attempt_path(run, "linux", 1) + "/files/app" }
-
-pub fn pin_run(run: Int) {
-  expect manager().put("/branches/main/runs/{run}/pin", `{}`).status() == 201
-}
-
 pub fn set_rule(pattern: Str, days: Int, sets: Int) {
   rule = json.object().put("keep_seconds", days * 86_400).put("keep_sets", sets).finish()
   expect manager().put("/rules/{pattern}", rule).status() is 200 | 201
@@ -96,13 +52,6 @@ pub fn make_due(pattern: Str, sets: Int) {
   rule = json.object().put("keep_seconds", 1).put("keep_sets", sets).finish()
   expect manager().put("/rules/{pattern}", rule).status() == 201
   wait(2s)
-}
-
-// An artifact's status and the reasons for it, as in "kept: pinned recent".
-pub fn why(path: Str) -> Text {
-  reply = developer().get("{path}/why")
-  reasons = List.filled_by(reply.int_at("reasons.size"), i => reply.text_at("reasons.{i}.reason"))
-  "{reply.text_at("status")}: {reasons.join(" ")}"
 }
 
 // Returns how many artifacts it expired.
@@ -132,7 +81,7 @@ pub fn set_free_space(bytes: Size) {
 // Runs these steps while something else has filled the disk, and builds are being refused.
 pub fn with_full_disk(steps: fn()) {
   free_bytes = main_host().edit_disk(disk => replace(edit disk.free_bytes, 0))
-  expect builder().put("/branches/refused/runs/1", two_platforms).status() == 507
+  expect Run("refused", 1).send_plan().status() == 507
   wait(5s)  // After a write fails, the store takes a moment to try again.
   steps()
   main_host().edit_disk(disk => { disk.free_bytes = free_bytes })
