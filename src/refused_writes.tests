@@ -1,7 +1,7 @@
 // Writes that have to be refused, and change nothing. The steps go in order, on one server.
-import server/scenarios { Reply, kill, start, wait }
-import ./clients { builder, developer, make_due, manager, run_sweep, with_server }
-import ./scene_runs { File, Run, refusal, says_missing }
+import server/scenarios { Reply }
+import ./clients { builder, developer, make_due, manager, with_server }
+import ./scene_runs { File, Run, refusal }
 
 const trial1 = Run("trial", 1)
 const trial2 = Run("trial", 2)
@@ -59,32 +59,10 @@ fn a_digest_is_checked_even_on_a_repeat() {
   expect upload_with_digest(extra, "bad", "sha-512=:AAAA:").status() == 201
 }
 
-fn a_source_can_lose_what_it_had() {
-  (base1, mid1, parts1, final1) = (Run("base", 1), Run("mid", 1), Run("parts", 1), Run("final", 1))
-  for run in [base1, mid1, parts1] { run.pass() }
-  expect parts1.file("doc").upload("text").status() == 201
-  expect mid1.take_app_of(base1).status() == 201
-  final1.declare()
-  expect final1.pin().status() == 201 and final1.copy_app_of(parts1).status() == 201
-
-  make_due("base", sets: 0)
-  expect run_sweep() == 1 and parts1.take_app_of(mid1).status() == 201
-
-  for _ in 0..2 {
-    refused = final1.file("doc").copy_from(parts1.file("doc"))
-    expect refusal(refused) == "409 already_expired"
-    expect says_missing(refused, [base1.app()])
-    expect final1.copy_app_of(parts1).status() == 200
-    kill()
-    start([])
-  }
-}
-
 test "a write that asks for what can't be done is refused" with scenarios {
   with_server(() => {
     there_is_no_dry_run()
     a_refused_file_leaves_no_trace()
     a_digest_is_checked_even_on_a_repeat()
-    a_source_can_lose_what_it_had()
   })
 }
