@@ -1,8 +1,4 @@
-fn run(number: Size) -> RunId { RunId { branch: "main", number } }
-
-fn app(number: Size) -> Label {
-  Label { run: run(number), job: "build", platform: "linux", attempt: 1, name: "app" }
-}
+import ./samples { app, run }
 
 data Traced { state: State, lineage: Lineage }
 

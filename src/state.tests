@@ -4,20 +4,11 @@ import server/attachments { fake_file }
 import ./access { builder_role, developer_role }
 import ./blocking
 import ./builds
-import ./plans { Job }
 import ./expiry { expire_due }
-
-const plan = Plan {
-  commit: "abc",
-  jobs: [Job { name: "build", platform: "linux", outputs: ["app"] }],
-}
+import ./samples { app, file, job, keep_one_second, plan, run }
 
 const now = Moment.epoch() + 1h
 const withdrawal = Withdrawal { by: "rita", at: Moment.epoch(), reason: "bad" }
-
-fn run(number: Size) -> RunId { RunId { branch: "main", number } }
-fn job(number: Size) -> JobId { JobId { run: run(number), name: "build", platform: "linux" } }
-fn app(number: Size) -> Label { job(number).label(1, "app") }
 
 // Runs 1 to 3 have passed, and are all past their rule's time. Run 3 is pinned, and was built from
 // run 2. Run 4 has only been declared, and is withdrawn.
@@ -32,7 +23,7 @@ fn history() -> State {
   _ = builds.add_input(edit state, run(3), app(2), Moment.epoch())
   state.pins.insert(run(3), Pin { by: "rita", at: Moment.epoch(), note: "", allow_missing: false })
   blocking.withdraw(edit state, run(4), withdrawal)
-  state.retention.insert("*", Retention { keep_seconds: 1, keep_sets: 0 })
+  state.retention.insert("*", keep_one_second)
   state
 }
 
@@ -54,8 +45,7 @@ fn upload(edit state: State, label: Label, at: Moment) {
 }
 
 fn expire(edit state: State, label: Label) {
-  rule = BranchRule { pattern: "*", keep_seconds: 1, keep_sets: 0 }
-  expiry = Expiry { at: now, rule, idle_since: Moment.epoch() }
+  expiry = Expiry { at: now, rule: keep_one_second.for_pattern("*"), idle_since: Moment.epoch() }
   _ = state.artifacts.update(label, artifact => { artifact.contents = :expired(expiry) })
 }
 
@@ -117,7 +107,7 @@ test "a run's activity is as late as each upload and result" {
   expect broken(state => state.attempts.put((job(1), 2), :failed))
     == "an attempt's start or result is activity"
 
-  log = job(1).label(1, "log")
+  log = file(1, "log")
   is_stored_now = "a new artifact is stored now, as activity"
   expect broken(state => upload(edit state, log, now)) == ""
   expect broken(state => upload(edit state, log, Moment.epoch())) == is_stored_now
@@ -174,7 +164,7 @@ test "nobody but a build machine touches any of a build's tables" {
     (each(developer_role, manager_role), "only a build machine records a build")
   expect broken_by(role, state => state.activity.put(run(1), now)) == only_builders
   expect broken_by(role, state => state.inputs.insert((run(4), app(1)), now)) == only_builders
-  expect broken_by(role, state => upload(edit state, job(1).label(1, "log"), now)) == only_builders
+  expect broken_by(role, state => upload(edit state, file(1, "log"), now)) == only_builders
   expect broken_by(role, state => { _ = builds.report(edit state, job(4), 1, :failed, now) })
     == only_builders
 }
