@@ -7,16 +7,15 @@ import contextlib
 import itertools
 import os
 import sys
-import time
 
 sys.dont_write_bytecode = True
 sys.path.append(os.path.join(os.path.dirname(__file__), "..", "test"))
-from keeper import call, in_parallel, longest, send, server, timed
-from nightlies import PARTS, Full, Run
+from keeper import Full, call, in_parallel, longest, make_due, server, sweep, timed
+from runs import NIGHTLY_PARTS, Run
 
 
 def small_server(data):
-    return server(SWEEP_EVERY="36500d", STET_MEMORY="200M", DATA=data)
+    return server(STET_MEMORY="200M", DATA=data)
 
 
 def fill(build):
@@ -30,54 +29,53 @@ def fill(build):
 
 
 def sweep_all_but_the_latest(branch, early):
-    call("manager", "PUT", f"/rules/{branch}", {"keep_seconds": 1}, 201)
-    time.sleep(2)
-    file = early.file(early.parts[0])
-    assert call("developer", "GET", f"{file}/why")["status"] == "due"
-    assert call("developer", "GET", f"{early.path}/artifacts")["items"][0]["status"] == "due"
+    make_due(branch)
+    assert early.why(early.parts[0])["status"] == "due"
+    assert early.get("/artifacts")["items"][0]["status"] == "due"
     with timed("sweep"):
-        call("manager", "POST", "/sweep")
-    call("developer", "GET", file, status=410)
+        sweep()
+    early.download(early.parts[0], status=410)
 
 
 def with_releases():
     pinned = []
 
     def build(number, _):
-        nightly = Run("nightly", number).declare().upload().finish()
+        nightly = Run("nightly", number, NIGHTLY_PARTS).declare().upload().finish()
         if number % 4 == 0:
-            pinned.extend([Run("release", number).declare().pin().copy(nightly).finish(), nightly])
+            release = Run("release", number, NIGHTLY_PARTS).declare().pin().copy(nightly).finish()
+            pinned.extend([release, nightly])
         return nightly
 
     def download(run):
-        assert all(send("developer", "GET", run.file(name)).read() == name.encode() for name in PARTS)
+        assert all(run.download(name) == name.encode() for name in run.parts)
 
     with small_server("releases"):
         sweep_all_but_the_latest("nightly", fill(build)[1])
         in_parallel(download, pinned)
-        Run("nightly", 10_000).declare().upload().finish()
+        Run("nightly", 10_000, NIGHTLY_PARTS).declare().upload().finish()
 
 
 def in_a_chain():
     def build(number, earlier):
-        nightly = Run("nightly", number).declare()
+        nightly = Run("nightly", number, NIGHTLY_PARTS).declare()
         return (nightly.copy(earlier[-1]) if earlier else nightly.upload()).finish()
 
     with small_server("chain"):
         first, *_, last = fill(build)
         with timed("pin"):
             last.pin()
-        assert len(call("developer", "GET", f"{first.path}/dependents")["items"]) == 100
+        assert len(first.get("/dependents")["items"]) == 100
         with timed("withdraw"):
-            call("manager", "PUT", f"{first.path}/withdrawal", {"reason": "bad"}, 201)
+            first.withdraw()
         call("developer", "GET", "/branches/nightly/latest", status=404)
 
     with small_server("chain"):
-        assert call("developer", "GET", f"{last.path}/pin")["blocked_by"] == [first.id]
+        assert last.get("/pin")["blocked_by"] == [first.id]
 
 
 def with_long_names():
-    branch, parts = longest("nightly"), [longest(name) for name in PARTS]
+    branch, parts = longest("nightly"), [longest(name) for name in NIGHTLY_PARTS]
     with small_server("long"):
         runs = fill(lambda number, _: Run(branch, number, parts).declare().upload().finish())
         sweep_all_but_the_latest(branch, runs[1])

@@ -9,8 +9,8 @@ import time
 
 sys.dont_write_bytecode = True
 sys.path.append(os.path.join(os.path.dirname(__file__), "..", "test"))
-from keeper import call, server, timed
-from nightlies import PARTS, Run
+from keeper import make_due, server, set_rule, sweep, timed
+from runs import NIGHTLY_PARTS, Run
 
 
 def fill_releases(branch, source):
@@ -20,32 +20,31 @@ def fill_releases(branch, source):
         with timed(f"{branch}: {fill.__name__} {len(source.parts)} parts"):
             fill(release, source)
         assert time.monotonic() - began < 5
-        call("manager", "DELETE", f"{release.path}/pin", status=204)
+        release.unpin()
 
 
-with server(SWEEP_EVERY="36500d"):
+with server():
     with timed("1,000 nightlies, each with a log"):
-        nightly = Run("nightly", 0).declare().upload().finish()
+        nightly = Run("nightly", 0, NIGHTLY_PARTS).declare().upload().finish()
         for number in range(1, 1_000):
-            nightly = Run("nightly", number).declare().copy(nightly).finish()
-            call("builder", "PUT", f"{nightly.file('log')}?kind=log", b"log", 201)
+            nightly = Run("nightly", number, NIGHTLY_PARTS).declare().copy(nightly).finish()
+            nightly.upload_file("log", kind="log")
     fill_releases("first", nightly)
 
     # Now nearly every nightly has something that has expired, but no release needs that.
-    call("manager", "PUT", "/rules/nightly", {"keep_seconds": 1, "keep_sets": 1_000}, 201)
-    time.sleep(1.1)
-    assert call("manager", "POST", "/sweep") == {"expired": 999}
+    make_due("nightly", sets=1_000)
+    assert sweep() == {"expired": 999}
 
-with server(SWEEP_EVERY="36500d"):
+with server():
     fill_releases("second", nightly)
 
     parts = [f"part-{number}" for number in range(5_000)]
     original = Run("original", 1, parts).declare().upload()
     fill_releases("large", Run("stable", 1, parts).declare().copy(original))
 
-    call("manager", "PUT", "/rules/nightly", {"keep_seconds": 1, "keep_sets": 999})
-    assert call("manager", "POST", "/sweep") == {"expired": len(PARTS)}
+    set_rule("nightly", sets=999, status=200)
+    assert sweep() == {"expired": len(NIGHTLY_PARTS)}
     late = Run("late", 1).declare().pin()
     with timed("refuse a part, once the first nightly has expired"):
-        refused = call("builder", "POST", f"{late.path}/inputs", nightly.label(PARTS[0]), 409)
-    assert refused["missing_count"] == len(PARTS)
+        refused = late.take_input(nightly.label(NIGHTLY_PARTS[0]), 409)
+    assert refused["missing_count"] == len(NIGHTLY_PARTS)

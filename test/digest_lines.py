@@ -6,7 +6,7 @@ import sys
 
 sys.dont_write_bytecode = True
 from keeper import TOKENS, connections, server
-from nightlies import Run
+from runs import Run
 
 GOOD = "sha-256=:dw5gdiTWiSZcpsRIhNCAfZsFTSPEc8EGxyvp3gi3N2w=:"
 BAD = "sha-256=:LwXUtonScMr7AihfNfRIZvfcii02ij+dESQ3PuqzH7E=:"

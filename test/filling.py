@@ -5,10 +5,9 @@ from, and yields each later one that would be costliest to pin.
 """
 import contextlib
 import itertools
-import time
 
-from keeper import call, in_parallel, longest, server, timed
-from nightlies import Full, Run, build
+from keeper import Full, call, in_parallel, longest, make_due, server, set_rule, sweep, timed
+from runs import Run
 
 
 def names(count):
@@ -30,14 +29,13 @@ def small_runs(first):
     def chain(start):
         run = joint
         for number in range(start, start + 20):
-            source, run = run, Run(branch, number, ["0"]).declare()
-            build("PUT", f"{run.file('0')}/copy", {"from": source.label("0")})
+            run = Run(branch, number, ["0"]).declare().copy(run)
         return run
 
     for start in itertools.count(1, 321):
         ends = in_parallel(chain, range(start, start + 320, 20))
         joint = Run(branch, start + 320, ["0"]).declare().upload()
-        in_parallel(lambda end: build("POST", f"{joint.path}/inputs", end.label("0")), ends)
+        in_parallel(joint.take, ends)
         yield joint
 
 
@@ -45,9 +43,7 @@ def empty_runs(first):
     """There are as many runs as can be, and each has just one input."""
 
     def use_first(number):
-        run = Run(longest("users"), number, ["0"]).declare()
-        build("POST", f"{run.path}/inputs", first.label("0"))
-        return run
+        return Run(longest("users"), number, ["0"]).declare().take(first)
 
     for start in itertools.count(0, 320):
         yield in_parallel(use_first, range(start, start + 320))[-1]
@@ -64,7 +60,7 @@ def all_earlier_runs(first):
     runs = [first]
     for number in itertools.count(1):
         run = Run("b", number, ["0"]).declare().upload()
-        in_parallel(lambda source: build("POST", f"{run.path}/inputs", source.label("0")), runs)
+        in_parallel(run.take, runs)
         runs.append(run)
         yield run
 
@@ -93,32 +89,31 @@ SHAPES = {
 
 def manage(shape, memory):
     grow, first = SHAPES[shape]
-    settings = {"SWEEP_EVERY": "36500d", "STET_MEMORY": memory, "DATA": shape}
+    settings = {"STET_MEMORY": memory, "DATA": shape}
     with server(**settings):
-        file = first.file(first.parts[0])
+        first_name = first.parts[0]
         with timed(f"{shape}: fill"), contextlib.suppress(Full):
             for last in grow(first.declare().upload()):
                 pass
-        source = call("developer", "GET", f"{last.path}/inputs?limit=1")["items"][0]["url"]
+        source = last.get("/inputs?limit=1")["items"][0]["url"]
 
         last.pin()
-        call("manager", "PUT", "/rules/*", {"keep_seconds": 1, "keep_sets": 0}, 201)
-        call("developer", "GET", f"{first.path}/dependents")
-        call("manager", "PUT", f"{first.path}/withdrawal", {"reason": "bad"}, 201)
-        assert call("developer", "GET", f"{last.path}/pin")["blocked_by"] == [first.id]
-        time.sleep(1.1)
-        call("manager", "POST", "/sweep")
+        make_due("*", sets=0)
+        first.get("/dependents")
+        first.withdraw()
+        assert last.get("/pin")["blocked_by"] == [first.id]
+        sweep()
         assert call("developer", "GET", f"{source}/why")["status"] == "kept"
 
-        call("manager", "DELETE", f"{last.path}/pin", status=204)
-        call("manager", "PUT", f"/rules/{first.id['branch']}", {"keep_seconds": 1, "keep_sets": 0}, 201)
+        last.unpin()
+        set_rule(first.id["branch"], sets=0)
         with timed(f"{shape}: sweep"):
-            call("manager", "POST", "/sweep")
-        call("developer", "GET", file, status=410)
-        call("manager", "PUT", f"{last.path}/pin", {}, 409)
-        missing = call("manager", "PUT", f"{last.path}/pin", {"allow_missing": True}, 201)
+            sweep()
+        first.download(first_name, status=410)
+        last.put_pin(status=409)
+        missing = last.put_pin(allow_missing=True)
 
     with server(**settings):
-        assert call("developer", "GET", f"{last.path}/pin") == missing
-        call("manager", "DELETE", f"{first.path}/withdrawal", status=204)
-        assert call("developer", "GET", last.path)["blocked_by"] == []
+        assert last.get("/pin") == missing
+        first.reinstate()
+        assert last.get()["blocked_by"] == []

@@ -12,14 +12,21 @@ TOKENS = {role: f"{role}-token-0123456789" for role in ("developer", "builder", 
 connections = threading.local()
 
 
+class Full(Exception):
+    """A request got 507, where it should have got something else."""
+
+
 @contextlib.contextmanager
 def server(**settings):
-    """Runs the server in the current folder, and kills it afterward, as a crash would."""
+    """Runs the server in the current folder, and kills it afterward, as a crash would.
+
+    No sweep runs by itself unless `SWEEP_EVERY` is passed. An empty one leaves the server's default.
+    """
     tokens = {f"{role.upper()}_TOKENS": f"{role}:{token}" for role, token in TOKENS.items()}
     with open("server.log", "a") as log:
         process = subprocess.Popen(
             [os.environ["PROGRAM"]],
-            env={**os.environ, **tokens, **settings},
+            env={**os.environ, **tokens, "SWEEP_EVERY": "36500d", **settings},
             stdout=subprocess.PIPE,
             stderr=log,
         )
@@ -46,8 +53,24 @@ def send(role, method, path, body=None, headers={}):
 def call(role, method, path, body=None, status=200, headers={}):
     reply = send(role, method, path, body, headers)
     text = reply.read()
+    if reply.status == 507 != status:
+        raise Full(method, path[:200], text[:300])
     assert reply.status == status, (method, path[:200], reply.status, text[:300])
     return json.loads(text) if text else None
+
+
+def set_rule(pattern, seconds=1, sets=1, status=201):
+    call("manager", "PUT", f"/rules/{pattern}", {"keep_seconds": seconds, "keep_sets": sets}, status)
+
+
+def make_due(pattern, sets=1, status=201):
+    """Gives these branches a rule of one second, and waits until that has passed."""
+    set_rule(pattern, 1, sets, status)
+    time.sleep(1.1)
+
+
+def sweep():
+    return call("manager", "POST", "/sweep")
 
 
 def longest(suffix):

@@ -1,44 +1,42 @@
 #!/usr/bin/env python3
 """The largest plan, with the longest names, is built, pinned, explained and swept."""
 import sys
-import time
 
 sys.dont_write_bytecode = True
-from keeper import call, in_parallel, longest, server, timed
+from keeper import call, in_parallel, longest, make_due, server, set_rule, sweep, timed
+from runs import Run
 
-BRANCH = f"/branches/{longest('main')}"
-RUN = f"{BRANCH}/runs/{2**63 - 1}"
+# These are all one run, and each stands for one of its jobs.
 outputs = [longest(i) for i in range(5)]
-jobs = [{"name": longest("job"), "platform": longest(i), "outputs": outputs} for i in range(1000)]
+jobs = [Run.with_longest_names("main", 2**63 - 1, outputs, platform=i, attempt=1000) for i in range(1000)]
+run = jobs[0]
 
 
 def build(job):
-    attempt = f"{RUN}/jobs/{job['name']}/{job['platform']}/attempts/1000"
     for name in outputs:
-        call("builder", "PUT", f"{attempt}/files/{name}?kind=package", b"contents", 201)
-    call("builder", "PUT", attempt, {"outcome": "passed"}, 201)
+        job.upload_file(name)
+    job.finish()
 
 
-with server(SWEEP_EVERY="36500d"):
+with server():
     with timed("declare"):
-        call("builder", "PUT", RUN, {"commit": longest("abc"), "jobs": jobs}, 201)
+        call("builder", "PUT", run.path, {"commit": longest("abc"), "jobs": [each.job for each in jobs]}, 201)
     with timed("build"):
         in_parallel(build, jobs)
     with timed("latest"):
-        assert len(call("developer", "GET", f"{BRANCH}/latest")["artifacts"]) == 5000
+        assert len(call("developer", "GET", f"/branches/{longest('main')}/latest")["artifacts"]) == 5000
 
-    call("manager", "PUT", "/rules/*", {"keep_seconds": 1}, 201)
-    time.sleep(1.1)
+    make_due("*")
     with timed("explain"):
-        page = call("developer", "GET", f"{RUN}/artifacts?limit=1000")
+        page = run.get("/artifacts?limit=1000")
         assert page["items"] and all(item["status"] == "kept" for item in page["items"])
     with timed("sweep while it's the latest"):
-        assert call("manager", "POST", "/sweep") == {"expired": 0}
+        assert sweep() == {"expired": 0}
     with timed("pin"):
-        call("manager", "PUT", f"{RUN}/pin", {}, 201)
+        run.pin()
 
-    call("manager", "PUT", "/rules/*", {"keep_seconds": 1, "keep_sets": 0})
-    assert call("manager", "POST", "/sweep") == {"expired": 0}
-    call("manager", "DELETE", f"{RUN}/pin", status=204)
+    set_rule("*", sets=0, status=200)
+    assert sweep() == {"expired": 0}
+    run.unpin()
     with timed("sweep"):
-        assert call("manager", "POST", "/sweep") == {"expired": 5000}
+        assert sweep() == {"expired": 5000}

@@ -15,7 +15,7 @@ from keeper import call, server
 with tarfile.open(os.path.join(os.path.dirname(__file__), "old_pin.tar.gz")) as archive:
     archive.extractall()
 
-with server(SWEEP_EVERY="36500d"):
+with server():
     [pin] = call("developer", "GET", "/pins")["items"]
     assert pin["note"] == "1.0" and pin["allow_missing"] is True
 

@@ -9,11 +9,10 @@ import sys
 import time
 
 sys.dont_write_bytecode = True
-from keeper import call, send, server
+from keeper import call, send, server, set_rule, sweep
+from runs import Run
 
-RUN = "/branches/release%2F1.0/runs/1"
-ATTEMPT = f"{RUN}/jobs/build/linux/attempts/1"
-PLAN = {"commit": "abc", "jobs": [{"name": "build", "platform": "linux", "outputs": ["app"]}]}
+release, stable = Run("release/1.0", 1), Run("stable", 1)
 contents = os.urandom(32 << 20)
 
 
@@ -24,13 +23,12 @@ def is_on_disk():
     return False
 
 
-with server():
-    call("builder", "PUT", RUN, PLAN, 201)
-    call("builder", "PUT", f"{ATTEMPT}/files/app?kind=package", contents, 201)
-    call("builder", "PUT", ATTEMPT, {"outcome": "passed"}, 201)
+with server(SWEEP_EVERY=""):
+    release.declare().upload_file("app", contents)
+    release.finish()
 
-with server() as process:
-    call("developer", "GET", f"{RUN}/set")
+with server(SWEEP_EVERY="") as process:
+    release.get("/set")
     process.terminate()
     process.wait()
 shutil.copytree("data", "backup")
@@ -41,28 +39,26 @@ with server(SWEEP_EVERY="1s"):
     assert send("developer", "GET", app["url"]).read() == contents
     assert is_on_disk()
 
-    call("manager", "PUT", "/rules/release%2F*", {"keep_seconds": 1, "keep_sets": 0}, 201)
+    set_rule("release%2F*", sets=0)
     deadline = time.monotonic() + 30
-    while call("developer", "GET", app["url"] + "/why")["status"] != "expired":
+    while release.why("app")["status"] != "expired":
         assert time.monotonic() < deadline, "no sweep expired the file"
         time.sleep(0.2)
-    call("developer", "GET", app["url"], status=410)
+    release.download("app", status=410)
 
     time.sleep(2)
     while is_on_disk():
         assert time.monotonic() < deadline, "the file is still on the disk"
         time.sleep(0.2)
 
-with server(DATA="backup", SWEEP_EVERY="36500d"):
+with server(DATA="backup"):
     assert send("developer", "GET", app["url"]).read() == contents
 
     # A copy outlasts its source, and a kill.
-    copy = app["url"].replace("release%2F1.0", "stable")
-    call("builder", "PUT", "/branches/stable/runs/1", PLAN, 201)
-    call("builder", "PUT", f"{copy}/copy", {"from": app["label"]}, 201)
-    call("manager", "PUT", "/rules/release%2F*", {"keep_seconds": 1, "keep_sets": 0}, 201)
-    assert call("manager", "POST", "/sweep") == {"expired": 1}
+    stable.declare().copy(release)
+    set_rule("release%2F*", sets=0)
+    assert sweep() == {"expired": 1}
     time.sleep(2)
 
-with server(DATA="backup"):
-    assert send("developer", "GET", copy).read() == contents
+with server(DATA="backup", SWEEP_EVERY=""):
+    assert stable.download("app") == contents
