@@ -10,41 +10,32 @@ import time
 
 sys.dont_write_bytecode = True
 sys.path.append(os.path.join(os.path.dirname(__file__), "..", "test"))
-from keeper import call, in_parallel, send, server, timed
+from keeper import call, in_parallel, make_due, send, server, sweep, timed
+from runs import Run
 
 RUNS = 50_000
-PLAN = {"commit": "abc", "jobs": [{"name": "build", "platform": "linux", "outputs": ["app"]}]}
-
-
-def run(number):
-    return f"/branches/main/runs/{number}"
-
-
-def attempt(number):
-    return f"{run(number)}/jobs/build/linux/attempts/1"
 
 
 def build(number):
-    call("builder", "PUT", run(number), PLAN, 201)
-    call("builder", "PUT", f"{attempt(number)}/files/log?kind=log", b"log", 201)
-    app = call("builder", "PUT", f"{attempt(number)}/files/app?kind=package", b"app", 201)
-    call("builder", "PUT", attempt(number), {"outcome": "passed"}, 201)
-    return app["label"]
+    run = Run("main", number).declare()
+    run.upload_file("log", kind="log")
+    return run.upload().finish()
 
 
 def peak_memory(process):
     return next(line for line in open(f"/proc/{process.pid}/status") if "VmHWM" in line).strip()
 
 
-with server(SWEEP_EVERY="36500d") as process:
+with server() as process:
     with timed(f"{RUNS} runs"):
-        apps = in_parallel(build, range(RUNS))
-        in_parallel(lambda n: call("builder", "POST", f"{run(n)}/inputs", apps[n - 1], 201), range(1, RUNS))
+        runs = in_parallel(build, range(RUNS))
+        in_parallel(lambda number: runs[number].take(runs[number - 1]), range(1, RUNS))
+    first, last = runs[0], runs[-1]
 
     piece, pieces = os.urandom(1 << 20), 4096
     with timed("upload 4 GiB"):
         size = {"content-length": str(len(piece) * pieces)}
-        path = f"{attempt(0)}/files/image?kind=package"
+        path = f"{first.file('image')}?kind=package"
         image = call("builder", "PUT", path, (piece for _ in range(pieces)), 201, size)
     with timed("download 4 GiB"):
         digest, reply = hashlib.sha256(), send("developer", "GET", image["url"])
@@ -54,29 +45,26 @@ with server(SWEEP_EVERY="36500d") as process:
         assert digest.hexdigest() == image["sha256"] and image["size"] == 4 << 30
 
     with timed("latest"):
-        assert call("developer", "GET", "/branches/main/latest")["run"]["number"] == RUNS - 1
+        assert call("developer", "GET", "/branches/main/latest")["run"] == last.id
     with timed("pin"):
-        call("manager", "PUT", f"{run(RUNS - 1)}/pin", {}, 201)
-    release = "/branches/release/runs/1"
-    call("builder", "PUT", release, PLAN, 201)
-    call("manager", "PUT", f"{release}/pin", {}, 201)
+        last.pin()
+    release = Run("release", 1).declare().pin()
     with timed("a pinned run takes the whole chain as an input"):
-        call("builder", "POST", f"{release}/inputs", apps[-1], 201)
+        release.take(last)
     with timed("read its pin"):
-        assert call("developer", "GET", f"{release}/pin")["missing_count"] == 0
-    call("manager", "DELETE", f"{release}/pin", status=204)
+        assert release.get("/pin")["missing_count"] == 0
+    release.unpin()
     with timed("explain the far end of the chain"):
-        assert len(call("developer", "GET", f"{attempt(0)}/files/app/why")["chain"]) == RUNS - 1
+        assert len(first.why("app")["chain"]) == RUNS - 1
 
-    call("manager", "PUT", "/rules/*", {"keep_seconds": 1, "keep_sets": 0}, 201)
-    time.sleep(1.1)
+    make_due("*", sets=0)
     with timed("sweep the logs and the image"):
-        assert call("manager", "POST", "/sweep") == {"expired": RUNS}
+        assert sweep() == {"expired": RUNS}
     with timed("build just after that"):
         build(RUNS)
     print(peak_memory(process))
 
 started = time.monotonic()
-with server(SWEEP_EVERY="36500d"):
+with server():
     print(f"restart: {time.monotonic() - started:.2f} s")
-    assert send("developer", "GET", f"{attempt(0)}/files/app").read() == b"app"
+    assert first.download("app") == b"app"
