@@ -277,8 +277,8 @@ since both are followed afresh. With the 200,000 inputs above, `blocked_by` took
 blocked is only a lookup, so 50,000 withdrawals didn't slow another branch's latest or inputs, and a sweep
 follows none of them.
 
-slow/full_memory.py fills a limit of 200M with three kinds of nightlies, and then sweeps, explains, pins,
-withdraws and restarts. slow/any_full_memory.py does so with builds of nine shapes, in 48M.
+slow/full_memory_by_nightlies.py fills a limit of 200M with three kinds of nightlies, and then sweeps, explains, pins,
+withdraws and restarts. slow/full_memory_by_shape.py does so with builds of nine shapes, in 48M.
 
 slow/copies.py copies all 100,000 files of a run, and downloads the copies once their sources have
 expired. A copy's time doesn't depend on its size, and one of 4 GiB took about a millisecond.

@@ -1,5 +1,5 @@
 #!/usr/bin/env python3
-"""With no memory left for builds, sweeps go on, so a manager can still say what they must spare.
+"""Once large plans have filled memory, sweeps go on, so a manager can still say what they must spare.
 A withdrawal works then too, with all that it blocks, and so does a restart.
 """
 import sys

@@ -1,9 +1,9 @@
 #!/usr/bin/env python3
-"""A small server that builds have filled can still be managed. slow/any_full_memory.py has more shapes."""
+"""A small server that builds of three shapes have filled can still be managed. Its twin in slow/ has all nine."""
 import sys
 
 sys.dont_write_bytecode = True
-from filling import manage
+from shapes import manage
 
 for shape in ("nightlies", "long_names", "empty_runs"):
     manage(shape, "48M")
