@@ -6,7 +6,7 @@ import server/rules
 import server/verbs { Verbs }
 import ../access { Builder, Uploader }
 import ../builds
-import ../labels { AttemptNumber, Label, Name, RunNumber }
+import ../labels { AttemptNumber, Label, RunNumber }
 import ../state { database, Kind, State }
 import ./digests { Promised }
 import ./inputs
@@ -53,7 +53,7 @@ fn upload(
   name: WithSlashes,
   query: UploadQuery,
 ) {
-  label = paths.job(branch, run, job, platform).label(attempt, paths.name(name))
+  label = paths.artifact(branch, run, job, platform, attempt, name)
   promised = Promised.of(request)
   caller = rules.caller(by.builder.caller)
   attachments.receive(
@@ -93,7 +93,7 @@ fn copy_file(
   name: WithSlashes,
   sent: CopyRequest,
 ) -> Response {
-  label = paths.job(branch, run, job, platform).label(attempt, paths.name(name))
+  label = paths.artifact(branch, run, job, platform, attempt, name)
   database.write(request, by.caller, (state, tx) => {
     news = builds.copy_artifact(
       edit state,
@@ -125,7 +125,7 @@ fn download(
   attempt: AttemptNumber,
   name: WithSlashes,
 ) {
-  label = paths.job(branch, run, job, platform).label(attempt, paths.name(name))
+  label = paths.artifact(branch, run, job, platform, attempt, name)
   file = database.read(request, state => state.artifact_at(label).file())
   attachments.send(
     request,

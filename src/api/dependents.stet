@@ -31,14 +31,12 @@ fn list(
   database.read(request, state => {
     state.check_declared(id)
     rows = as_table(dependents.of(state, id))
-    page = rows.all().page(wanted.from, wanted.limit, (dependent, _) => Dependent {
+    wanted.page_of(rows.all(), (dependent, _) => Dependent {
       run: dependent,
       commit: state.runs.read(dependent, plan => copy plan.commit)
         else panic("only a declared run has inputs"),
       is_pinned: state.pins.has(dependent),
     })
-
-    Listing { items: page.items, next: page.next }
   })
 }
 

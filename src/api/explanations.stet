@@ -4,7 +4,7 @@ import server/http { Request, SignedIn, WithSlashes }
 import server/verbs { Verbs }
 import ../branch_rules { BranchRule }
 import ../keeping { Reason, Survey }
-import ../labels { AttemptNumber, Label, Name, RunId, RunNumber }
+import ../labels { AttemptNumber, Label, RunId, RunNumber }
 import ../state { database, Expiry, State }
 import ../terms
 import ./paging { Listing, Wanted }
@@ -47,8 +47,7 @@ fn list(
     state.check_declared(id)
     survey = Survey.of(state, now)
     rows = state.artifacts.all_with_key(it => it.run, id)
-    page = rows.page(wanted.from, wanted.limit, (label, _) => explain(state, survey, label))
-    Listing { items: page.items, next: page.next }
+    wanted.page_of(rows, (label, _) => explain(state, survey, label))
   })
 }
 
@@ -62,7 +61,7 @@ fn show(
   attempt: AttemptNumber,
   name: WithSlashes,
 ) -> Explanation {
-  label = paths.job(branch, run, job, platform).label(attempt, paths.name(name))
+  label = paths.artifact(branch, run, job, platform, attempt, name)
   now = Clock.now()
   database.read(request, state => explain_with_chain(state, label, now))
 }

@@ -63,9 +63,6 @@ fn list(
   id = paths.run(branch, run)
   database.read(request, state => {
     state.check_declared(id)
-    page = state.inputs.all()
-      .under(id)
-      .page(wanted.from, wanted.limit, ((_, input), _) => views.artifact(state, input))
-    Listing { items: page.items, next: page.next }
+    wanted.page_of(state.inputs.all().under(id), ((_, input), _) => views.artifact(state, input))
   })
 }

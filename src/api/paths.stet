@@ -1,7 +1,7 @@
 // Turns the parts of a URL's path into labels, and back.
 import error
 import server/http { WithSlashes }
-import ../labels { Branch, JobId, Label, Name, RunId, RunNumber }
+import ../labels { AttemptNumber, Branch, JobId, Label, Name, RunId, RunNumber }
 
 pub fn branch(segment: WithSlashes) -> Branch { error.found(Branch.of(segment.text)) }
 
@@ -10,7 +10,7 @@ pub fn run(segment: WithSlashes, number: RunNumber) -> RunId {
 }
 
 // A name has no slashes, but it may have the text "%2F", which a route only takes with a star.
-pub fn name(segment: WithSlashes) -> Name { error.found(Name.of(segment.text)) }
+fn name(segment: WithSlashes) -> Name { error.found(Name.of(segment.text)) }
 
 pub fn job(
   branch_name: WithSlashes,
@@ -19,6 +19,18 @@ pub fn job(
   platform: WithSlashes,
 ) -> JobId {
   JobId { run: run(branch_name, number), name: name(job_name), platform: name(platform) }
+}
+
+// A handler has to take each part of its path as a parameter, or the compiler refuses its route.
+pub fn artifact(
+  branch_name: WithSlashes,
+  number: RunNumber,
+  job_name: WithSlashes,
+  platform: WithSlashes,
+  attempt: AttemptNumber,
+  file_name: WithSlashes,
+) -> Label {
+  job(branch_name, number, job_name, platform).label(attempt, name(file_name))
 }
 
 pub fn of_artifact(label: Label) -> Text {

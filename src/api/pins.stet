@@ -94,7 +94,6 @@ fn unpin(by: Manager, request: Request, branch: WithSlashes, run: RunNumber) -> 
 
 fn list(_: SignedIn<Text>, request: Request, wanted: Wanted) -> Listing<PinView> {
   database.read(request, state => {
-    page = state.pins.all().page(wanted.from, wanted.limit, (run, saved) => pin_view(run, saved))
-    Listing { items: page.items, next: page.next }
+    wanted.page_of(state.pins.all(), (run, saved) => pin_view(run, saved))
   })
 }

@@ -41,8 +41,6 @@ fn remove(by: Manager, request: Request, pattern: WithSlashes) -> Response {
 
 fn list(_: SignedIn<Text>, request: Request, wanted: Wanted) -> Listing<BranchRule> {
   database.read(request, state => {
-    page = state.retention.all()
-      .page(wanted.from, wanted.limit, (pattern, retention) => retention.for_pattern(pattern))
-    Listing { items: page.items, next: page.next }
+    wanted.page_of(state.retention.all(), (pattern, retention) => retention.for_pattern(pattern))
   })
 }

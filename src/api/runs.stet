@@ -61,15 +61,13 @@ fn list(
   (oldest, newest) = (paths.run(branch, 0), paths.run(branch, Int.max_value()))
   database.read(request, state => {
     rows = state.runs.all().from(oldest).through(newest).reversed()
-    page = rows.page(wanted.from, wanted.limit, (run, plan) => RunSummary {
+    wanted.page_of(rows, (run, plan) => RunSummary {
       run,
       commit: plan.commit,
       has_set: state.sets.has(run.key()),
       is_pinned: state.pins.has(run),
       is_blocked: state.blocked.has(run),
     })
-
-    Listing { items: page.items, next: page.next }
   })
 }
 

@@ -55,8 +55,6 @@ fn reinstate(by: Manager, request: Request, branch: WithSlashes, run: RunNumber)
 
 fn list(_: SignedIn<Text>, request: Request, wanted: Wanted) -> Listing<WithdrawalView> {
   database.read(request, state => {
-    page = state.withdrawals.all()
-      .page(wanted.from, wanted.limit, (run, saved) => withdrawal_view(run, saved))
-    Listing { items: page.items, next: page.next }
+    wanted.page_of(state.withdrawals.all(), (run, saved) => withdrawal_view(run, saved))
   })
 }
