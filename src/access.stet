@@ -64,9 +64,9 @@ fn Builder.of(take by: SignedIn<Text>, asked: Asked, parameters: [Str]) -> Build
   Builder { caller: by, headroom: Headroom.now() }
 }
 
-// The status that ends a build's change. It fails, so that nothing is saved, if there's no room for
-// what's new.
-pub fn Builder.status_for(self, state: State, news: News) -> u16 {
+// Ends a build's change, and returns its status. If memory is too short for what's new, it fails
+// with 507, so that nothing is saved. A repeat needs no room.
+pub fn Builder.accept_if_room(self, state: State, news: News) -> u16 {
   if news is :repeat { return 200 }
   @headroom.check(state)
   201

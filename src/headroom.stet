@@ -4,7 +4,8 @@ import runtime
 import ./state { State }
 
 // Following inputs holds each run, and so do the tables of blocked runs and of missing sources.
-// Nothing holds each file or input.
+// Nothing is set aside for each file or input. The only work that holds each file is the `Tally` in
+// reserve.stet, which a sweep makes just on a full disk, out of the half that builds can't use.
 const bytes_per_run = 2_048
 
 // How far the records are from half of the memory limit, if there's a limit. The store itself would

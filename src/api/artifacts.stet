@@ -75,7 +75,7 @@ fn upload(
     (state, tx, file) => {
       promised.check(file)
       news = builds.add_artifact(edit state, label, query.kind, file, tx.now)
-      accept(by.builder, state, label, news)
+      accept_file(by.builder, state, label, news)
     },
   )
 }
@@ -104,14 +104,14 @@ fn copy_file(
       return inputs.refuse(state, sent.from, why)
     }
 
-    accept(by, state, label, news)
+    accept_file(by, state, label, news)
   })
 }
 
 // Ends an upload's or a copy's change, none of which is saved if this fails.
-fn accept(by: Builder, state: State, label: Label, news: builds.News) -> Response {
+fn accept_file(by: Builder, state: State, label: Label, news: builds.News) -> Response {
   builds.check_file_count(state, label.run)
-  http.json_of(by.status_for(state, news), views.artifact(state, label))
+  http.json_of(by.accept_if_room(state, news), views.artifact(state, label))
 }
 
 fn download(

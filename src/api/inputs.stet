@@ -33,7 +33,7 @@ fn add(
       return refuse(state, input, why)
     }
 
-    http.json_of(by.status_for(state, news), views.artifact(state, input))
+    http.json_of(by.accept_if_room(state, news), views.artifact(state, input))
   })
 }
 

@@ -39,7 +39,7 @@ fn declare(
   plan = Plan { commit: sent.commit, jobs: sent.jobs }
   database.write(request, by.caller, (state, _) => {
     news = builds.declare(edit state, id, plan)
-    http.json_of(by.status_for(state, news), run_view(state, id))
+    http.json_of(by.accept_if_room(state, news), run_view(state, id))
   })
 }
 
@@ -94,7 +94,7 @@ fn report(
   id = paths.job(branch, run, job, platform)
   database.write(request, by.caller, (state, tx) => {
     news = builds.report(edit state, id, attempt, sent.outcome, tx.now)
-    http.json_of(by.status_for(state, news), sent)
+    http.json_of(by.accept_if_room(state, news), sent)
   })
 }
 
