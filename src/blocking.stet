@@ -67,10 +67,7 @@ fn free(edit state: State, runs: [RunId]) {
   claim changes_only_blocks(old state, state)
     and identical(state.withdrawals, (old state).withdrawals)
 
-  for run in runs {
-    state.blocked.remove(run)
-    note_run(edit state, run)
-  }
+  for run in runs { move_run(edit state, run, place_if_unblocked(state, run)) }
 }
 
 fn is_directly_blocked(state: State, run: RunId) -> Bool {
@@ -111,9 +108,7 @@ fn spread(edit state: State, from: [RunId]) {
     run = copy pending.key_at(pending.size - 1)
     pending.swap_remove(run)
     if state.blocked.has(run) { continue }
-    state.blocked.insert(run, ())
-    state.unblocked_sets.remove(run.key())
-    state.unblocked_without_sets.remove(run)
+    move_run(edit state, run, :blocked)
     users = dependents.users_of(state, run)
     prove if terms.is_blocked(state, run) {
       every user in users { terms.is_blocked(state, user) }
@@ -127,14 +122,34 @@ fn spread(edit state: State, from: [RunId]) {
   proof settled_blocks_are_true(state)
 }
 
-// Call this when a run is declared, gets its set, or stops being blocked.
+// Call this when a run is declared, or gets its set.
 pub fn note_run(edit state: State, run: RunId) {
-  if state.blocked.has(run) { return }
-  if state.sets.has(run.key()) {
-    state.unblocked_without_sets.remove(run)
+  claim every other: RunId { state.blocked.has(other) == (old state).blocked.has(other) }
+  claim if terms.has_true_blocks(old state) { terms.has_true_blocks(state) }
+
+  if not state.blocked.has(run) { move_run(edit state, run, place_if_unblocked(state, run)) }
+}
+
+// Which of the State's three tables a run is in.
+type Place = blocked | unblocked_sets | unblocked_without_sets
+
+fn place_if_unblocked(state: State, run: RunId) -> Place {
+  if state.sets.has(run.key()) { :unblocked_sets } else { :unblocked_without_sets }
+}
+
+// Puts the run in one table, and takes it out of the other two.
+fn move_run(edit state: State, run: RunId, to: Place) {
+  if to is :blocked { state.blocked.put(run, ()) } else { state.blocked.remove(run) }
+  if to is :unblocked_sets {
     state.unblocked_sets.put(run.key(), ())
   } else {
+    state.unblocked_sets.remove(run.key())
+  }
+
+  if to is :unblocked_without_sets {
     state.unblocked_without_sets.put(run, ())
+  } else {
+    state.unblocked_without_sets.remove(run)
   }
 }
 
@@ -148,16 +163,20 @@ pub fn rebuild(edit state: State) {
   state.unblocked_sets.clear()
   state.unblocked_without_sets.clear()
   for run in state.runs.all().keys() {
-    if not state.sets.has(run.key()) { state.unblocked_without_sets.put(run, ()) }
+    invariant every other: RunId { not state.blocked.has(other) }
+    invariant every other: (Branch, RunNumber) { not state.unblocked_sets.has(other) }
+
+    if not state.sets.has(run.key()) { move_run(edit state, run, :unblocked_without_sets) }
   }
 
   keys = state.sets.all().keys()
-  for done, key in keys {
+  for done, (branch, number) in keys {
+    invariant every other: RunId { not state.blocked.has(other) }
     invariant every other: (Branch, RunNumber) {
       state.unblocked_sets.has(other) == keys[..done].has(other)
     }
 
-    state.unblocked_sets.put(key, ())
+    move_run(edit state, RunId { branch, number }, :unblocked_sets)
   }
 
   spread(edit state, state.withdrawals.all().keys())

@@ -19,6 +19,7 @@ pub fn declare(edit state: State, run: RunId, plan: Plan) -> News {
   claim succeeds == (plan.flaw() is none and ((old state).runs.row(run) else plan) == plan)
   claim if succeeds { state.runs.row(run) == plan }
   claim if succeeds { (result is :repeat) == (old state).runs.has(run) }
+  claim proved_rules.keeps_blocks_true(old state, state)
 
   if plan.flaw() is some(flaw) { fail error.bad_request("{flaw.message}", code: "{flaw}") }
   if state.runs.get(run) is some(earlier) {
