@@ -163,9 +163,6 @@ pub fn rebuild(edit state: State) {
   state.unblocked_sets.clear()
   state.unblocked_without_sets.clear()
   for run in state.runs.all().keys() {
-    invariant every other: RunId { not state.blocked.has(other) }
-    invariant every other: (Branch, RunNumber) { not state.unblocked_sets.has(other) }
-
     if not state.sets.has(run.key()) { move_run(edit state, run, :unblocked_without_sets) }
   }
 

@@ -175,7 +175,6 @@ pub fn copy_artifact(edit state: State, label: Label, from: Label, now: Moment) 
   if from.run != label.run { _ = add_input(edit state, label.run, from, now) }
   news = add_artifact(edit state, label, source.kind, file, now)
   proof lineage.sources_pass_on(state)
-  proof blocking.users_are_blocked(state)
   news
 }
 

@@ -141,6 +141,7 @@ fn Missing.list_sources(edit self, state: State, run: RunId, traced: Lineage) {
   if @is_list_full() { return }
   proof lineage.has_just_the_sources(traced, state, other => other == run)
   for at in 0..traced.reached.size {
+    // It has added only missing sources, and all of those that the runs so far used.
     invariant not @is_list_full() and @adds_only_sources(old self, state, run)
     invariant every i in 0..at, label: Label {
       if state.inputs.has((traced.reached.key_at(i), label)) {
@@ -151,8 +152,6 @@ fn Missing.list_sources(edit self, state: State, run: RunId, traced: Lineage) {
     user = traced.reached.key_at(at)
     prove every label: Label {
       if state.inputs.has((user, label)) { lineage.is_source(state, run, label) }
-    } by {
-      prove traced.reached.get(user) == traced.reached.value_at(at)
     }
 
     @list_inputs(state, user)
@@ -216,7 +215,6 @@ fn Missing.add_unlisted(edit self, state: State, traced: Lineage, pinned: RunId?
   if not @is_list_full() { return }
   listed = Set.of(@first)
   for at in 0..traced.reached.size {
-    invariant @count >= old @count
     invariant every label: Label {
       @counted.has(label)
         == (listed.has(label)
@@ -229,12 +227,8 @@ fn Missing.add_unlisted(edit self, state: State, traced: Lineage, pinned: RunId?
     maker = traced.reached.key_at(at)
     spec earlier = @counted
     prove traced.reached.position(maker) == at
-    prove every label: Label {
-      if label.run == maker and earlier.has(label) { listed.has(label) }
-    }
 
     for row in state.artifacts.all_with_key(it => it.run, maker) {
-      invariant @count >= old @count
       invariant every label: Label {
         @counted.has(label)
           == (earlier.has(label)
