@@ -237,9 +237,11 @@ fn Missing.add_unlisted(edit self, state: State, traced: Lineage, pinned: RunId?
               and _rest.rows_left().get(label) is none))
       }
 
+      // There may be very many, and reading the row is much quicker than looking it up again.
+      if row.read(artifact => artifact.contents is :stored(_)) { continue }
       label = row.key()
       prove label.run == maker
-      if state.is_stored(label) or listed.has(label) { continue }
+      if listed.has(label) { continue }
       if pinned == maker or traced.is_used(state, label) { @add(label) }
     }
   }
