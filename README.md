@@ -221,7 +221,7 @@ sweep again. Do that before a restart, since the store may need room to start.
 
 **Following inputs takes longer as they grow.** On four cores, with a chain of 50,000 runs or with 200,000
 inputs, an explanation takes under half a second, and a pin, a withdrawal or a reinstatement up to two.
-Counting 200,000 missing files takes about five seconds. Other writes wait while one of those is saved or
+Counting 200,000 missing files takes three to five seconds. Other writes wait while one of those is saved or
 refused. A sweep of 50,000 files takes about ten seconds. The scripts in slow/ measure all of this.
 
 ## What's proved
