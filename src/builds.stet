@@ -260,9 +260,9 @@ pub fn add_input(edit state: State, run: RunId, input: Label, now: Moment) -> Ne
   _ = state.artifact_at(input).file()
   if state.blocked.has(input.run) { fail InputRefusal.blocked }
 
-  // The table saves following the sources of a run that isn't in it. For one that is, the refusal
-  // has to list what's missing. That list also decides, since the table is proved to leave no run
-  // out, but not to have none too many.
+  // If the input's run isn't in the table, its sources needn't be followed. If it is, they have to
+  // be, so that the refusal can list what's missing. That list also decides, since the table is
+  // only proved to leave no run out, and not to be exact.
   if state.pins.get(run) is some(pin)
       and not pin.allow_missing
       and state.with_missing_sources.has(input.run) {
